@@ -1,0 +1,36 @@
+// Lays panels end to end in time.
+
+pub type Frames = u32 where it >= 1
+pub type FrameRate = u16 where it >= 1
+
+// The frames that one panel is on screen for, including both ends. A film begins at frame 1.
+pub data Shot { first: Int, last: Int }
+
+pub fn lay_out(lengths: [Frames]) -> List<Shot> {
+  claim result.size == lengths.size
+  claim if result.size > 0 { result[0].first == 1 }
+  claim every i in 1..result.size { result[i].first == result[i - 1].last + 1 }
+  claim every i, shot in result { shot.last - shot.first + 1 == lengths[i] }
+
+  // No panel is skipped, and no two are on screen together.
+  claim every shot in result { shot.first <= shot.last }
+  claim every later in 0..result.size {
+    every earlier in 0..later { result[earlier].last < result[later].first }
+  }
+
+  var shots = List<Shot>(), elapsed = 0
+  for length in lengths {
+    shots.push(Shot { first: elapsed + 1, last: elapsed + length })
+    elapsed += length
+  }
+
+  shots
+}
+
+// Returns the time that this many frames take, as hours:minutes:seconds:frames.
+pub fn timecode(frames: Int, rate: FrameRate) -> Text {
+  seconds = frames / rate
+  [seconds / 3600, seconds / 60 % 60, seconds % 60, frames % rate].map(n => n.zero_pad(2)).join(":")
+}
+
+pub fn Shot.start_time(self, rate: FrameRate) -> Text { timecode(@first - 1, rate) }
