@@ -2,10 +2,52 @@
 // board's panels and `after` those of the files, both in story order.
 import ./fingerprint { Fingerprint }
 import ./pairs { Pairs }
+import ./panel { ExportedFile, Panel }
 
 pub spec fn has_no_duplicate(drawings: [Fingerprint], at: Int) -> Bool {
   0 <= at < drawings.size
     and every other in 0..drawings.size { other == at or drawings[other] != drawings[at] }
+}
+
+// The result's panel positions are those of `panels + shelf`.
+pub fn match_export(panels: [Panel], shelf: [Panel], files: [ExportedFile]) -> Pairs {
+  claim result.file_of.size == panels.size + shelf.size and result.panel_of.size == files.size
+  claim every now in 0..files.size {
+    every was in 0..panels.size {
+      if files[now].drawing == panels[was].drawing
+          and has_no_duplicate(panels.map(panel => panel.drawing), was)
+          and has_no_duplicate(files.map(file => file.drawing), now) {
+        result.panel_of[now] == was
+      }
+    }
+  }
+
+  before = panels.map(panel => panel.drawing)
+  after = files.map(file => file.drawing)
+  var found = by_content(before, after)
+  found.add_panels(shelf.size)
+  restore_from_shelf(edit found, panels, shelf, after)
+  found
+}
+
+// Pairs each shelved panel whose drawing has come back, unless there's a second copy of it or a
+// second panel that it could be.
+fn restore_from_shelf(edit found: Pairs, panels: [Panel], shelf: [Panel], after: [Fingerprint]) {
+  claim found.extends(old found)
+
+  var contested = Set<Fingerprint>()
+  for at, panel in panels {
+    if found.file_of[at] is none and panel.is_annotated() { contested.add(panel.drawing) }
+  }
+
+  files = sole_positions(after)
+  for drawing, position in sole_positions(shelf.map(panel => panel.drawing)) {
+    shelved = position else continue
+    some(some(file)) = files.get(drawing) else continue
+    if found.panel_of[file] is none and not contested.has(drawing) {
+      found.add(panels.size + shelved, file)
+    }
+  }
 }
 
 // Maps each drawing to its position, or to none if it's there more than once.
@@ -37,7 +79,7 @@ fn sole_positions(drawings: [Fingerprint]) -> Map<Fingerprint, Size?> {
 }
 
 // Pairs the drawings that appear once on each side, wherever they've moved.
-pub fn by_content(before: [Fingerprint], after: [Fingerprint]) -> Pairs {
+fn by_content(before: [Fingerprint], after: [Fingerprint]) -> Pairs {
   claim result.file_of.size == before.size and result.panel_of.size == after.size
   claim every file in 0..after.size {
     every panel in 0..before.size {

@@ -26,3 +26,6 @@ pub fn Pairs.add(edit self, panel: Size, file: Size) {
   @file_of[panel] = file
   @panel_of[file] = panel
 }
+
+// Makes room for more panels, after the ones that are there.
+pub fn Pairs.add_panels(edit self, count: Size) { @file_of.grow_by(count, none) }

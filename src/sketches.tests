@@ -1,6 +1,40 @@
 // Helpers for tests, in which a letter stands for a drawing, so that "ABC" is three panels.
+import ./board { Board }
 import ./fingerprint { Fingerprint }
+import ./panel { ExportedFile, Panel }
 
 pub fn drawings(letters: Str) -> List<Fingerprint> {
   letters.bytes.map(letter => fingerprint.of([letter]))
 }
+
+// Numbers the files from 1.png, as a drawing program does.
+pub fn export(letters: Str) -> List<ExportedFile> {
+  all = drawings(letters)
+  List.filled_by(all.size, at => ExportedFile { name: "{at + 1}.png", drawing: all[at] })
+}
+
+// Returns a board whose first panel has the note "1" and 1 frame, its second "2" and 2, and so on.
+pub fn annotated(letters: Str) -> Board {
+  var start = Board {}.after_export(export(letters))
+  for edit panel in start.panels {
+    panel.notes = ["{panel.id}"]
+    panel.frames = u32(panel.id)
+  }
+
+  start
+}
+
+// Plays exports such as "ABC NABC", having annotated the first.
+pub fn after_exports(exports: Str) -> Board {
+  words = exports.split(' ').list()
+  var current = annotated(words[0])
+  for letters in words[1..] { current = current.after_export(export(letters)) }
+  current
+}
+
+fn notes_of(panels: [Panel]) -> Text {
+  panels.map(panel => if panel.notes.is_empty() { "-" } else { panel.notes.join("+") }).join("")
+}
+
+// Shows where the notes are: on the panels, and after a slash, on the shelf.
+pub fn notes(shown: Board) -> Text { "{notes_of(shown.panels)}/{notes_of(shown.shelf)}" }

@@ -1,0 +1,97 @@
+// The storyboard, and how an export changes it.
+import ./matching { has_no_duplicate }
+import ./pairs { Pairs }
+import ./panel { ExportedFile, Panel, PanelId }
+import ./timeline { FrameRate, Shot }
+
+pub data Board {
+  rate: FrameRate = 24,
+  panels: List<Panel> = [],  // These are in story order.
+  // The panels that have notes or a frame count, and that no file is known to be.
+  shelf: List<Panel> = [],
+  next_id: PanelId = 1,
+}
+
+// Returns a shot for each panel.
+pub fn Board.shots(self) -> List<Shot> {
+  claim result.size == @panels.size
+  claim every i in 1..result.size { result[i].first == result[i - 1].last + 1 }
+  claim every i, shot in result { shot.last - shot.first + 1 == (@panels[i].frames else 24) }
+
+  timeline.lay_out(@panels.map(panel => panel.length()))
+}
+
+pub spec fn Board.keeps(self, earlier: Panel) -> Bool {
+  @panels.any(panel => panel.continues(earlier)) or @shelf.any(panel => panel.continues(earlier))
+}
+
+pub fn Board.after_export(self, files: [ExportedFile]) -> Board {
+  // There's one panel for each file, in the files' order.
+  claim result.panels.size == files.size
+  claim every at, file in files {
+    result.panels[at].name == file.name and result.panels[at].drawing == file.drawing
+  }
+
+  // An unchanged drawing with no duplicate keeps its notes and frame count, whatever its name.
+  claim every now in 0..files.size {
+    every was in 0..@panels.size {
+      if files[now].drawing == @panels[was].drawing
+          and has_no_duplicate(@panels.map(panel => panel.drawing), was)
+          and has_no_duplicate(files.map(file => file.drawing), now) {
+        result.panels[now].continues(@panels[was])
+      }
+    }
+  }
+
+  // No note or frame count is discarded, whether by this export or after an earlier one.
+  claim every panel in @panels + @shelf {
+    if panel.notes.size > 0 or panel.frames is not none { result.keeps(panel) }
+  }
+
+  known = @panels + @shelf
+  found = matching.match_export(@panels, @shelf, files)
+  (panels, next_id) = panels_for(files, known, found, @next_id)
+  Board { rate: @rate, panels, shelf: left_over(known, found), next_id }
+}
+
+// Returns each file's panel, which is a new one if the file has no match, and the next unused id.
+fn panels_for(
+  files: [ExportedFile],
+  known: [Panel],
+  found: Pairs,
+  first_id: PanelId,
+) -> (List<Panel>, PanelId) {
+  require found.file_of.size == known.size and found.panel_of.size == files.size
+  claim result.0.size == files.size
+  claim every at, panel in result.0 {
+    panel.name == files[at].name
+      and panel.drawing == files[at].drawing
+      and if found.panel_of[at] is some(was) { panel.continues(known[was]) }
+  }
+
+  var panels = List<Panel>(), next_id = first_id
+  for at, file in files {
+    if found.panel_of[at] is some(was) {
+      panels.push(known[was].exported_as(file))
+    } else {
+      panels.push(Panel { id: next_id, name: file.name, drawing: file.drawing })
+      next_id += 1
+    }
+  }
+
+  (panels, next_id)
+}
+
+fn left_over(known: [Panel], found: Pairs) -> List<Panel> {
+  require found.file_of.size == known.size
+  claim every at, panel in known {
+    if found.file_of[at] is none and panel.is_annotated() { result.has(panel) }
+  }
+
+  var shelf = List<Panel>()
+  for at, panel in known {
+    if found.file_of[at] is none and panel.is_annotated() { shelf.push(panel) }
+  }
+
+  shelf
+}

@@ -1,0 +1,22 @@
+import ./sketches { after_exports, notes }
+
+test "notes and frame counts follow their drawings when an insert renumbers the files" {
+  inserted = after_exports("ABC ANBC")
+  expect notes(inserted) == "1-23/"
+  expect inserted.panels.map(panel => "{panel.id} {panel.name}")
+    == ["1 1.png", "4 2.png", "2 3.png", "3 4.png"]
+  expect inserted.shots().map(shot => (shot.first, shot.last))
+    == [(1, 1), (2, 25), (26, 27), (28, 30)]
+}
+
+test "a vanished panel waits on the shelf until its drawing comes back" {
+  expect notes(after_exports("ABC AC")) == "13/2"
+  expect notes(after_exports("ABC AC CA")) == "31/2"
+  expect notes(after_exports("ABC AC CA BCA")) == "231/"
+  expect after_exports("ABC  ABC") == after_exports("ABC")
+}
+
+test "a drawing isn't restored if it's unclear which copy is which" {
+  expect notes(after_exports("AB A BAB")) == "-1-/2"
+  expect notes(after_exports("AXX A AX")) == "1-/23"
+}

@@ -1,0 +1,32 @@
+// A panel, which keeps its identity while its file is renamed and redrawn.
+import ./fingerprint { Fingerprint }
+import ./timeline { Frames }
+
+pub type PanelId = Int where it >= 1
+
+const default_frames: Frames = 24
+
+pub data ExportedFile { name: Text, drawing: Fingerprint }
+
+pub data Panel {
+  id: PanelId,
+  name: Text,
+  drawing: Fingerprint,
+  frames: Frames? = none,  // This is none until the artist sets it.
+  notes: List<Text> = [],
+}
+
+pub fn Panel.length(self) -> Frames { @frames else default_frames }
+
+// Whether the artist has entered anything that would be lost with this panel.
+pub fn Panel.is_annotated(self) -> Bool { @frames is not none or not @notes.is_empty() }
+
+pub spec fn Panel.continues(self, earlier: Panel) -> Bool {
+  @id == earlier.id and @notes == earlier.notes and @frames == earlier.frames
+}
+
+pub fn Panel.exported_as(self, file: ExportedFile) -> Panel {
+  claim result.continues(self) and result.name == file.name and result.drawing == file.drawing
+
+  Panel { ..self, name: file.name, drawing: file.drawing }
+}
