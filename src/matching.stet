@@ -1,6 +1,7 @@
 // Works out which earlier panel each exported file is. Throughout, `before` has the drawings of the
 // board's panels and `after` those of the files, both in story order.
 import ./fingerprint { Fingerprint }
+import ./neighbors
 import ./pairs { Pairs }
 import ./panel { ExportedFile, Panel }
 
@@ -26,7 +27,9 @@ pub fn match_export(panels: [Panel], shelf: [Panel], files: [ExportedFile]) -> P
   after = files.map(file => file.drawing)
   var found = by_content(before, after)
   found.add_panels(shelf.size)
+  neighbors.pair_duplicates(edit found, before, after)
   restore_from_shelf(edit found, panels, shelf, after)
+  neighbors.pair_redraws(edit found, panels + shelf, panels.size, after)
   found
 }
 

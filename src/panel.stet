@@ -12,7 +12,8 @@ pub data Panel {
   id: PanelId,
   name: Text,
   drawing: Fingerprint,
-  frames: Frames? = none,  // This is none until the artist sets it.
+  earlier_drawings: List<Fingerprint> = [],  // These show when a redraw was a wrong guess.
+  frames: Frames? = none,                    // This is none until the artist sets it.
   notes: List<Text> = [],
 }
 
@@ -21,6 +22,10 @@ pub fn Panel.length(self) -> Frames { @frames else default_frames }
 // Whether the artist has entered anything that would be lost with this panel.
 pub fn Panel.is_annotated(self) -> Bool { @frames is not none or not @notes.is_empty() }
 
+pub fn Panel.has_shown(self, drawing: Fingerprint) -> Bool {
+  @drawing == drawing or @earlier_drawings.has(drawing)
+}
+
 pub spec fn Panel.continues(self, earlier: Panel) -> Bool {
   @id == earlier.id and @notes == earlier.notes and @frames == earlier.frames
 }
@@ -28,5 +33,6 @@ pub spec fn Panel.continues(self, earlier: Panel) -> Bool {
 pub fn Panel.exported_as(self, file: ExportedFile) -> Panel {
   claim result.continues(self) and result.name == file.name and result.drawing == file.drawing
 
-  Panel { ..self, name: file.name, drawing: file.drawing }
+  earlier_drawings = (@earlier_drawings + [@drawing]).filter(drawing => drawing != file.drawing)
+  Panel { ..self, name: file.name, drawing: file.drawing, earlier_drawings }
 }
