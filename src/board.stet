@@ -1,4 +1,5 @@
 // The storyboard, and how an export changes it.
+import json { Json }
 import ./matching { has_no_duplicate }
 import ./pairs { Pairs }
 import ./panel { ExportedFile, Panel, PanelId }
@@ -11,6 +12,8 @@ pub data Board {
   shelf: List<Panel> = [],
   next_id: PanelId = 1,
 }
+
+pub Board is Json { is_saved = true }
 
 // Returns a shot for each panel.
 pub fn Board.shots(self) -> List<Shot> {
@@ -48,7 +51,7 @@ pub fn Board.after_export(self, files: [ExportedFile]) -> Board {
     if panel.notes.size > 0 or panel.frames is not none { result.keeps(panel) }
   }
 
-  known = @panels + @shelf
+  known = copy @panels + copy @shelf
   found = matching.match_export(@panels, @shelf, files)
   (panels, next_id) = panels_for(files, known, found, @next_id)
   Board { rate: @rate, panels, shelf: left_over(known, found), next_id }

@@ -17,6 +17,8 @@ pub data Panel {
   notes: List<Text> = [],
 }
 
+pub fn Panel.label(self) -> Text { "@{@id} {@name}" }
+
 pub fn Panel.length(self) -> Frames { @frames else default_frames }
 
 // Whether the artist has entered anything that would be lost with this panel.

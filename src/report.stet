@@ -1,0 +1,34 @@
+// Describes a board as text, for the terminal.
+import printf
+import ./board { Board }
+import ./panel { Panel }
+import ./timeline
+
+pub fn summary(shown: Board) -> Text {
+  frames = shown.shots().last()?.last else 0
+  counts = "{shown.panels.size.with_noun("panel", "panels")}, {frame_count(frames)}"
+  "{counts}, {timeline.timecode(frames, shown.rate)} at {shown.rate} fps"
+}
+
+pub fn frame_count(frames: Int) -> Text { frames.with_noun("frame", "frames") }
+
+pub fn listing(shown: Board) -> Text {
+  var lines: List<Text> = [summary(shown)]
+  for at, shot in shown.shots() {
+    panel = shown.panels[at]
+    lines.push("{shot.start_time(shown.rate)}  {panel.label()}  frames {shot.first}-{shot.last}")
+    lines.append(note_lines(panel))
+  }
+
+  if not shown.shelf.is_empty() { lines.extend(["", "On the shelf:"]) }
+  for panel in shown.shelf {
+    lines.push("@{panel.id} was {panel.name}  {frame_count(panel.length())}")
+    lines.append(note_lines(panel))
+  }
+
+  lines.map(line => printf.replace_control_chars(line)).join("\n")
+}
+
+fn note_lines(panel: Panel) -> List<Text> {
+  List.filled_by(panel.notes.size, at => "    {at + 1}. {panel.notes[at]}")
+}
