@@ -15,6 +15,11 @@ pub data Board {
 
 pub Board is Json { is_saved = true }
 
+pub fn Board.panel(self, id: Int) -> edit Panel? {
+  if @panels.find_where(panel => panel.id == id) is some(at) { return @panels[at] }
+  @shelf.first_where(panel => panel.id == id)
+}
+
 // Returns a shot for each panel.
 pub fn Board.shots(self) -> List<Shot> {
   claim result.size == @panels.size

@@ -1,9 +1,12 @@
 // The command line of `panels`.
 import cli
 import io
+import ./edits
 import ./exports
+import ./panel { Panel }
 import ./report
 import ./storage { BoardFolder }
+import ./timeline { FrameRate, Frames }
 
 // Keeps a timed storyboard current while its panels are renamed, inserted and redrawn.
 data Options {
@@ -12,8 +15,12 @@ data Options {
 }
 
 type Command =
-  | scan(exports: cli.File)  // take in a folder of exported panels once
-  | show                     // list the panels, with their timings and notes
+  | scan(exports: cli.File)             // take in a folder of exported panels once
+  | show                                // list the panels, with their timings and notes
+  | frames(panel: Text, count: Frames)  // set how long a panel lasts
+  | note(panel: Text, text: Text)       // add a note to a panel
+  | unnote(panel: Text, number: Int)    // remove one of a panel's notes
+  | rate(fps: FrameRate)                // set the number of frames in a second
 
 Options is cli.Cli { board as "--board FOLDER", command as "COMMAND" }
 
@@ -27,7 +34,21 @@ fn run(folder: BoardFolder, command: Command) {
       )
     }
     :show => Console.print(report.listing(folder.load()))
+    :frames(name, count) => change_panel(folder, name, (edit panel) => panel.frames = count)
+    :note(name, text) =>
+      change_panel(folder, name, (edit panel) => edits.add_note(edit panel, text))
+    :unnote(name, number) =>
+      change_panel(folder, name, (edit panel) => edits.remove_note(edit panel, number))
+    :rate(rate) => _ = folder.change((edit board) => board.rate = rate)
   }
+}
+
+fn change_panel<E>(folder: BoardFolder, name: Str, apply: fn(edit Panel) fails E) {
+  _ = folder.change((edit board) => {
+    id = edits.find(board, name)
+    edit panel = board.panel(id) else panic("the panel was just found")
+    apply(edit panel)
+  })
 }
 
 fn main() -> u8 {

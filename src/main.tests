@@ -1,4 +1,6 @@
-import server/scenarios { CommandResult, check_all_or_nothing, read_file, run_command, write_file }
+import server/scenarios {
+  CommandResult, check_all_or_nothing, check_concurrent, read_file, run_command, write_file,
+}
 import ./studio { export, shown }
 
 fn with_board(letters: Str, scene: fn()) {
@@ -47,5 +49,72 @@ test "whatever fails during a scan, the board is the old one or the new one" wit
   with_board("AB", () => {
     export("NAB")
     check_all_or_nothing("scan out", reads: ["show"])
+  })
+}
+
+test "notes and timings follow an insert, a redraw and a cut" with scenarios {
+  with_board("ABCD", () => {
+    for command in ["rate 12", "frames 2.png 6", "note 2.png 'She turns'", "note @4 Slam"] {
+      studio.run(command)
+    }
+
+    export("NAbC")
+    studio.run("scan out")
+    expect shown() == """
+      4 panels, 78 frames, 00:00:06:06 at 12 fps
+      00:00:00:00  @5 1.png  frames 1-24
+      00:00:02:00  @1 2.png  frames 25-48
+      00:00:04:00  @2 3.png  frames 49-54
+          1. She turns
+      00:00:04:06  @3 4.png  frames 55-78
+
+      On the shelf:
+      @4 was 4.png  24 frames
+          1. Slam
+      """
+  })
+}
+
+test "a note is added once, and removed by its number" with scenarios {
+  with_board("A", () => {
+    for command in ["note @1 pan", "note @1 zoom", "note @1 zoom", "unnote @1 1"] {
+      studio.run(command)
+    }
+
+    expect shown().ends_with("frames 1-24\n    1. zoom")
+  })
+}
+
+table Mistake     | command: Str           | exit_code: Int {
+  unknown_name    | "note 9.png pan"       | 1
+  unknown_id      | "frames @9 12"         | 1
+  blank_note      | "note @1 ' '"          | 1
+  missing_note    | "unnote @1 1"          | 1
+  note_zero       | "unnote @1 0"          | 1
+  no_frames       | "frames @1 0"          | 2
+  too_many_frames | "frames @1 4294967296" | 2
+  no_rate         | "rate 0"               | 2
+}
+
+test "a mistaken edit is refused" with scenarios {
+  with_board("A", () => {
+    before = shown()
+    for mistake in Mistake.all {
+      expect run_command(mistake.command).exit_code == mistake.exit_code
+    }
+
+    expect shown() == before
+  })
+}
+
+test "whatever fails, a note is saved whole or not at all" with scenarios {
+  with_board("A", () => check_all_or_nothing("note 1.png pan", reads: ["show"]))
+}
+
+test "an edit isn't lost to a scan or another edit at the same time" with scenarios {
+  other = each("scan out", "frames @2 6", "show")
+  with_board("AB", () => {
+    export("NAB")
+    check_concurrent("note @2 pan", other, reads: ["show"])
   })
 }
