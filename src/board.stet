@@ -3,6 +3,7 @@ import json { Json }
 import ./matching { has_no_duplicate }
 import ./pairs { Pairs }
 import ./panel { ExportedFile, Panel, PanelId }
+import ./questions { Question }
 import ./timeline { FrameRate, Shot }
 
 pub data Board {
@@ -10,6 +11,7 @@ pub data Board {
   panels: List<Panel> = [],  // These are in story order.
   // The panels that have notes or a frame count, and that no file is known to be.
   shelf: List<Panel> = [],
+  questions: List<Question> = [],
   next_id: PanelId = 1,
 }
 
@@ -18,6 +20,23 @@ pub Board is Json { is_saved = true }
 pub fn Board.panel(self, id: Int) -> edit Panel? {
   if @panels.find_where(panel => panel.id == id) is some(at) { return @panels[at] }
   @shelf.first_where(panel => panel.id == id)
+}
+
+// Looks up an id that came from this board.
+pub fn Board.known_panel(self, id: PanelId) -> edit Panel {
+  @panel(id) else panic("the id isn't on this board")
+}
+
+// Whether the ids fit together. They may not if the saved board was edited by hand.
+pub fn Board.is_consistent(self) -> Bool {
+  placed = Set.of(@panels.map(panel => panel.id))
+  all = placed.union(Set.of(@shelf.map(panel => panel.id)))
+  all.size == @panels.size + @shelf.size
+    and all.all(id => id < @next_id)
+    and @questions.all(question => {
+      all.has(question.panel)
+        and question.candidates.all(id => placed.has(id) and id != question.panel)
+    })
 }
 
 // Returns a shot for each panel.
@@ -59,7 +78,13 @@ pub fn Board.after_export(self, files: [ExportedFile]) -> Board {
   known = copy @panels + copy @shelf
   found = matching.match_export(@panels, @shelf, files)
   (panels, next_id) = panels_for(files, known, found, @next_id)
-  Board { rate: @rate, panels, shelf: left_over(known, found), next_id }
+  Board {
+    rate: @rate,
+    panels,
+    shelf: left_over(known, found),
+    questions: questions.after_export(self, found, panels),
+    next_id,
+  }
 }
 
 // Returns each file's panel, which is a new one if the file has no match, and the next unused id.

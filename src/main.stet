@@ -46,8 +46,7 @@ fn run(folder: BoardFolder, command: Command) {
 fn change_panel<E>(folder: BoardFolder, name: Str, apply: fn(edit Panel) fails E) {
   _ = folder.change((edit board) => {
     id = edits.find(board, name)
-    edit panel = board.panel(id) else panic("the panel was just found")
-    apply(edit panel)
+    apply(edit board.known_panel(id))
   })
 }
 

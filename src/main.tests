@@ -37,11 +37,12 @@ test "a mistyped folder is reported, and changes nothing" with scenarios {
 }
 
 test "a damaged board isn't overwritten" with scenarios {
+  damaged = each("my notes", `{"questions": [{"panel": 7, "candidates": [8]}]}`)
   with_board("AB", () => {
-    write_file("storyboard/board.json", "my notes")
+    write_file("storyboard/board.json", damaged)
     outcome = run_command("scan out")
     expect outcome.exit_code == 1 and outcome.stderr.contains("is damaged")
-    expect read_file("storyboard/board.json") == "my notes"
+    expect read_file("storyboard/board.json") == damaged
   })
 }
 
@@ -61,7 +62,7 @@ test "notes and timings follow an insert, a redraw and a cut" with scenarios {
     export("NAbC")
     studio.run("scan out")
     expect shown() == """
-      4 panels, 78 frames, 00:00:06:06 at 12 fps
+      4 panels, 78 frames, 00:00:06:06 at 12 fps, 1 on the shelf, 1 to settle
       00:00:00:00  @5 1.png  frames 1-24
       00:00:02:00  @1 2.png  frames 25-48
       00:00:04:00  @2 3.png  frames 49-54
@@ -71,6 +72,9 @@ test "notes and timings follow an insert, a redraw and a cut" with scenarios {
       On the shelf:
       @4 was 4.png  24 frames
           1. Slam
+
+      To settle:
+      Is @4 now @5 1.png?
       """
   })
 }

@@ -7,7 +7,10 @@ import ./timeline
 pub fn summary(shown: Board) -> Text {
   frames = shown.shots().last()?.last else 0
   counts = "{shown.panels.size.with_noun("panel", "panels")}, {frame_count(frames)}"
-  "{counts}, {timeline.timecode(frames, shown.rate)} at {shown.rate} fps"
+  var line = "{counts}, {timeline.timecode(frames, shown.rate)} at {shown.rate} fps"
+  if not shown.shelf.is_empty() { line += ", {shown.shelf.size} on the shelf" }
+  if not shown.questions.is_empty() { line += ", {shown.questions.size} to settle" }
+  line
 }
 
 pub fn frame_count(frames: Int) -> Text { frames.with_noun("frame", "frames") }
@@ -24,6 +27,12 @@ pub fn listing(shown: Board) -> Text {
   for panel in shown.shelf {
     lines.push("@{panel.id} was {panel.name}  {frame_count(panel.length())}")
     lines.append(note_lines(panel))
+  }
+
+  if not shown.questions.is_empty() { lines.extend(["", "To settle:"]) }
+  for question in shown.questions {
+    choices = question.candidates.map(id => shown.known_panel(id).label())
+    lines.push("Is @{question.panel} now {choices.join(" or ")}?")
   }
 
   lines.map(line => printf.replace_control_chars(line)).join("\n")

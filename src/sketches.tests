@@ -38,3 +38,12 @@ fn notes_of(panels: [Panel]) -> Text {
 
 // Shows where the notes are: on the panels, and after a slash, on the shelf.
 pub fn notes(shown: Board) -> Text { "{notes_of(shown.panels)}/{notes_of(shown.shelf)}" }
+
+pub fn asked(shown: Board) -> Text {
+  shown.questions
+    .map(question => {
+      names = question.candidates.map(id => copy shown.known_panel(id).name)
+      "@{question.panel}: {names.join(" ")}"
+    })
+    .join(", ")
+}

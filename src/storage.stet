@@ -16,9 +16,15 @@ pub fn BoardFolder.create(self) {
 }
 
 pub fn BoardFolder.load(self) -> Board {
-  json.decode_saved<Board>(io.read(@board_file())) catch json.Error(e) {
+  saved = json.decode_saved<Board>(io.read(@board_file())) catch json.Error(e) {
     fail error.other("{@board_file().display()} is damaged: {e}")
   }
+
+  if not saved.is_consistent() {
+    fail error.other("{@board_file().display()} is damaged: an id is repeated or unknown")
+  }
+
+  saved
 }
 
 // Applies a change to the latest saved board, while other commands wait.

@@ -1,0 +1,66 @@
+import ./sketches { after_exports, asked, export }
+
+test "certain matches and plain cuts raise no question" {
+  expect asked(after_exports(each("ABC NAbC", "ABC AC", "AXBC AXBXC", "ABC AC ANC"))) == ""
+}
+
+test "a question suggests the files in a panel's place" {
+  expect asked(after_exports("ABC ANbC")) == "@2: 2.png 3.png"
+  expect asked(after_exports("ABCD AbcD")) == "@2: 2.png, @3: 3.png"
+  expect asked(after_exports("ABCD AbD")) == "@2: 2.png, @3: 2.png"
+  expect asked(after_exports("ABCD CDNAb")) == "@2: 5.png"
+}
+
+test "a question suggests a panel's duplicates, or else any new drawing" {
+  expect asked(after_exports("AXB AXXB")) == "@2: 2.png 3.png"
+  expect asked(after_exports("AB A BAB")) == "@2: 1.png 3.png"
+  expect asked(after_exports("ABCD ACDb")) == "@2: 4.png"
+}
+
+test "a question has only a few candidates" {
+  expect after_exports("X XXXXXXXXX").questions[0].candidates.size == 6
+}
+
+test "a redraw is questioned when the old drawing comes back" {
+  expect asked(after_exports("ABC NBC NABC")) == "@1: 2.png"
+  expect asked(after_exports("ABC NBC NAC NAB NABC")) == "@1: 2.png"
+}
+
+test "a question follows its candidates through later exports" {
+  expect asked(after_exports("ABCD AbcD NAbcD")) == "@2: 3.png, @3: 4.png"
+  expect asked(after_exports("ABCD AbcD AxyD")) == "@2: 2.png, @3: 3.png"
+}
+
+test "a question ends when its drawing returns or its candidates go" {
+  expect asked(after_exports(each("ABC AxyC AxyBC", "ABC AxyC AC"))) == ""
+}
+
+test "nothing is asked about a panel that has nothing to lose" {
+  expect Board {}.after_export(export("ABC")).after_export(export("AxyC")).questions.is_empty()
+}
+
+type Letter = a | b | c | d | e | f
+type Story = List<Letter> where it.size <= 8
+
+test "after any exports, ids are distinct and a panel that might be a new file is asked about" (
+  stories: List<Story>,
+) {
+  var current = Board {}
+  for story in stories {
+    next = current.after_export(export(story.map(letter => letter.name).join("")))
+    ids = (next.panels + next.shelf).map(panel => panel.id)
+    expect Set.of(ids).size == ids.size and next.is_consistent()
+
+    has_new_file = next.panels.any(panel => current.panel(panel.id) is none)
+    for shelved in next.shelf {
+      if has_new_file and current.panels.has(shelved) {
+        expect next.questions.any(question => question.panel == shelved.id)
+      }
+    }
+
+    current = next
+    for edit panel in current.panels {
+      if panel.id % 3 != 0 { panel.notes = ["{panel.id}"] }
+    }
+  }
+}
