@@ -3,7 +3,13 @@ import unicode
 import ./board { Board }
 import ./panel { Panel, PanelId }
 
-pub type Refusal = no_such_panel(Text) | no_such_note(Int) | blank_note
+pub type Refusal =
+  | no_such_panel(Text)
+  | no_such_note(Int)
+  | blank_note
+  | same_panel
+  | shelved_target
+  | no_question
 
 pub Refusal is Shown {
   fn text(self) -> LogLine {
@@ -11,6 +17,9 @@ pub Refusal is Shown {
       :no_such_panel(name) => "there's no panel {name}"
       :no_such_note(number) => "that panel has no note {number}"
       :blank_note => "a note can't be blank"
+      :same_panel => "those are the same panel; to leave its notes where they are, use dismiss"
+      :shelved_target => "the second panel can't be one that's on the shelf"
+      :no_question => "there's no question about that panel"
     }
   }
 }
@@ -36,4 +45,51 @@ pub fn add_note(edit panel: Panel, note: Str) {
 pub fn remove_note(edit panel: Panel, number: Int) {
   if number < 1 or number > panel.notes.size { fail Refusal.no_such_note(number) }
   _ = panel.notes.remove(number - 1)
+}
+
+// Says that one panel is now another, which takes over its notes and its frame count.
+pub fn settle(edit board: Board, source_id: PanelId, target_id: PanelId) {
+  if source_id == target_id { fail Refusal.same_panel }
+  if board.shelf.any(panel => panel.id == target_id) { fail Refusal.shelved_target }
+
+  source = copy board.known_panel(source_id)
+  take_over(edit board.known_panel(target_id), source)
+  board.known_panel(source_id) = Panel { ..source, notes: [], frames: none }
+  board.shelf.retain(panel => panel.id != source_id)
+
+  // Now that the target is identified, it's no longer a likely answer to other questions.
+  for edit question in board.questions { question.candidates.retain(id => id != target_id) }
+  board.questions.retain(
+    question => question.panel != source_id and not question.candidates.is_empty()
+  )
+}
+
+fn take_over(edit target: Panel, source: Panel) {
+  claim every note in source.notes { target.notes.has(note) }
+  claim every note in old target.notes { target.notes.has(note) }
+
+  for note in source.notes { target.notes.push_unique(note) }
+  target.frames = target.frames else source.frames
+}
+
+// Settles each question that has one candidate, if no other question involves that candidate.
+// Returns how many there were.
+pub fn accept_suggestions(edit board: Board) -> Size {
+  var mentions = Map<PanelId, Int>()
+  for question in board.questions {
+    mentions.increment(question.panel)
+    for id in question.candidates { mentions.increment(id) }
+  }
+
+  clear = board.questions.filter(question => question.candidates is [only] and mentions[only] == 1)
+  for question in clear { settle(edit board, question.panel, question.candidates[0]) }
+  clear.size
+}
+
+// Closes a panel's question, and leaves its notes where they are.
+pub fn dismiss(edit board: Board, id: PanelId) {
+  claim board.panels == old board.panels and board.shelf == old board.shelf
+
+  at = board.questions.find_where(question => question.panel == id) else fail Refusal.no_question
+  _ = board.questions.remove(at)
 }

@@ -21,6 +21,9 @@ type Command =
   | note(panel: Text, text: Text)       // add a note to a panel
   | unnote(panel: Text, number: Int)    // remove one of a panel's notes
   | rate(fps: FrameRate)                // set the number of frames in a second
+  | settle(panel: Text, now: Text)      // move a panel's notes and frames to another
+  | accept                              // settle the questions with one clear answer
+  | dismiss(panel: Text)                // close a question, and move nothing
 
 Options is cli.Cli { board as "--board FOLDER", command as "COMMAND" }
 
@@ -40,6 +43,16 @@ fn run(folder: BoardFolder, command: Command) {
     :unnote(name, number) =>
       change_panel(folder, name, (edit panel) => edits.remove_note(edit panel, number))
     :rate(rate) => _ = folder.change((edit board) => board.rate = rate)
+    :settle(source, target) => _ = folder.change((edit board) => {
+      edits.settle(edit board, edits.find(board, source), edits.find(board, target))
+    })
+    :accept => {
+      var settled = 0
+      changed = folder.change((edit board) => settled = edits.accept_suggestions(edit board))
+      Console.print("{settled} settled, {changed.questions.size} left")
+    }
+    :dismiss(name) =>
+      _ = folder.change((edit board) => edits.dismiss(edit board, edits.find(board, name)))
   }
 }
 

@@ -122,3 +122,17 @@ test "an edit isn't lost to a scan or another edit at the same time" with scenar
     check_concurrent("note @2 pan", other, reads: ["show"])
   })
 }
+
+test "the artist settles, accepts and dismisses questions" with scenarios {
+  with_board("ABCDEFG", () => {
+    for id in [1, 4, 6] { studio.run("note @{id} 'from {id}'") }
+    export("abCwxEyzG")
+    expect run_command("scan out").stdout.ends_with("3 on the shelf, 3 to settle\n")
+    expect run_command("accept").stdout == "1 settled, 2 left\n"
+    studio.run("settle @4 5.png")
+    studio.run("dismiss @6")
+    expect shown().contains("1.png  frames 1-24\n    1. from 1\n")
+    expect shown().contains("5.png  frames 97-120\n    1. from 4\n")
+    expect shown().ends_with("On the shelf:\n@6 was 6.png  24 frames\n    1. from 6")
+  })
+}

@@ -1,0 +1,83 @@
+import ./sketches { after_exports, asked, export, notes }
+
+fn settle_names(edit board: Board, source: Str, target: Str) {
+  (source_id, target_id) = (find(board, source), find(board, target))
+  settle(edit board, source_id, target_id)
+}
+
+test "settling moves a shelved panel's notes and frame count" {
+  var board = after_exports("ABC ANbC")
+  settle_names(edit board, "@2", "3.png")
+  expect notes(board) == "1-23/" and asked(board) == "" and board.panels[2].frames == 2
+}
+
+test "settling corrects a wrong redraw" {
+  var board = after_exports("ABC NBC NABC")
+  settle_names(edit board, "1.png", "2.png")
+  expect notes(board) == "-123/" and asked(board) == "" and board.panels[0].frames is none
+}
+
+test "the target keeps its own notes and frame count" {
+  var board = after_exports("ABCD AbD")
+  settle_names(edit board, "@2", "2.png")
+  expect notes(board) == "124/3" and asked(board) == ""
+  settle_names(edit board, "@3", "2.png")
+  expect notes(board) == "12+34/" and board.panels[1].frames == 2
+}
+
+test "a panel can't be settled as itself, or as a shelved one" {
+  var board = after_exports("AB A")
+  expect settle(edit board, 1, 1) fails :same_panel
+  expect settle(edit board, 1, 2) fails :shelved_target
+  expect board == after_exports("AB A")
+}
+
+test "accepting leaves the questions that need a choice" {
+  var board = after_exports("ABCDEFGHI abCxFyzHI")
+  expect accept_suggestions(edit board) == 2
+  expect notes(board) == "123-6--89/457"
+}
+
+test "a dismissed question leaves the notes on the shelf" {
+  var board = after_exports("ABC ANbC")
+  dismiss(edit board, 2)
+  expect notes(board) == "1--3/2" and asked(board.after_export(export("ANbC"))) == ""
+  expect dismiss(edit board, 2) fails :no_question
+}
+
+type Letter = a | b | c | d | e
+type Story = List<Letter> where it.size <= 6
+type Action = export(Story) | note(u8) | settle(u8, u8) | dismiss(u8) | accept
+
+fn pick(board: Board, choice: u8) -> PanelId? {
+  all = board.panels + board.shelf
+  if all.is_empty() { none } else { all[choice % all.size].id }
+}
+
+test "whatever the artist does, each note is in exactly one place" (actions: List<Action>) {
+  var board = Board {}.after_export(export("abc")), written = List<Text>()
+  for step, action in actions {
+    match action {
+      :export(story) =>
+        board = board.after_export(export(story.map(letter => letter.name).join("")))
+      :note(choice) => {
+        id = pick(board, choice) else continue
+        add_note(edit board.known_panel(id), "{step}")
+        written.push("{step}")
+      }
+      :settle(first, second) => {
+        (some(source), some(target)) = (pick(board, first), pick(board, second)) else continue
+        settle(edit board, source, target) catch _ {}
+      }
+      :dismiss(choice) => {
+        id = pick(board, choice) else continue
+        dismiss(edit board, id) catch _ {}
+      }
+      :accept => _ = accept_suggestions(edit board)
+    }
+
+    expect board.is_consistent()
+    expect (board.panels + board.shelf).flat_map(panel => copy panel.notes).sorted()
+      == written.sorted()
+  }
+}
