@@ -1,13 +1,93 @@
-// Reads the folder that the drawing program exports to.
+// Reads the folder that the drawing program exports to, once each burst of writing has ended.
+//
+// It looks at the folder regularly instead of asking the system for events. That also works on a
+// shared drive, and if the drawing program replaces the whole folder.
+import file_details
 import io
-import ./fingerprint
+import system { FileTime }
+import tasks
+import ./fingerprint { Fingerprint }
 import ./names
 import ./panel { ExportedFile }
 
-pub fn read(folder: Path) -> List<ExportedFile> {
+const poll_interval = 250ms
+
+// What can be told about a file without reading it. Any write to the file changes this.
+data FileVersion { name: Text, size: Int, inode: Int, modified: FileTime, changed: FileTime }
+
+pub type Exports {
+  folder: Path,
+  quiet: Duration,
+  latest: List<FileVersion>? = none,  // the export that `next` last returned
+  drawings: Map<FileVersion, Fingerprint> = Map(),
+}
+
+// A burst has ended when the folder's panels haven't changed for the `quiet` time.
+pub fn Exports.new(folder: Path, quiet: Duration) -> Exports { Exports { folder, quiet } }
+
+// Waits for a finished export that it hasn't returned yet, and returns its files in story order.
+pub fn Exports.next(edit self) -> List<ExportedFile> {
+  loop {
+    versions = @wait_for_burst_end()
+    files = @read(versions) catch io.Error { reason: :missing | :changed, .. } { continue }
+
+    // If another burst began during the reading, the files may be a mix of two exports.
+    if @list() != versions { continue }
+
+    current = Set.of(versions)
+    @drawings.retain((version, _) => current.has(version))
+    @latest = versions
+    return files
+  }
+}
+
+fn Exports.wait_for_burst_end(self) -> List<FileVersion> {
+  var seen = @list(), last_activity = Clock.monotonic()
+  while tasks.sleep(poll_interval) is :woke {
+    versions = @list()
+    if versions != seen {
+      seen = versions
+      last_activity = Clock.monotonic()
+    } else if @latest != seen and Clock.monotonic() - last_activity >= @quiet {
+      if not seen.any(version => @is_being_written(version)) { return seen }
+      last_activity = Clock.monotonic()
+    }
+  }
+
+  fail io.error(@folder, :canceled)
+}
+
+// Where the system can't tell, the quiet time has to be enough.
+fn Exports.is_being_written(self, version: FileVersion) -> Bool {
+  not @drawings.has(version) and io.is_open_for_writing("{@folder}/{version.name}") == true
+}
+
+fn Exports.list(self) -> List<FileVersion> {
+  var versions = List<FileVersion>()
+  for name in names.in_story_order(io.list_names(@folder).filter(names.is_panel)) {
+    file = file_details.metadata("{@folder}/{name}", follow: true) else continue
+    if file.kind is not :file { continue }
+    versions.push(FileVersion {
+      name,
+      size: file.size,
+      inode: file.inode,
+      modified: file.modified,
+      changed: file.changed,
+    })
+  }
+
+  versions
+}
+
+fn Exports.read(edit self, versions: [FileVersion]) -> List<ExportedFile> {
   var files = List<ExportedFile>()
-  for name in names.in_story_order(io.list_names(folder).filter(names.is_panel)) {
-    files.push(ExportedFile { name, drawing: fingerprint.of(io.read("{folder}/{name}")) })
+  for version in versions {
+    if not @drawings.has(version) {
+      if not tasks.yield_now() { fail io.error(@folder, :canceled) }
+      @drawings[version] = fingerprint.of(io.read("{@folder}/{version.name}"))
+    }
+
+    files.push(ExportedFile { name: version.name, drawing: @drawings[version] })
   }
 
   files

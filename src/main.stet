@@ -1,8 +1,10 @@
 // The command line of `panels`.
 import cli
 import io
+import sockets
+import tasks
 import ./edits
-import ./exports
+import ./follower { Source }
 import ./panel { Panel }
 import ./report
 import ./storage { BoardFolder }
@@ -15,27 +17,32 @@ data Options {
 }
 
 type Command =
-  | scan(exports: cli.File)             // take in a folder of exported panels once
-  | show                                // list the panels, with their timings and notes
-  | frames(panel: Text, count: Frames)  // set how long a panel lasts
-  | note(panel: Text, text: Text)       // add a note to a panel
-  | unnote(panel: Text, number: Int)    // remove one of a panel's notes
-  | rate(fps: FrameRate)                // set the number of frames in a second
-  | settle(panel: Text, now: Text)      // move a panel's notes and frames to another
-  | accept                              // settle the questions with one clear answer
-  | dismiss(panel: Text)                // close a question, and move nothing
+  | follow(exports: cli.File, Following)  // keep the board current with a folder of panels
+  | scan(exports: cli.File, Following)    // take in a folder of exported panels once
+  | show                                  // list the panels, with their timings and notes
+  | frames(panel: Text, count: Frames)    // set how long a panel lasts
+  | note(panel: Text, text: Text)         // add a note to a panel
+  | unnote(panel: Text, number: Int)      // remove one of a panel's notes
+  | rate(fps: FrameRate)                  // set the number of frames in a second
+  | settle(panel: Text, now: Text)        // move a panel's notes and frames to another
+  | accept                                // settle the questions with one clear answer
+  | dismiss(panel: Text)                  // close a question, and move nothing
+
+data Following {
+  quiet: Quiet = 2s,  // how long a pause ends an export
+}
+
+type Quiet = Duration where it > 0s
 
 Options is cli.Cli { board as "--board FOLDER", command as "COMMAND" }
+Following is cli.Cli { quiet as "--quiet DURATION" }
 
 fn run(folder: BoardFolder, command: Command) {
   match command {
-    :scan(source) => {
-      files = exports.read(source.path())
-      folder.create()
-      Console.print(
-        report.summary(folder.change((edit board) => board = board.after_export(files)))
-      )
-    }
+    :follow(exports, options) =>
+      follower.follow(folder, Source { folder: exports.path(), quiet: options.quiet })
+    :scan(exports, options) =>
+      follower.scan(folder, Source { folder: exports.path(), quiet: options.quiet })
     :show => Console.print(report.listing(folder.load()))
     :frames(name, count) => change_panel(folder, name, (edit panel) => panel.frames = count)
     :note(name, text) =>
@@ -63,10 +70,17 @@ fn change_panel<E>(folder: BoardFolder, name: Str, apply: fn(edit Panel) fails E
   })
 }
 
-fn main() -> u8 {
+pub fn main() -> u8 {
   options = cli.read<Options>("panels") catch e { return cli.report(e) }
   top: Path = if options.board is some(named) { named.path() } else { "storyboard" }
-  run(BoardFolder { top }, options.command) catch e { return io.report(1, "panels: {e}") }
+  (exit_code, received) = sockets.until_signal([:int, :term, :hup], 5s, () => {
+    run(BoardFolder { top }, options.command) catch e {
+      return if tasks.is_canceled() { 1 } else { io.report(1, "panels: {e}") }
+    }
 
-  0
+    u8(0)
+  })
+
+  if received is some(signal) { Signals.exit_with_signal(signal) }
+  exit_code
 }

@@ -8,11 +8,18 @@ pub data BoardFolder { top: Path }
 
 fn BoardFolder.board_file(self) -> Path { "{@top}/board.json" }
 
-// Starts an empty board, unless there's one already.
-pub fn BoardFolder.create(self) {
+// Starts an empty board, unless there's one already. The lock that it returns keeps out any other
+// command that takes in exports.
+pub fn BoardFolder.open_for_exports(self, exports: Path) -> io.Lock {
+  _ = io.list_names(exports)  // A mistyped folder shouldn't leave a new board behind.
   io.make_folders(@top)
-  _lock = @take_turn()
-  if not io.exists(@board_file()) { @save(Board {}) }
+  lock = io.lock("{@top}/follower.lock", 0s) catch io.Error { reason: :busy, .. } {
+    fail error.other("{@top.display()} is already being followed")
+  }
+
+  _turn = @take_turn()
+  if io.exists(@board_file()) { _ = @load() } else { @save(Board {}) }
+  lock
 }
 
 pub fn BoardFolder.load(self) -> Board {

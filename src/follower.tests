@@ -1,0 +1,80 @@
+import server/scenarios {
+  HostProcess, remove_file, run_command, set_disk_fault, start_command, wait, write_file,
+}
+import ./main as program
+import ./studio { export, shown }
+
+// Follows the panels ABC, of which B has a note.
+fn with_follower(scene: fn(HostProcess)) {
+  scenarios.run(program.main, autostart: false, () => {
+    export("ABC")
+    process = start_command("follow out")
+    wait(3s)
+    studio.run("note 2.png pan")
+    scene(process)
+    process.signal(:term)
+    expect process.wait_for_exit(1s) is not none
+  })
+}
+
+fn noted_file() -> Text {
+  lines = shown().lines().map(line => copy line)
+  at = lines.find("    1. pan") else panic("the note is gone")
+  copy lines[at - 1].words().list()[2]
+}
+
+fn update_count(process: HostProcess) -> Int { process.stdout().lines().size }
+
+test "a slow burst is taken in once, after it ends" with scenarios {
+  with_follower(process => {
+    for at, letter in "NABC".bytes {
+      write_file("out/{at + 1}.png", [letter])
+      wait(1500ms)
+      expect update_count(process) == 1
+    }
+
+    wait(10s)
+    expect update_count(process) == 2 and noted_file() == "3.png"
+  })
+}
+
+test "other files don't hold up an export" with scenarios {
+  with_follower(_ => {
+    export("NABC")
+    for second in 0..4 {
+      write_file("out/autosave.log", "{second}")
+      wait(1s)
+    }
+
+    expect noted_file() == "3.png"
+  })
+}
+
+test "an export that starts by emptying the folder loses nothing" with scenarios {
+  with_follower(process => {
+    export("")
+    wait(5s)
+    expect process.stdout().contains("0 panels")
+    export("NABC")
+    wait(3s)
+    expect noted_file() == "3.png" and not shown().contains("shelf")
+  })
+}
+
+test "an export that can't be saved is tried again, and reported once" with scenarios {
+  with_follower(process => {
+    export("NABC")
+    set_disk_fault(:full)
+    wait(20s)
+    set_disk_fault(:ok)
+    wait(6s)
+    expect noted_file() == "3.png" and process.stderr().count("still trying") == 1
+  })
+}
+
+test "a board has one follower at a time" with scenarios {
+  with_follower(_ => {
+    outcome = run_command(each("follow out", "scan out"))
+    expect outcome.exit_code == 1 and outcome.stderr.contains("already")
+  })
+}
