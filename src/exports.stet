@@ -9,6 +9,7 @@ import tasks
 import ./fingerprint { Fingerprint }
 import ./names
 import ./panel { ExportedFile }
+import ./pictures { Pictures }
 
 const poll_interval = 250ms
 
@@ -18,12 +19,16 @@ data FileVersion { name: Text, size: Int, inode: Int, modified: FileTime, change
 pub type Exports {
   folder: Path,
   quiet: Duration,
+  copies: Pictures,
   latest: List<FileVersion>? = none,  // the export that `next` last returned
   drawings: Map<FileVersion, Fingerprint> = Map(),
 }
 
-// A burst has ended when the folder's panels haven't changed for the `quiet` time.
-pub fn Exports.new(folder: Path, quiet: Duration) -> Exports { Exports { folder, quiet } }
+// A burst has ended when the folder's panels haven't changed for the `quiet` time. Each drawing
+// that's read is kept in `copies`.
+pub fn Exports.new(folder: Path, quiet: Duration, copies: Pictures) -> Exports {
+  Exports { folder, quiet, copies }
+}
 
 // Waits for a finished export that it hasn't returned yet, and returns its files in story order.
 pub fn Exports.next(edit self) -> List<ExportedFile> {
@@ -84,7 +89,10 @@ fn Exports.read(edit self, versions: [FileVersion]) -> List<ExportedFile> {
   for version in versions {
     if not @drawings.has(version) {
       if not tasks.yield_now() { fail io.error(@folder, :canceled) }
-      @drawings[version] = fingerprint.of(io.read("{@folder}/{version.name}"))
+      contents = io.read("{@folder}/{version.name}")
+      drawing = fingerprint.of(contents)
+      @copies.keep(pictures.copy_name(drawing, version.name), contents)
+      @drawings[version] = drawing
     }
 
     files.push(ExportedFile { name: version.name, drawing: @drawings[version] })

@@ -11,14 +11,14 @@ pub data Source { folder: Path, quiet: Duration }
 
 pub fn scan(folder: BoardFolder, source: Source) {
   _lock = folder.open_for_exports(source.folder)
-  var incoming = Exports.new(source.folder, source.quiet)
+  var incoming = Exports.new(source.folder, source.quiet, folder.pictures())
   _ = take_next_export(folder, edit incoming)
 }
 
 // Runs until it's canceled.
 pub fn follow(folder: BoardFolder, source: Source) {
   _lock = folder.open_for_exports(source.folder)
-  var incoming = Exports.new(source.folder, source.quiet), last_problem = ""
+  var incoming = Exports.new(source.folder, source.quiet, folder.pictures()), last_problem = ""
   while not tasks.is_canceled() {
     _ = take_next_export(folder, edit incoming) catch e {
       if tasks.is_canceled() { return }
@@ -26,7 +26,7 @@ pub fn follow(folder: BoardFolder, source: Source) {
       // The folder may be away for a moment, or the disk full, so start over until it works.
       if "{e}" != last_problem { Log.line("panels: {e}; still trying") }
       last_problem = "{e}"
-      incoming = Exports.new(source.folder, source.quiet)
+      incoming = Exports.new(source.folder, source.quiet, folder.pictures())
       _ = tasks.sleep(retry_delay)
       continue
     }
@@ -38,6 +38,7 @@ pub fn follow(folder: BoardFolder, source: Source) {
 fn take_next_export(folder: BoardFolder, edit incoming: Exports) -> Board {
   files = incoming.next()
   updated = folder.change((edit board) => board = board.after_export(files))
+  folder.pictures().sweep(updated)
   Console.print(report.summary(updated))
   updated
 }

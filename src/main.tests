@@ -1,7 +1,7 @@
 import server/scenarios {
   CommandResult, check_all_or_nothing, check_concurrent, read_file, run_command, write_file,
 }
-import ./studio { export, shown }
+import ./studio { export, picture, shown }
 
 fn with_board(letters: Str, scene: fn()) {
   scenarios.run(main, autostart: false, () => {
@@ -134,5 +134,23 @@ test "the artist settles, accepts and dismisses questions" with scenarios {
     expect shown().contains("1.png  frames 1-24\n    1. from 1\n")
     expect shown().contains("5.png  frames 97-120\n    1. from 4\n")
     expect shown().ends_with("On the shelf:\n@6 was 6.png  24 frames\n    1. from 6")
+  })
+}
+
+test "a drawing is kept while its panel is on the board or the shelf" with scenarios {
+  with_board("ABC", () => {
+    studio.run("note 2.png pan")
+    write_file("storyboard/pictures/mine.png", "M")
+    export("A")
+    studio.run("scan out")
+    expect read_file(picture("A")) == "A" and read_file(picture("B")) == "B"
+    expect read_file(picture("C")) is none
+    expect read_file("storyboard/pictures/mine.png") == "M"
+  })
+}
+
+test "the board's own pictures can't be the exports" with scenarios {
+  with_board("A", () => {
+    expect run_command("scan storyboard/pictures").stderr.contains("own pictures")
   })
 }

@@ -3,15 +3,22 @@ import error
 import io
 import json
 import ./board { Board }
+import ./pictures { Pictures }
 
 pub data BoardFolder { top: Path }
 
 fn BoardFolder.board_file(self) -> Path { "{@top}/board.json" }
 
+pub fn BoardFolder.pictures(self) -> Pictures { Pictures { folder: "{@top}/pictures" } }
+
 // Starts an empty board, unless there's one already. The lock that it returns keeps out any other
 // command that takes in exports.
 pub fn BoardFolder.open_for_exports(self, exports: Path) -> io.Lock {
   _ = io.list_names(exports)  // A mistyped folder shouldn't leave a new board behind.
+  if io.is_within(exports, @pictures().folder) {
+    fail error.other("the exports can't be in the board's own pictures folder")
+  }
+
   io.make_folders(@top)
   lock = io.lock("{@top}/follower.lock", 0s) catch io.Error { reason: :busy, .. } {
     fail error.other("{@top.display()} is already being followed")

@@ -1,5 +1,6 @@
 // Helpers for tests that run the whole program on a simulated machine.
 import server/scenarios { read_file, remove_file, run_command, write_file }
+import ./fingerprint
 
 // Writes out/1.png and so on, each holding one letter, and removes the files after the last.
 pub fn export(letters: Str) {
@@ -18,3 +19,5 @@ pub fn run(arguments: Str) {
 }
 
 pub fn shown() -> Text { run_command("show").stdout.trim_end() }
+
+pub fn picture(letter: Str) -> Text { "storyboard/pictures/{fingerprint.of(letter)}.png" }

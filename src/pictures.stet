@@ -1,0 +1,34 @@
+// The board's own copies of the drawings. They're named by content, so an export can't change one
+// under the page or a thumbnail command, and a shelved panel still has its picture.
+import io
+import ./board { Board }
+import ./fingerprint { Fingerprint }
+import ./names
+
+pub data Pictures { folder: Path }
+
+pub fn copy_name(drawing: Fingerprint, exported_name: Str) -> Text {
+  "{drawing}.{names.extension(exported_name)}"
+}
+
+pub fn Pictures.path(self, name: Str) -> Path { "{@folder}/{name}" }
+
+pub fn Pictures.keep(self, name: Str, contents: [u8]) {
+  if io.exists(@path(name)) { return }
+  if not io.exists(@folder) { io.make_folders(@folder) }
+  io.save(@path(name), contents)
+}
+
+pub fn Pictures.names(self) -> Set<Text> {
+  Set.of(io.list_names(@folder) catch io.Error { reason: :missing, .. } { List<Text>() })
+}
+
+// Removes the pictures of drawings that have left the board. Files with other names aren't ours.
+pub fn Pictures.sweep(self, current: Board) {
+  var in_use = Set.of(current.panels.map(panel => panel.drawing))
+  in_use.extend(current.shelf.map(panel => panel.drawing))
+  for name in @names() {
+    drawing = Fingerprint.of(name.cut('.').0) else continue
+    if not in_use.has(drawing) { io.remove(@path(name), durable: false) }
+  }
+}
