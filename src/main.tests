@@ -154,3 +154,10 @@ test "the board's own pictures can't be the exports" with scenarios {
     expect run_command("scan storyboard/pictures").stderr.contains("own pictures")
   })
 }
+
+test "an edit rewrites the page, even with no follower running" with scenarios {
+  with_board("AB", () => {
+    studio.run("frames 1.png 6")
+    expect read_file("storyboard/preview.html")?.contains("24 frames (7–30)") == true
+  })
+}

@@ -4,6 +4,7 @@ import io
 import json
 import ./board { Board }
 import ./pictures { Pictures }
+import ./preview
 
 pub data BoardFolder { top: Path }
 
@@ -41,7 +42,7 @@ pub fn BoardFolder.load(self) -> Board {
   saved
 }
 
-// Applies a change to the latest saved board, while other commands wait.
+// Applies a change to the latest saved board and rewrites the page, while other commands wait.
 pub fn BoardFolder.change<E>(self, apply: fn(edit Board) fails E) -> Board {
   claim before BoardFolder.load(_) { io.lock returned _ }
   claim before BoardFolder.save(_, _) { BoardFolder.load returned _ }
@@ -50,7 +51,15 @@ pub fn BoardFolder.change<E>(self, apply: fn(edit Board) fails E) -> Board {
   var current = @load()
   apply(edit current)
   @save(current)
+  @save_page(current) catch e {
+    fail error.other("the board was saved, but not its page: {e}")
+  }
+
   current
+}
+
+fn BoardFolder.save_page(self, current: Board) {
+  io.save("{@top}/preview.html", preview.render(current).text())
 }
 
 fn BoardFolder.take_turn(self) -> io.Lock { io.lock("{@top}/") }

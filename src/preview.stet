@@ -1,0 +1,84 @@
+// Builds the preview page.
+import markup
+import ./board { Board }
+import ./panel { Panel }
+import ./pictures
+import ./questions { Question }
+import ./report
+import ./timeline { Shot }
+
+const style: Html = embed "preview_style.html"
+
+type Page { board: read Board }
+
+pub fn render(board: Board) -> Html {
+  page = Page { board }
+  """
+    <!doctype html>
+    <html lang="en">
+    <head>
+    <meta charset="utf-8">
+    <meta name="viewport" content="width=device-width, initial-scale=1">
+    <title>Storyboard</title>
+    {style}
+    </head>
+    <body>
+    <h1>Storyboard</h1>
+    <p>{report.summary(board)}</p>
+    {page.questions()}
+    {page.shots()}
+    {page.shelf()}
+    </body>
+    </html>
+    """
+}
+
+fn Page.shots(self) -> Html {
+  shots = @board.shots()
+  cards = List.filled_by(shots.size, at => @shot(@board.panels[at], shots[at]))
+  "<h2>Shots</h2><div id='shots' class='cards'>\n{cards}</div>"
+}
+
+fn Page.shot(self, panel: Panel, shot: Shot) -> Html {
+  start = shot.start_time(@board.rate)
+  @card(panel, "<b>{start}</b> {report.frame_count(panel.length())} ({shot.first}–{shot.last})")
+}
+
+fn Page.questions(self) -> Html {
+  if @board.questions.is_empty() { return "" }
+  """
+    <h2>To settle</h2>
+    <p>Run the command under the right drawing. <code>panels accept</code> settles all the questions that have one clear answer.</p>
+    {@board.questions.map(question => @question(question))}
+    """
+}
+
+fn Page.question(self, question: Question) -> Html {
+  id = question.panel
+  choices = question.candidates.map(candidate => {
+    @card(@board.known_panel(candidate), "<code>panels settle @{id} @{candidate}</code>")
+  })
+
+  asked = @card(@board.known_panel(id), "If none: <code>panels dismiss @{id}</code>")
+  "<h3>Is @{id} now one of these?</h3><div class='cards question'>\n{asked}{choices}</div>\n"
+}
+
+fn Page.shelf(self) -> Html {
+  if @board.shelf.is_empty() { return "" }
+  cards = @board.shelf.map(panel => @card(panel, "{report.frame_count(panel.length())}"))
+  """
+    <h2>On the shelf</h2>
+    <p>These panels vanished or couldn't be matched. <code>panels settle @ID FILE</code> moves one's notes and frame count to a file.</p>
+    <div class="cards shelf">{cards}</div>
+    """
+}
+
+fn Page.card(self, panel: Panel, detail: Html) -> Html {
+  picture = pictures.copy_name(panel.drawing, panel.name)
+  """
+    <figure><img src="./pictures/{picture}" alt="{panel.name}" loading="lazy">
+    <figcaption><p class="name">{panel.label()}</p><p>{detail}</p><ol>{panel.notes.map(note_item)}</ol></figcaption></figure>
+    """
+}
+
+fn note_item(note: Text) -> Html { "<li>{note}</li>" }
