@@ -8,6 +8,7 @@ import ./report
 import ./timeline { Shot }
 
 const style: Html = embed "preview_style.html"
+const player: Html = embed "preview_player.html"
 
 type Page { board: read Board }
 
@@ -28,6 +29,7 @@ pub fn render(board: Board) -> Html {
     {page.questions()}
     {page.shots()}
     {page.shelf()}
+    {player}
     </body>
     </html>
     """
@@ -36,12 +38,17 @@ pub fn render(board: Board) -> Html {
 fn Page.shots(self) -> Html {
   shots = @board.shots()
   cards = List.filled_by(shots.size, at => @shot(@board.panels[at], shots[at]))
-  "<h2>Shots</h2><div id='shots' class='cards'>\n{cards}</div>"
+  """
+    <h2>Shots</h2>
+    <p><button id="play">Play</button> or click a drawing to play from there.</p>
+    <div id="shots" class="cards" data-rate="{Int(@board.rate)}">{cards}</div>
+    """
 }
 
 fn Page.shot(self, panel: Panel, shot: Shot) -> Html {
   start = shot.start_time(@board.rate)
-  @card(panel, "<b>{start}</b> {report.frame_count(panel.length())} ({shot.first}–{shot.last})")
+  timing: Html = "<b>{start}</b> {report.frame_count(panel.length())} ({shot.first}–{shot.last})"
+  "<div data-first='{shot.first}' data-last='{shot.last}'>{@card(panel, timing)}</div>\n"
 }
 
 fn Page.questions(self) -> Html {

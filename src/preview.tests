@@ -18,3 +18,8 @@ test "names and notes can't add markup" {
   board.panels[0].notes = ["<marquee>"]
   expect not render(board).text().contains("<marquee>")
 }
+
+test "the player is given the frame rate and each shot's frames" {
+  page = render(Board { ..after_exports("AB"), rate: 30 }).into_text()
+  expect page.contains(`data-rate="30"`) and page.contains("data-first='2' data-last='3'")
+}

@@ -12,4 +12,8 @@
   .name { color: #a9aeb8; }
   .question figure:first-child { outline: 2px solid #ffd27f; }
   .shelf img { opacity: .6; }
+  #shots figure { height: 100%; }
+  #shots img { cursor: pointer; }
+  dialog { width: min(90vw, 120vh); margin-top: 5vh; padding: 0; border: 0; background: none; color: inherit; }
+  dialog::backdrop { background: #000e; }
 </style>
