@@ -1,32 +1,44 @@
-// Keeps a board current with a folder of exports.
+// Keeps a board current with a folder of exports. One task takes in the exports, and hands each to
+// another that makes the thumbnails, so a slow command never holds up the timings.
+import queue
 import tasks
-import ./board { Board }
 import ./exports { Exports }
 import ./report
 import ./storage { BoardFolder }
+import ./thumbnails { Export }
 
 const retry_delay = 2s
 
-pub data Source { folder: Path, quiet: Duration }
+pub type Mode = once | until_canceled
 
-pub fn scan(folder: BoardFolder, source: Source) {
-  _lock = folder.open_for_exports(source.folder)
-  var incoming = Exports.new(source.folder, source.quiet, folder.pictures())
-  _ = take_next_export(folder, edit incoming)
+pub data Options { exports: Path, quiet: Duration, thumbnails: thumbnails.Options? }
+
+pub fn run(folder: BoardFolder, options: Options, mode: Mode) {
+  _lock = folder.open_for_exports(options.exports)
+  command = options.thumbnails else return take_exports(folder, options, mode, _ => {})
+  queue.Queue<Export>.new(1).with_handle(taken => {
+    _ = tasks.all(
+      () => {
+        take_exports(folder, options, mode, files => _ = queue.put(taken, files))
+        queue.close(taken)
+      },
+      () => thumbnails.run(folder, command, taken),
+    )
+  })
 }
 
-// Runs until it's canceled.
-pub fn follow(folder: BoardFolder, source: Source) {
-  _lock = folder.open_for_exports(source.folder)
-  var incoming = Exports.new(source.folder, source.quiet, folder.pictures()), last_problem = ""
+fn take_exports(folder: BoardFolder, options: Options, mode: Mode, announce: fn(Export)) {
+  var incoming = Exports.new(options.exports, options.quiet, folder.pictures()), last_problem = ""
+  if mode is :once { return take_next_export(folder, edit incoming, announce) }
+
   while not tasks.is_canceled() {
-    _ = take_next_export(folder, edit incoming) catch e {
+    take_next_export(folder, edit incoming, announce) catch e {
       if tasks.is_canceled() { return }
 
       // The folder may be away for a moment, or the disk full, so start over until it works.
       if "{e}" != last_problem { Log.line("panels: {e}; still trying") }
       last_problem = "{e}"
-      incoming = Exports.new(source.folder, source.quiet, folder.pictures())
+      incoming = Exports.new(options.exports, options.quiet, folder.pictures())
       _ = tasks.sleep(retry_delay)
       continue
     }
@@ -35,10 +47,12 @@ pub fn follow(folder: BoardFolder, source: Source) {
   }
 }
 
-fn take_next_export(folder: BoardFolder, edit incoming: Exports) -> Board {
+fn take_next_export(folder: BoardFolder, edit incoming: Exports, announce: fn(Export)) {
   files = incoming.next()
   updated = folder.change((edit board) => board = board.after_export(files))
+
+  // Obsolete runs have to be known before their files are swept away.
+  announce(files)
   folder.pictures().sweep(updated)
   Console.print(report.summary(updated))
-  updated
 }

@@ -4,10 +4,11 @@ import io
 import sockets
 import tasks
 import ./edits
-import ./follower { Source }
+import ./follower
 import ./panel { Panel }
 import ./report
 import ./storage { BoardFolder }
+import ./thumbnails
 import ./timeline { FrameRate, Frames }
 
 // Keeps a timed storyboard current while its panels are renamed, inserted and redrawn.
@@ -29,20 +30,36 @@ type Command =
   | dismiss(panel: Text)                  // close a question, and move nothing
 
 data Following {
-  quiet: Quiet = 2s,  // how long a pause ends an export
+  quiet: Wait = 2s,         // how long a pause ends an export
+  thumbnail: cli.Setting?,  // makes a thumbnail, as PROGRAM DRAWING OUTPUT.png
+  jobs: Jobs = 4,           // how many thumbnails to make at once
+  timeout: Wait = 1m,       // the time limit for each thumbnail
 }
 
-type Quiet = Duration where it > 0s
+type Wait = Duration where it > 0s
+type Jobs = Size where it >= 1
 
 Options is cli.Cli { board as "--board FOLDER", command as "COMMAND" }
-Following is cli.Cli { quiet as "--quiet DURATION" }
+
+Following is cli.Cli {
+  quiet as "--quiet DURATION", thumbnail as "--thumbnail PROGRAM", timeout as "--timeout DURATION"
+}
+
+fn Following.for_follower(self, exports: cli.File) -> follower.Options {
+  command = @thumbnail.map(program => thumbnails.Options {
+    program,
+    max_running: @jobs,
+    time_limit: @timeout,
+  })
+
+  follower.Options { exports: exports.path(), quiet: @quiet, thumbnails: command }
+}
 
 fn run(folder: BoardFolder, command: Command) {
   match command {
     :follow(exports, options) =>
-      follower.follow(folder, Source { folder: exports.path(), quiet: options.quiet })
-    :scan(exports, options) =>
-      follower.scan(folder, Source { folder: exports.path(), quiet: options.quiet })
+      follower.run(folder, options.for_follower(exports), :until_canceled)
+    :scan(exports, options) => follower.run(folder, options.for_follower(exports), :once)
     :show => Console.print(report.listing(folder.load()))
     :frames(name, count) => change_panel(folder, name, (edit panel) => panel.frames = count)
     :note(name, text) =>

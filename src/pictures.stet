@@ -11,6 +11,11 @@ pub fn copy_name(drawing: Fingerprint, exported_name: Str) -> Text {
   "{drawing}.{names.extension(exported_name)}"
 }
 
+pub fn thumbnail_name(drawing: Fingerprint) -> Text { "{drawing}.thumbnail.png" }
+
+// A thumbnail has this name until its command has succeeded.
+pub fn draft_name(drawing: Fingerprint) -> Text { "{drawing}.draft.png" }
+
 pub fn Pictures.path(self, name: Str) -> Path { "{@folder}/{name}" }
 
 pub fn Pictures.keep(self, name: Str, contents: [u8]) {

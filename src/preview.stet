@@ -10,10 +10,11 @@ import ./timeline { Shot }
 const style: Html = embed "preview_style.html"
 const player: Html = embed "preview_player.html"
 
-type Page { board: read Board }
+type Page { board: read Board, picture_names: read Set<Text> }
 
-pub fn render(board: Board) -> Html {
-  page = Page { board }
+// A drawing stands in for its thumbnail if that isn't among `picture_names`.
+pub fn render(board: Board, picture_names: Set<Text>) -> Html {
+  page = Page { board, picture_names }
   """
     <!doctype html>
     <html lang="en">
@@ -81,7 +82,13 @@ fn Page.shelf(self) -> Html {
 }
 
 fn Page.card(self, panel: Panel, detail: Html) -> Html {
-  picture = pictures.copy_name(panel.drawing, panel.name)
+  thumbnail = pictures.thumbnail_name(panel.drawing)
+  picture = if @picture_names.has(thumbnail) {
+    thumbnail
+  } else {
+    pictures.copy_name(panel.drawing, panel.name)
+  }
+
   """
     <figure><img src="./pictures/{picture}" alt="{panel.name}" loading="lazy">
     <figcaption><p class="name">{panel.label()}</p><p>{detail}</p><ol>{panel.notes.map(note_item)}</ol></figcaption></figure>

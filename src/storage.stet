@@ -58,8 +58,13 @@ pub fn BoardFolder.change<E>(self, apply: fn(edit Board) fails E) -> Board {
   current
 }
 
+pub fn BoardFolder.refresh_page(self) {
+  _lock = @take_turn()
+  @save_page(@load())
+}
+
 fn BoardFolder.save_page(self, current: Board) {
-  io.save("{@top}/preview.html", preview.render(current).text())
+  io.save("{@top}/preview.html", preview.render(current, @pictures().names()).text())
 }
 
 fn BoardFolder.take_turn(self) -> io.Lock { io.lock("{@top}/") }

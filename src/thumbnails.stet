@@ -1,0 +1,151 @@
+// Runs the artist's thumbnail command on each drawing that has no thumbnail.
+import children { Children }
+import cli
+import error
+import exec { any_argument }
+import io
+import queue
+import tasks
+import ./fingerprint { Fingerprint }
+import ./panel { ExportedFile }
+import ./pictures { copy_name, draft_name, thumbnail_name }
+import ./schedule { Schedule }
+import ./storage { BoardFolder }
+
+pub data Options { program: cli.Setting, max_running: Size, time_limit: Duration }
+
+pub type Export = List<ExportedFile>
+
+// How long an abandoned command has to clean up before it's killed.
+const grace = 1s
+
+// Thumbnails that finish within this time share one rewrite of the page.
+const page_interval = 1s
+
+type Runner {
+  folder: BoardFolder,
+  options: Options,
+  schedule: Schedule,
+  commands: Children<Fingerprint>,
+  names: Map<Fingerprint, Text> = Map(),  // the running drawings' names, for messages
+  page_due: MonotonicTime? = none,
+  failures: Int = 0,
+}
+
+// Makes thumbnails for the latest export in the queue, until the queue is closed and they're done.
+pub fn run(
+  folder: BoardFolder,
+  options: Options,
+  exports: concurrent fn(take queue.Request<Export>) -> queue.Response<Export>,
+) {
+  var runner = Runner {
+    folder,
+    options,
+    schedule: Schedule.new(options.max_running),
+    commands: Children<Fingerprint>.new(max_queued_bytes: 0),
+  }
+
+  var is_open = true
+  while (is_open or not runner.commands.is_empty()) and not tasks.is_canceled() {
+    expects_more = is_open
+    (_, next) = tasks.limit_waits(
+      page_interval,
+      () => tasks.race(
+        () => runner.commands.wait(),
+        () => {
+          if not expects_more { _ = tasks.sleep(forever) }
+          queue.pop(exports)
+        },
+      ),
+    )
+
+    // Exports come first, so that a run that has just become obsolete isn't published.
+    if next is :done { is_open = false }
+    if next is :ok(files) { runner.aim_at(files) }
+    for files in queue.drain(exports) { runner.aim_at(files) }
+    while runner.commands.next() is some(event) {
+      if event is :exited(drawing, outcome) { runner.end(drawing, outcome.status) }
+    }
+
+    runner.start_commands()
+    runner.refresh_page_if_due()
+  }
+
+  runner.commands.stop_all()
+  if runner.failures > 0 {
+    fail error.other("some thumbnails are missing from the page")
+  }
+}
+
+fn Runner.aim_at(edit self, files: Export) {
+  made = @folder.pictures().names()
+  missing = files.filter(file => not made.has(thumbnail_name(file.drawing)))
+  for obsolete in @schedule.want(missing) { @commands.stop(obsolete) }
+}
+
+fn Runner.start_commands(edit self) {
+  while not tasks.is_canceled() and @schedule.start_next() is some(file) {
+    @start(file) catch e {
+      _ = @schedule.end(file.drawing)
+      @report_failure(file.name, "{e}")
+    }
+  }
+}
+
+fn Runner.start(edit self, file: ExportedFile) {
+  input = @folder.pictures().path(copy_name(file.drawing, file.name))
+  draft = @folder.pictures().path(draft_name(file.drawing))
+  io.remove(draft, durable: false)  // An earlier run may have left half of one.
+
+  started = exec.start(
+    "{@options.program.setting()} {any_argument(input)} {any_argument(draft)}",
+    exec.Start { error: :inherit, group: :tree(0s) },
+  )
+  if not @commands.add(file.drawing, started, @options.time_limit, exec.StopOptions { grace }) {
+    panic("the schedule never starts a drawing that's running")
+  }
+
+  @names[file.drawing] = file.name
+}
+
+fn Runner.end(edit self, drawing: Fingerprint, status: exec.ExitStatus) {
+  // Only a run that succeeded, and wasn't abandoned, gives a drawing its thumbnail.
+  claim before Runner.publish(_, published) {
+    published == drawing and status == :exited(0) and last Schedule.end returned :finished
+  }
+
+  name = @names.swap_remove(drawing) else panic("every run was given a name")
+  if @schedule.end(drawing) is :abandoned { return }
+  match status {
+    :exited(0) => @publish(drawing) catch e { @report_failure(name, "{e}") }
+    :exited(code) => @report_failure(name, "the command exited with {code}")
+    :killed(signal) => @report_failure(name, "the command was killed by signal {signal}")
+    :timed_out => @report_failure(name, "the command took too long")
+    :needs_terminal | :too_large | :canceled => @report_failure(name, "the command was stopped")
+    :not_runnable => @report_failure(name, "the command can't be run")
+    :failed(reason) => @report_failure(name, "the command can't be run: {reason}")
+  }
+}
+
+fn Runner.publish(edit self, drawing: Fingerprint) {
+  draft = @folder.pictures().path(draft_name(drawing))
+  io.sync(draft)
+  io.rename(draft, @folder.pictures().path(thumbnail_name(drawing)))
+  @page_due = @page_due else (Clock.monotonic() + page_interval)
+}
+
+fn Runner.report_failure(edit self, name: Str, reason: LogLine) {
+  if tasks.is_canceled() { return }
+  Log.line("panels: no thumbnail for {name}: {reason}")
+  @failures += 1
+}
+
+fn Runner.refresh_page_if_due(edit self) {
+  due = @page_due else return
+  if tasks.is_canceled() or (Clock.monotonic() < due and not @commands.is_empty()) { return }
+  @page_due = none
+  @folder.refresh_page() catch e {
+    Log.line("panels: the page doesn't have the latest thumbnails: {e}")
+    @failures += 1
+  }
+}

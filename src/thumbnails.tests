@@ -1,0 +1,96 @@
+import server/scenarios { read_file, run_command, start_command, wait }
+import ./main as program
+import ./studio { export }
+
+// Stands in for a thumbnail command. It writes half of its output, and takes 10 s over the rest. It
+// fails on the drawing F, hangs on H, and writes nothing for E.
+fn shrink(_name: Str) -> u8 {
+  [input, output] = Env.args() else return 2
+  {
+    drawing = io.read_text("{input}")
+    io.append_lines("runs", "{drawing}\n")
+    if drawing == "E" { return 0 }
+    io.save("{output}", "small")
+    _ = tasks.sleep(if drawing == "H" { 1h } else { 10s })
+    if drawing == "F" { return 3 }
+    io.save("{output}", "small {drawing}")
+  } catch _ {
+    return 1
+  }
+
+  0
+}
+
+fn with_exports(letters: Str, scene: fn()) {
+  scenarios.run(program.main, autostart: false, other_programs: shrink, () => {
+    export(letters)
+    scene()
+  })
+}
+
+fn runs() -> Text { (read_file("runs") else "").lines().sorted().join("") }
+
+// Returns what's in each picture on the page.
+fn on_page() -> Text {
+  page = read_file("storyboard/preview.html") else panic("there's no page")
+  page.split_text(`<img src="./`)
+    .list()[1..]
+    .map(rest => read_file("storyboard/{rest.cut('"').0}") else "missing")
+    .join(", ")
+}
+
+test "only new and changed drawings are run" with scenarios {
+  with_exports("ABA", () => {
+    studio.run("scan out --thumbnail shrink")
+    export("NAbA")
+    studio.run("scan out --thumbnail shrink")
+    expect runs() == "ABNb"
+    expect on_page() == "small N, small A, small b, small A"
+  })
+}
+
+test "the page and edits don't wait for thumbnails, which are made a few at a time" with scenarios {
+  with_exports("ABC", () => {
+    _ = start_command("follow out --thumbnail shrink --jobs 2")
+    wait(5s)
+    expect runs() == "AB" and on_page() == "A, B, C"
+    studio.run("note 1.png 'whip pan'")
+    wait(10s)
+    expect on_page() == "small A, small B, C"
+    expect read_file("storyboard/preview.html")?.contains("whip pan") == true
+  })
+}
+
+test "a redraw abandons its run, and a renamed drawing's run goes on" with scenarios {
+  with_exports("HA", () => {
+    process = start_command("follow out --thumbnail shrink --jobs 2")
+    wait(3s)
+    export("Ah")
+    wait(15s)
+    expect runs() == "AHh" and on_page() == "small A, small h"
+    expect process.stderr() == ""
+  })
+}
+
+test "a run that fails, hangs or writes nothing is reported, and leaves the drawing"
+    with scenarios {
+  with_exports("FHEA", () => {
+    outcome = run_command("scan out --thumbnail shrink")
+    expect outcome.exit_code == 1 and outcome.stderr.count("no thumbnail for") == 3
+    expect outcome.stderr.contains("exited with 3") and outcome.stderr.contains("took too long")
+    expect on_page() == "F, H, E, small A"
+  })
+}
+
+test "a follower that's stopped halfway through a thumbnail makes it again" with scenarios {
+  with_exports("A", () => {
+    process = start_command("follow out --thumbnail shrink")
+    wait(5s)
+    process.signal(each(:term, :kill))
+    expect process.wait_for_exit(2s) is not none
+    wait(1m)
+    expect on_page() == "A"
+    studio.run("scan out --thumbnail shrink")
+    expect runs() == "AA" and on_page() == "small A"
+  })
+}
