@@ -1,0 +1,22 @@
+#!/bin/sh
+# Inserts a panel at the start of a board the size of a feature film's, which renumbers every file.
+set -eu
+
+export_from() {
+  number=1
+  for drawing in $(seq "$1" 3000); do
+    echo "$drawing" > "out/p$number.png"
+    number=$((number + 1))
+  done
+  "$PROGRAM" scan out --quiet 1ms
+}
+
+mkdir out
+export_from 1
+"$PROGRAM" frames p3000.png 48
+"$PROGRAM" note p3000.png 'The end'
+export_from 0
+
+"$PROGRAM" show > shown
+printf '%s\n' '00:50:00:00  @3000 p3001.png  frames 72001-72048' '    1. The end' > expected
+tail -n 2 shown | diff expected -
