@@ -69,7 +69,7 @@ fn Exports.is_being_written(self, version: FileVersion) -> Bool {
 
 fn Exports.list(self) -> List<FileVersion> {
   var versions = List<FileVersion>()
-  for name in names.in_story_order(io.list_names(@folder).filter(names.is_panel)) {
+  for name in io.list_names(@folder).filter(names.is_panel) {
     file = file_details.metadata("{@folder}/{name}", follow: true) else continue
     if file.kind is not :file { continue }
     versions.push(FileVersion {
@@ -85,17 +85,19 @@ fn Exports.list(self) -> List<FileVersion> {
 }
 
 fn Exports.read(edit self, versions: [FileVersion]) -> List<ExportedFile> {
+  by_name = Map.of(versions, version => (copy version.name, copy version))
   var files = List<ExportedFile>()
-  for version in versions {
+  for name in names.in_story_order(by_name.keys()) {
+    version = by_name[name]
     if not @drawings.has(version) {
       if not tasks.yield_now() { fail io.error(@folder, :canceled) }
-      contents = io.read("{@folder}/{version.name}")
+      contents = io.read("{@folder}/{name}")
       drawing = fingerprint.of(contents)
-      @copies.keep(pictures.copy_name(drawing, version.name), contents)
+      @copies.keep(pictures.copy_name(drawing, name), contents)
       @drawings[version] = drawing
     }
 
-    files.push(ExportedFile { name: version.name, drawing: @drawings[version] })
+    files.push(ExportedFile { name, drawing: @drawings[version] })
   }
 
   files
