@@ -13,3 +13,20 @@
 5. When it isn't clear where my notes belong, I'm asked.
 6. An export that's still being written doesn't change the board.
 7. A panel never shows another drawing's thumbnail, or half of one.
+
+## Other rules
+- A panel is a file directly in the exports folder, with a picture's extension (src/names.stet lists them) and no dot at the start of its name.
+- Names are ordered with numbers by value, ignoring ASCII case: p9, p10, p10a, p11.
+- Two files are the same drawing if their bytes are the same, apart from a PNG's or a JPEG's text, time and Exif data. Pixels aren't compared.
+- An export has ended when no panel file has changed for `--quiet` (2 s), and none that changed is still open for writing, where the system can tell.
+- A panel lasts 24 frames until that's set, and a board runs at 24 a second. Frames count from 1 and timecodes from zero. The rate is a whole number.
+- Duplicates are matched if their neighbors tell them apart, or if just one is left over on each side. Duplicating a panel right beside itself raises a question.
+- A shelved panel returns by itself when its drawing does, if there's one copy and no other panel claims it.
+- A panel with no notes and no frame count is never shelved or asked about. Ids aren't reused.
+- A question suggests up to six panels, and any panel can be the answer.
+- When a panel is settled onto another, the second keeps its own notes, and its frame count if one was set.
+- A panel doesn't get the same note twice.
+- A failed thumbnail is reported, and tried again at the next export or run. It makes `scan` exit with 1, after the board has been updated.
+- A missing exports folder or a damaged board stops a command from starting. A follower that's already running reports it and keeps trying. A damaged board is never overwritten.
+- Only one `follow` or `scan` runs on a board at a time.
+- The board's pictures/ folder has a copy of each drawing in the story or on the shelf. Other drawings' copies and thumbnails are removed.
