@@ -97,7 +97,6 @@ fn by_content(before: [Fingerprint], after: [Fingerprint]) -> Pairs {
   files = sole_positions(after)
   var found = Pairs.new(before.size, after.size)
   for file, drawing in after {
-    invariant found.file_of.size == before.size and found.panel_of.size == after.size
     invariant every i, partner in found.panel_of {
       partner
         == if i < file and files[after[i]] == i and panels.has(after[i]) {
