@@ -7,6 +7,7 @@ import ./edits
 import ./follower
 import ./panel { Panel }
 import ./report
+import ./schedule { JobLimit }
 import ./storage { BoardFolder }
 import ./thumbnails
 import ./timeline { FrameRate, Frames }
@@ -32,12 +33,11 @@ type Command =
 data Following {
   quiet: Wait = 2s,         // how long a pause ends an export
   thumbnail: cli.Setting?,  // makes a thumbnail, as PROGRAM DRAWING OUTPUT.png
-  jobs: Jobs = 4,           // how many thumbnails to make at once
+  jobs: JobLimit = 4,       // how many thumbnails to make at once
   timeout: Wait = 1m,       // the time limit for each thumbnail
 }
 
 type Wait = Duration where it > 0s
-type Jobs = Size where it >= 1
 
 Options is cli.Cli { board as "--board FOLDER", command as "COMMAND" }
 

@@ -2,8 +2,10 @@
 import ./fingerprint { Fingerprint }
 import ./panel { ExportedFile }
 
+pub type JobLimit = Int where it >= 1
+
 pub type Schedule {
-  max_running: Size,
+  max_running: JobLimit,
   // The drawings that still need a thumbnail, in story order. That includes those being worked on.
   wanted: List<ExportedFile> = [],
   running: Set<Fingerprint> = Set(),
@@ -12,7 +14,7 @@ pub type Schedule {
 }
   claim @running.size <= @max_running
 
-pub fn Schedule.new(max_running: Size) -> Schedule { Schedule { max_running } }
+pub fn Schedule.new(max_running: JobLimit) -> Schedule { Schedule { max_running } }
 
 // Replaces what's wanted, and returns the runs that are now obsolete.
 pub fn Schedule.want(edit self, take files: List<ExportedFile>) -> List<Fingerprint> {

@@ -9,10 +9,10 @@ import tasks
 import ./fingerprint { Fingerprint }
 import ./panel { ExportedFile }
 import ./pictures { copy_name, draft_name, thumbnail_name }
-import ./schedule { Schedule }
+import ./schedule { JobLimit, Schedule }
 import ./storage { BoardFolder }
 
-pub data Options { program: cli.Setting, max_running: Size, time_limit: Duration }
+pub data Options { program: cli.Setting, max_running: JobLimit, time_limit: Duration }
 
 pub type Export = List<ExportedFile>
 
