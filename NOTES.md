@@ -1,9 +1,7 @@
 # Notes
 
 ## Open questions
-- Is a new drawing in exactly one old panel's place a redraw? It could also be a cut and an insert, and the files can't tell. It's taken as a redraw. If the old drawing ever comes back, the artist is asked.
-- Should several neighbors that are redrawn at once be matched in order? For now that counts as uncertain, so their notes and frame counts wait until the artist accepts the suggestions.
-- Can a shot have several panels? The spec doesn't say how they'd be grouped, so each panel is one shot.
+None.
 
 ## Rules that always hold
 1. A drawing that I only renamed or moved, and that has no duplicate, keeps its notes and its frame count.
@@ -20,6 +18,9 @@
 - Two files are the same drawing if their bytes are the same, apart from a PNG's or a JPEG's text, time and Exif data. Pixels aren't compared.
 - An export has ended when no panel file has changed for `--quiet` (2 s), and none that changed is still open for writing, where the system can tell.
 - A panel lasts 24 frames until that's set, and a board runs at 24 a second. Frames count from 1 and timecodes from zero. The rate is a whole number.
+- Each panel is one shot.
+- A new drawing in exactly one panel's place is a redraw. If the old drawing ever comes back, the artist is asked.
+- Neighbors that are redrawn at once count as uncertain, so their notes and frame counts wait for `accept`.
 - Duplicates are matched if their neighbors tell them apart, or if just one is left over on each side. Duplicating a panel right beside itself raises a question.
 - A shelved panel returns by itself when its drawing does, if there's one copy and no other panel claims it.
 - A panel with no notes and no frame count is never shelved or asked about. Ids aren't reused.
