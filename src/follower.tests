@@ -50,6 +50,33 @@ test "other files don't hold up an export" with scenarios {
   })
 }
 
+test "a redraw and duplicates keep their timings and ids when the folder is emptied first"
+    with scenarios {
+  scenarios.run(program.main, autostart: false, () => {
+    export("ABCXX")
+    _ = start_command("follow out")
+    wait(3s)
+    for command in ["frames 2.png 36", "note 2.png 'She turns'", "frames 4.png 6"] {
+      studio.run(command)
+    }
+
+    export("")
+    wait(5s)
+    export("NAbCXX")
+    wait(3s)
+    expect shown() == """
+      6 panels, 138 frames, 00:00:05:18 at 24 fps
+      00:00:00:00  @6 1.png  frames 1-24
+      00:00:01:00  @1 2.png  frames 25-48
+      00:00:02:00  @2 3.png  frames 49-84
+          1. She turns
+      00:00:03:12  @3 4.png  frames 85-108
+      00:00:04:12  @4 5.png  frames 109-114
+      00:00:04:18  @5 6.png  frames 115-138
+      """
+  })
+}
+
 test "an export that starts by emptying the folder loses nothing" with scenarios {
   with_follower(process => {
     export("")

@@ -36,6 +36,43 @@ test "a mistyped folder is reported, and changes nothing" with scenarios {
   })
 }
 
+test "a scan refuses a folder with no panels, and the next export finds the board as it was"
+    with scenarios {
+  with_board("ABCXX", () => {
+    for command in ["frames 2.png 36", "frames 4.png 6"] { studio.run(command) }
+    export("")
+    write_file("out/export.log", "done")
+    write_file("out/.hidden.png", "A")
+    expect run_command("scan out --quiet 1ms")
+      == CommandResult { exit_code: 1, stderr: "panels: no panels in out\n" }
+
+    studio.run("note 2.png 'She turns'")
+    expect shown() == """
+      5 panels, 114 frames, 00:00:04:18 at 24 fps
+      00:00:00:00  @1 1.png  frames 1-24
+      00:00:01:00  @2 2.png  frames 25-60
+          1. She turns
+      00:00:02:12  @3 3.png  frames 61-84
+      00:00:03:12  @4 4.png  frames 85-90
+      00:00:03:18  @5 5.png  frames 91-114
+      """
+
+    export("NAbCXX")
+    expect run_command("scan out --quiet 1ms")
+      == CommandResult { stdout: "6 panels, 138 frames, 00:00:05:18 at 24 fps\n" }
+    expect shown() == """
+      6 panels, 138 frames, 00:00:05:18 at 24 fps
+      00:00:00:00  @6 1.png  frames 1-24
+      00:00:01:00  @1 2.png  frames 25-48
+      00:00:02:00  @2 3.png  frames 49-84
+          1. She turns
+      00:00:03:12  @3 4.png  frames 85-108
+      00:00:04:12  @4 5.png  frames 109-114
+      00:00:04:18  @5 6.png  frames 115-138
+      """
+  })
+}
+
 test "a damaged board isn't overwritten" with scenarios {
   damaged = each("my notes", `{"questions": [{"panel": 7, "candidates": [8]}]}`)
   with_board("AB", () => {
