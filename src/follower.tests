@@ -2,7 +2,7 @@ import server/scenarios {
   HostProcess, remove_file, run_command, set_disk_fault, start_command, wait, write_file,
 }
 import ./main as program
-import ./studio { export, shown }
+import ./studio { export, saved, shown }
 
 // Follows the panels ABC, of which B has a note.
 fn with_follower(scene: fn(HostProcess)) {
@@ -103,5 +103,55 @@ test "a board has one follower at a time" with scenarios {
   with_follower(_ => {
     outcome = run_command(each("follow out", "scan out"))
     expect outcome.exit_code == 1 and outcome.stderr.contains("already")
+  })
+}
+
+type Letter = a | b | c | d | e
+type Story = List<Letter> where 1 <= it.size <= 5
+type Place = Int where 1 <= it <= 5
+type Edit = note(Place) | frames(Place) | dismiss(Place) | accept
+type Pause = Int where 0 <= it <= 24  // in quarters of a second, on both sides of --quiet
+type Round { pause: Pause, change: Edit, restarts: Bool, story: Story }
+type Rounds = List<Round> where 1 <= it.size <= 3
+
+fn Edit.command(self) -> Text {
+  match self {
+    :note(place) => "note {place}.png pan{place}"
+    :frames(place) => "frames {place}.png {place}"
+    :dismiss(place) => "dismiss @{place}"
+    :accept => "accept"
+  }
+}
+
+fn export_twice(story: Story) {
+  for folder in ["out", "overwritten"] { export(story.map(letter => letter.name).join(""), folder) }
+  wait(3s)
+}
+
+// Two boards get the same exports and edits, but only one's folder is emptied before each export.
+test "emptying the folder never changes what an export does" (first: Story, rounds: Rounds)
+    with scenarios {
+  scenarios.run(program.main, autostart: false, () => {
+    export_twice(first)
+    var process = start_command("follow out")
+    _ = start_command("--board twin follow overwritten")
+    wait(3s)
+    for round in rounds {
+      export("")
+      if round.restarts {
+        process.signal(:term)
+        expect process.wait_for_exit(1s) is not none
+        process = start_command("follow out")
+      }
+
+      wait(250ms * round.pause)
+      command = round.change.command()
+      expect run_command(command) == run_command("--board twin {command}")
+      expect saved() == saved("twin")
+
+      export_twice(round.story)
+      expect saved() == saved("twin")
+      expect shown().starts_with("{round.story.size} panel")
+    }
   })
 }

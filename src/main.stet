@@ -3,6 +3,7 @@ import cli
 import io
 import sockets
 import tasks
+import ./board { Board }
 import ./edits
 import ./follower
 import ./panel { Panel }
@@ -11,6 +12,9 @@ import ./schedule { JobLimit }
 import ./storage { BoardFolder }
 import ./thumbnails
 import ./timeline { FrameRate, Frames }
+
+// Redraws and duplicates are found by their neighbors, so no export may leave the story empty.
+claim before Board.after_export(_, files) { files.size > 0 }
 
 // Keeps a timed storyboard current while its panels are renamed, inserted and redrawn.
 data Options {

@@ -1,13 +1,14 @@
 // Helpers for tests that run the whole program on a simulated machine.
-import server/scenarios { read_file, remove_file, run_command, write_file }
+import io
+import server/scenarios { main_host, read_file, remove_file, run_command, write_file }
 import ./fingerprint
 
 // Writes out/1.png and so on, each holding one letter, and removes the files after the last.
-pub fn export(letters: Str) {
-  for at, letter in letters.bytes { write_file("out/{at + 1}.png", [letter]) }
+pub fn export(letters: Str, folder: Str = "out") {
+  for at, letter in letters.bytes { write_file("{folder}/{at + 1}.png", [letter]) }
   var extra = letters.size + 1
-  while read_file("out/{extra}.png") is not none {
-    remove_file("out/{extra}.png")
+  while read_file("{folder}/{extra}.png") is not none {
+    remove_file("{folder}/{extra}.png")
     extra += 1
   }
 }
@@ -21,3 +22,14 @@ pub fn run(arguments: Str) {
 pub fn shown() -> Text { run_command("show").stdout.trim_end() }
 
 pub fn picture(letter: Str) -> Text { "storyboard/pictures/{fingerprint.of(letter)}.png" }
+
+// Returns every file in a board's folder, with its contents.
+pub fn saved(board: Path = "storyboard") -> List<(Text, Text)> {
+  main_host().run_function(() => {
+    pictures = io.list_names("{board}/pictures").map(name => "pictures/{name}")
+    names: List<Text> = ["board.json", "preview.html"]
+    (names + pictures).map(name => {
+      (copy name, read_file("{board.display()}/{name}") else "missing")
+    })
+  })
+}
