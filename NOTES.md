@@ -11,12 +11,15 @@ None.
 5. When it isn't clear where my notes belong, I'm asked.
 6. An export that's still being written doesn't change the board.
 7. A panel never shows another drawing's thumbnail, or half of one.
+8. Emptying the folder before an export, for however long, never changes what that export does to my board.
 
 ## Other rules
 - A panel is a file directly in the exports folder, with a picture's extension (src/names.stet lists them) and no dot at the start of its name.
 - Names are ordered with numbers by value, ignoring ASCII case: p9, p10, p10a, p11.
 - Two files are the same drawing if their bytes are the same, apart from a PNG's or a JPEG's text, time and Exif data. Pixels aren't compared.
 - An export has ended when no panel file has changed for `--quiet` (2 s), and none that changed is still open for writing, where the system can tell.
+- A folder counts as left empty when it has had no panel files for `--quiet`. So `scan` waits that long before it says "no panels", and takes in an export that begins by then.
+- With no board yet, `follow` starts an empty board and page at once, and `scan` starts one only when it has an export.
 - A panel lasts 24 frames until that's set, and a board runs at 24 a second. Frames count from 1 and timecodes from zero. The rate is a whole number.
 - Each panel is one shot.
 - A new drawing in exactly one panel's place is a redraw. If the old drawing ever comes back, the artist is asked.

@@ -13,6 +13,9 @@ import ./pictures { Pictures }
 
 const poll_interval = 250ms
 
+// The files are in story order. A folder with no panel files isn't an export.
+pub type Export = List<ExportedFile> where it.size > 0
+
 // What can be told about a file without reading it. Any write to the file changes this.
 data FileVersion { name: Text, size: Int, inode: Int, modified: FileTime, changed: FileTime }
 
@@ -20,7 +23,7 @@ pub type Exports {
   folder: Path,
   quiet: Duration,
   copies: Pictures,
-  latest: List<FileVersion>? = none,  // the export that `next` last returned
+  latest: List<FileVersion>? = none,  // the listing that `next` last answered for
   drawings: Map<FileVersion, Fingerprint> = Map(),
 }
 
@@ -30,8 +33,9 @@ pub fn Exports.new(folder: Path, quiet: Duration, copies: Pictures) -> Exports {
   Exports { folder, quiet, copies }
 }
 
-// Waits for a finished export that it hasn't returned yet, and returns its files in story order.
-pub fn Exports.next(edit self) -> List<ExportedFile> {
+// Waits for a burst that it hasn't answered for yet to end. Returns the export, or none if the
+// folder was left with no panels.
+pub fn Exports.next(edit self) -> Export? {
   loop {
     versions = @wait_for_burst_end()
     files = @read(versions) catch io.Error { reason: :missing | :changed, .. } { continue }
@@ -42,7 +46,7 @@ pub fn Exports.next(edit self) -> List<ExportedFile> {
     current = Set.of(versions)
     @drawings.retain((version, _) => current.has(version))
     @latest = versions
-    return files
+    return Export.of(files)
   }
 }
 

@@ -1,11 +1,12 @@
 // Keeps a board current with a folder of exports. One task takes in the exports, and hands each to
 // another that makes the thumbnails, so a slow command never holds up the timings.
+import error
 import queue
 import tasks
-import ./exports { Exports }
+import ./exports { Export, Exports }
 import ./report
 import ./storage { BoardFolder }
-import ./thumbnails { Export }
+import ./thumbnails
 
 const retry_delay = 2s
 
@@ -29,10 +30,20 @@ pub fn run(folder: BoardFolder, options: Options, mode: Mode) {
 
 fn take_exports(folder: BoardFolder, options: Options, mode: Mode, announce: fn(Export)) {
   var incoming = Exports.new(options.exports, options.quiet, folder.pictures()), last_problem = ""
-  if mode is :once { return take_next_export(folder, edit incoming, announce) }
+  if mode is :once {
+    files = incoming.next() else fail error.other("no panels in {options.exports.display()}")
+    _ = folder.start_board()
+    return take_export(folder, files, announce)
+  }
 
+  if folder.start_board() { folder.refresh_page() }
   while not tasks.is_canceled() {
-    take_next_export(folder, edit incoming, announce) catch e {
+    {
+      match incoming.next() {
+        some(files) => take_export(folder, files, announce)
+        none => Log.line("panels: no panels in {options.exports.display()}; waiting for an export")
+      }
+    } catch e {
       if tasks.is_canceled() { return }
 
       // The folder may be away for a moment, or the disk full, so start over until it works.
@@ -47,8 +58,7 @@ fn take_exports(folder: BoardFolder, options: Options, mode: Mode, announce: fn(
   }
 }
 
-fn take_next_export(folder: BoardFolder, edit incoming: Exports, announce: fn(Export)) {
-  files = incoming.next()
+fn take_export(folder: BoardFolder, files: Export, announce: fn(Export)) {
   updated = folder.change((edit board) => board = board.after_export(files))
 
   // Obsolete runs have to be known before their files are swept away.

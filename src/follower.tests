@@ -1,5 +1,5 @@
 import server/scenarios {
-  HostProcess, remove_file, run_command, set_disk_fault, start_command, wait, write_file,
+  HostProcess, read_file, remove_file, run_command, set_disk_fault, start_command, wait, write_file,
 }
 import ./main as program
 import ./studio { export, saved, shown }
@@ -81,10 +81,41 @@ test "an export that starts by emptying the folder loses nothing" with scenarios
   with_follower(process => {
     export("")
     wait(5s)
-    expect process.stdout().contains("0 panels")
+    expect update_count(process) == 1 and noted_file() == "2.png"
     export("NABC")
     wait(3s)
     expect noted_file() == "3.png" and not shown().contains("shelf")
+  })
+}
+
+test "a folder that's left empty is reported once each time, and changes nothing" with scenarios {
+  with_follower(process => {
+    for times in 1..=2 {
+      before = saved()
+      export("")
+      wait(5m)
+      expect process.stderr() == "panels: no panels in out; waiting for an export\n".repeat(times)
+      expect saved() == before and update_count(process) == times
+
+      export("B")
+      wait(3s)
+      expect shown().starts_with("1 panel,") and noted_file() == "1.png"
+    }
+  })
+}
+
+test "following a folder with no panels starts an empty board and page" with scenarios {
+  scenarios.run(program.main, autostart: false, () => {
+    write_file("out/export.log", "done")
+    process = start_command("follow out")
+    wait(10s)
+    expect process.stdout() == "" and process.stderr().count("no panels") == 1
+    expect read_file("storyboard/preview.html")?.contains("0 panels") == true
+
+    studio.run("rate 12")
+    export("A")
+    wait(3s)
+    expect process.stdout() == "1 panel, 24 frames, 00:00:02:00 at 12 fps\n"
   })
 }
 

@@ -1,7 +1,7 @@
 import server/scenarios {
   CommandResult, check_all_or_nothing, check_concurrent, read_file, run_command, write_file,
 }
-import ./studio { export, picture, shown }
+import ./studio { export, picture, saved, shown }
 
 fn with_board(letters: Str, scene: fn()) {
   scenarios.run(main, autostart: false, () => {
@@ -70,6 +70,29 @@ test "a scan refuses a folder with no panels, and the next export finds the boar
       00:00:04:12  @4 5.png  frames 109-114
       00:00:04:18  @5 6.png  frames 115-138
       """
+  })
+}
+
+test "a scan of a folder with no panels leaves the board, the page and the pictures"
+    with scenarios {
+  command = each("scan out", "scan out --thumbnail shrink")
+  with_board("AB", () => {
+    before = saved()
+    export("")
+    write_file("out/folder.png/1.png", "A")
+    expect run_command(command)
+      == CommandResult { exit_code: 1, stderr: "panels: no panels in out\n" }
+    expect saved() == before
+  })
+}
+
+test "a scan of a folder with no panels doesn't start a board" with scenarios {
+  scenarios.run(main, autostart: false, () => {
+    write_file("out/export.log", "done")
+    expect run_command("scan out")
+      == CommandResult { exit_code: 1, stderr: "panels: no panels in out\n" }
+    expect read_file("storyboard/board.json") is none
+    expect read_file("storyboard/preview.html") is none
   })
 }
 

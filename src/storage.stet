@@ -12,8 +12,7 @@ fn BoardFolder.board_file(self) -> Path { "{@top}/board.json" }
 
 pub fn BoardFolder.pictures(self) -> Pictures { Pictures { folder: "{@top}/pictures" } }
 
-// Starts an empty board, unless there's one already. The lock that it returns keeps out any other
-// command that takes in exports.
+// Returns a lock that keeps out any other command that takes in exports.
 pub fn BoardFolder.open_for_exports(self, exports: Path) -> io.Lock {
   _ = io.list_names(exports)  // A mistyped folder shouldn't leave a new board behind.
   if io.is_within(exports, @pictures().folder) {
@@ -25,9 +24,16 @@ pub fn BoardFolder.open_for_exports(self, exports: Path) -> io.Lock {
     fail error.other("{@top.display()} is already being followed")
   }
 
-  _turn = @take_turn()
-  if io.exists(@board_file()) { _ = @load() } else { @save(Board {}) }
+  if io.exists(@board_file()) { _ = @load() }  // A damaged board stops the command here.
   lock
+}
+
+// Saves an empty board, unless there's one already. Returns whether it did.
+pub fn BoardFolder.start_board(self) -> Bool {
+  _lock = @take_turn()
+  if io.exists(@board_file()) { return false }
+  @save(Board {})
+  true
 }
 
 pub fn BoardFolder.load(self) -> Board {

@@ -6,6 +6,7 @@ import exec { any_argument }
 import io
 import queue
 import tasks
+import ./exports { Export }
 import ./fingerprint { Fingerprint }
 import ./panel { ExportedFile }
 import ./pictures { copy_name, draft_name, thumbnail_name }
@@ -13,8 +14,6 @@ import ./schedule { JobLimit, Schedule }
 import ./storage { BoardFolder }
 
 pub data Options { program: cli.Setting, max_running: JobLimit, time_limit: Duration }
-
-pub type Export = List<ExportedFile>
 
 // How long an abandoned command has to clean up before it's killed.
 const grace = 1s

@@ -72,6 +72,20 @@ test "a redraw abandons its run, and a renamed drawing's run goes on" with scena
   })
 }
 
+test "thumbnails go on while the folder is empty, and aren't made again" with scenarios {
+  with_exports("ABC", () => {
+    _ = start_command("follow out --thumbnail shrink --jobs 1")
+    wait(15s)
+    expect runs() == "AB"
+    export("")
+    wait(25s)
+    expect runs() == "ABC" and on_page() == "small A, small B, small C"
+    export("NABC")
+    wait(15s)
+    expect runs() == "ABCN" and on_page() == "small N, small A, small B, small C"
+  })
+}
+
 test "a run that fails, hangs or writes nothing is reported, and leaves the drawing"
     with scenarios {
   with_exports("FHEA", () => {
