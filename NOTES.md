@@ -19,6 +19,7 @@ None.
 - Two files are the same drawing if their bytes are the same, apart from a PNG's or a JPEG's text, time and Exif data. Pixels aren't compared.
 - An export has ended when no panel file has changed for `--quiet` (2 s), and none that changed is still open for writing, where the system can tell.
 - A folder counts as left empty when it has had no panel files for `--quiet`. So `scan` waits that long before it says "no panels", and takes in an export that begins by then.
+- An export that's deleted before it has been taken in doesn't change the board.
 - With no board yet, `follow` starts an empty board and page at once, and `scan` starts one only when it has an export.
 - A panel lasts 24 frames until that's set, and a board runs at 24 a second. Frames count from 1 and timecodes from zero. The rate is a whole number.
 - Each panel is one shot.

@@ -50,11 +50,13 @@ pub fn Exports.next(edit self) -> Export? {
   }
 }
 
-fn Exports.wait_for_burst_end(self) -> List<FileVersion> {
+fn Exports.wait_for_burst_end(edit self) -> List<FileVersion> {
   var seen = @list(), last_activity = Clock.monotonic()
   while tasks.sleep(poll_interval) is :woke {
     versions = @list()
     if versions != seen {
+      // To be left empty again is news, even if the files in between never made an export.
+      if @latest?.is_empty() == true { @latest = none }
       seen = versions
       last_activity = Clock.monotonic()
     } else if @latest != seen and Clock.monotonic() - last_activity >= @quiet {

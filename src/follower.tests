@@ -104,6 +104,29 @@ test "a folder that's left empty is reported once each time, and changes nothing
   })
 }
 
+test "an export that's deleted before it ends leaves the folder empty again" with scenarios {
+  with_follower(process => {
+    before = saved()
+    export("")
+    wait(5s)
+    export("N")
+    wait(1s)
+    export("")
+    wait(10s)
+    expect process.stderr().count("no panels") == 2 and saved() == before
+  })
+}
+
+test "a folder that's empty for less than the quiet time isn't reported" with scenarios {
+  with_follower(process => {
+    export("")
+    wait(1s)
+    export("NABC")
+    wait(3s)
+    expect process.stderr() == "" and noted_file() == "3.png"
+  })
+}
+
 test "following a folder with no panels starts an empty board and page" with scenarios {
   scenarios.run(program.main, autostart: false, () => {
     write_file("out/export.log", "done")
