@@ -15,6 +15,16 @@ mkdir out
 export_from 1
 "$PROGRAM" frames p3000.png 48
 "$PROGRAM" note p3000.png 'The end'
+
+# Emptying the folder first changes nothing.
+cp storyboard/board.json before.json
+rm out/*.png
+code=0
+"$PROGRAM" scan out --quiet 1ms 2> errors || code=$?
+[ "$code" = 1 ]
+grep -q 'no panels' errors
+cmp before.json storyboard/board.json
+
 export_from 0
 
 "$PROGRAM" show > shown

@@ -13,6 +13,7 @@ eventually() {
 
 shows() { "$PROGRAM" show > shown && grep -qF -- "$1" shown; }
 thumbnails_are() { [ "$(grep -c thumbnail.png storyboard/preview.html)" = "$1" ]; }
+has_thumbnail() { grep -q "$1" storyboard/pictures/*.thumbnail.png; }
 has_ended() { ! kill -0 "$1"; }
 
 cat > shrink <<'END'
@@ -50,6 +51,18 @@ mv old/1.png old/2.png
 echo bird > old/1.png
 mv old out
 eventually shows '@2 3.png  frames 49-54'
+
+# The artist deletes the folder and makes a new one, and exports a redraw later.
+rm -r out
+mkdir out
+eventually grep -q 'no panels' log
+shows '@2 3.png  frames 49-54'
+echo bird > out/1.png
+echo cat > out/2.png
+echo wolf > out/3.png
+eventually has_thumbnail wolf
+shows '@2 3.png  frames 49-54'
+[ "$(grep -c 'no panels' log)" = 1 ]
 
 # A file that's still open holds up its export, however long the writer pauses.
 rm slow.pid
