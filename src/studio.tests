@@ -33,3 +33,12 @@ pub fn saved(board: Path = "storyboard") -> List<(Text, Text)> {
     })
   })
 }
+
+// Returns what's in each picture on the page.
+pub fn on_page() -> Text {
+  page = read_file("storyboard/preview.html") else panic("there's no page")
+  page.split_text(`<img src="./`)
+    .list()[1..]
+    .map(rest => read_file("storyboard/{rest.cut('"').0}") else "missing")
+    .join(", ")
+}

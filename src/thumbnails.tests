@@ -1,6 +1,6 @@
 import server/scenarios { read_file, run_command, start_command, wait }
 import ./main as program
-import ./studio { export }
+import ./studio { export, on_page }
 
 // Stands in for a thumbnail command. It writes half of its output, and takes 10 s over the rest. It
 // fails on the drawing F, hangs on H, and writes nothing for E.
@@ -29,15 +29,6 @@ fn with_exports(letters: Str, scene: fn()) {
 }
 
 fn runs() -> Text { (read_file("runs") else "").lines().sorted().join("") }
-
-// Returns what's in each picture on the page.
-fn on_page() -> Text {
-  page = read_file("storyboard/preview.html") else panic("there's no page")
-  page.split_text(`<img src="./`)
-    .list()[1..]
-    .map(rest => read_file("storyboard/{rest.cut('"').0}") else "missing")
-    .join(", ")
-}
 
 test "only new and changed drawings are run" with scenarios {
   with_exports("ABA", () => {
