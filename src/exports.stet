@@ -6,6 +6,7 @@ import file_details
 import io
 import system { FileTime }
 import tasks
+import unix { Metadata }
 import ./fingerprint { Fingerprint }
 import ./names
 import ./panel { ExportedFile }
@@ -18,6 +19,16 @@ pub type Export = List<ExportedFile> where it.size > 0
 
 // What can be told about a file without reading it. Any write to the file changes this.
 data FileVersion { name: Text, size: Int, inode: Int, modified: FileTime, changed: FileTime }
+
+fn FileVersion.new(name: Str, file: Metadata) -> FileVersion {
+  FileVersion {
+    name,
+    size: file.size,
+    inode: file.inode,
+    modified: file.modified,
+    changed: file.changed,
+  }
+}
 
 pub type Exports {
   folder: Path,
@@ -40,7 +51,7 @@ pub fn Exports.next(edit self) -> Export? {
     versions = @wait_for_burst_end()
     files = @read(versions) catch io.Error { reason: :missing | :changed, .. } { continue }
 
-    // If another burst began during the reading, the files may be a mix of two exports.
+    // If the folder changed during the reading, these files may be only part of an export.
     if @list() != versions { continue }
 
     current = Set.of(versions)
@@ -77,14 +88,7 @@ fn Exports.list(self) -> List<FileVersion> {
   var versions = List<FileVersion>()
   for name in io.list_names(@folder).filter(names.is_panel) {
     file = file_details.metadata("{@folder}/{name}", follow: true) else continue
-    if file.kind is not :file { continue }
-    versions.push(FileVersion {
-      name,
-      size: file.size,
-      inode: file.inode,
-      modified: file.modified,
-      changed: file.changed,
-    })
+    if file.kind is :file { versions.push(FileVersion.new(name, file)) }
   }
 
   versions
@@ -97,7 +101,7 @@ fn Exports.read(edit self, versions: [FileVersion]) -> List<ExportedFile> {
     version = by_name[name]
     if not @drawings.has(version) {
       if not tasks.yield_now() { fail io.error(@folder, :canceled) }
-      contents = io.read("{@folder}/{name}")
+      contents = @contents_of(version)
       drawing = fingerprint.of(contents)
       @copies.keep(pictures.copy_name(drawing, name), contents)
       @drawings[version] = drawing
@@ -107,4 +111,16 @@ fn Exports.read(edit self, versions: [FileVersion]) -> List<ExportedFile> {
   }
 
   files
+}
+
+// Fails if the name has come to mean another file or version, whose drawing would otherwise be
+// remembered as this one's.
+fn Exports.contents_of(self, version: FileVersion) -> List<u8> {
+  file = io.open("{@folder}/{version.name}")
+  contents = file.read_all()
+  if FileVersion.new(version.name, file_details.metadata_of(file)) != version {
+    fail file.error(:changed)
+  }
+
+  contents
 }
