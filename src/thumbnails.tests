@@ -1,19 +1,21 @@
-import server/scenarios { read_file, run_command, start_command, wait }
+import json
+import server/scenarios { main_host, power_loss, read_file, run_command, start_command, wait }
+import ./board { Board }
 import ./main as program
 import ./studio { export, on_page }
 
 // Stands in for a thumbnail command. It writes half of its output, and takes 10 s over the rest. It
-// fails on the drawing F, hangs on H, and writes nothing for E.
-fn shrink(_name: Str) -> u8 {
+// fails on the drawing F, hangs on H, and writes nothing for E or if it's run as `idle`.
+fn shrink(name: Str) -> u8 {
   [input, output] = Env.args() else return 2
   {
     drawing = io.read_text("{input}")
     io.append_lines("runs", "{drawing}\n")
-    if drawing == "E" { return 0 }
+    if drawing == "E" or name == "idle" { return 0 }
     io.save("{output}", "small")
     _ = tasks.sleep(if drawing == "H" { 1h } else { 10s })
     if drawing == "F" { return 3 }
-    io.save("{output}", "small {drawing}")
+    io.open_to_write("{output}").add(" {drawing}")
   } catch _ {
     return 1
   }
@@ -97,5 +99,79 @@ test "a follower that's stopped halfway through a thumbnail makes it again" with
     expect on_page() == "A"
     studio.run("scan out --thumbnail shrink")
     expect runs() == "AA" and on_page() == "small A"
+  })
+}
+
+test "half a thumbnail from an earlier run isn't shown if the next run writes nothing"
+    with scenarios {
+  with_exports("A", () => {
+    expect run_command("scan out --thumbnail shrink --timeout 5s").exit_code == 1
+    expect read_file("storyboard/pictures/{draft_name(fingerprint.of("A"))}") == "small"
+
+    outcome = run_command("scan out --thumbnail idle")
+    expect outcome.exit_code == 1 and outcome.stderr.contains("no thumbnail for 1.png")
+    expect runs() == "AA" and on_page() == "A"
+  })
+}
+
+test "a failed thumbnail is tried again at the next export, and not before" with scenarios {
+  with_exports("F", () => {
+    process = start_command("follow out --thumbnail shrink")
+    wait(1m)
+    expect runs() == "F" and process.stderr().count("no thumbnail for 1.png") == 1
+    export("AF")
+    wait(15s)
+    expect runs() == "AFF" and on_page() == "small A, F"
+  })
+}
+
+test "a power cut leaves a thumbnail whole, though its command didn't sync it" with scenarios {
+  with_exports("A", () => {
+    studio.run("scan out --thumbnail shrink")
+    power_loss()
+    studio.run("scan out --thumbnail shrink")
+    expect runs() == "A" and on_page() == "small A"
+  })
+}
+
+type Letter = a | b | c | fails_halfway
+type Story = List<Letter> where 1 <= it.size <= 3
+type Seconds = Int where 1 <= it <= 14  // on both sides of --quiet, and of a run's length
+type Rounds = List<(Story, Seconds)> where 1 <= it.size <= 4
+
+fn Letter.drawing(self) -> Text {
+  if self is :fails_halfway { "F" } else { @name }
+}
+
+// Expects each picture on the page to be its own panel's drawing, or all of that one's thumbnail.
+fn expect_own_pictures() {
+  board = json.decode<Board>(read_file("storyboard/board.json") else panic("there's no board"))
+  shown = on_page().split_text(", ").map(picture => fingerprint.of(picture.trim_prefix("small ")))
+  expect shown == board.panels.map(panel => panel.drawing)
+}
+
+test "however exports and runs overlap, each panel shows its own picture, and gets a thumbnail" (
+  rounds: Rounds,
+) with scenarios {
+  with_exports("ab", () => {
+    _ = start_command("follow out --thumbnail shrink --jobs 2")
+    wait(3s)
+    for (story, seconds) in rounds {
+      export(story.map(letter => letter.drawing()).join(""))
+      for _ in 0..seconds {
+        wait(1s)
+        main_host().run_function(() => {
+          _lock = io.lock("storyboard/")  // The board and its page are saved one after the other.
+          expect_own_pictures()
+        })
+      }
+    }
+
+    wait(30s)
+    (story, _) = rounds[rounds.size - 1]
+    expect on_page()
+      == story
+        .map(letter => if letter is :fails_halfway { "F" } else { "small {letter.name}" })
+        .join(", ")
   })
 }
