@@ -11,15 +11,12 @@ fn png(stamp: Str, pixels: Str) -> List<u8> {
   ])
 }
 
+fn jpeg_segment(marker: u8, contents: Str) -> List<u8> {
+  concat([[0xff, marker], u16(contents.size + 2).be_bytes(), contents])
+}
+
 fn jpeg(stamp: Str, pixels: Str) -> List<u8> {
-  concat([
-    jpeg_signature,
-    [0xff, 0xe1],
-    u16(stamp.size + 2).be_bytes(),
-    stamp,
-    [0xff, 0xda],
-    pixels,
-  ])
+  concat([jpeg_signature, jpeg_segment(0xe1, stamp), [0xff, 0xda], pixels])
 }
 
 test "the time of an export doesn't change a drawing" {
@@ -31,6 +28,35 @@ test "other pixels make another drawing" {
   expect of(png("Monday", "cat")) != of(png("Monday", "dog"))
   expect of(jpeg("Monday", "cat")) != of(jpeg("Monday", "dog"))
   expect of("<svg>cat</svg>") != of("<svg>dog</svg>")
+}
+
+// The other segments hold such things as the picture's size, its colors and its tables.
+test "every JPEG segment counts, apart from Exif, Photoshop's and a comment" {
+  marker = u8(each(0xc0..=0xfe))
+  segment = jpeg_segment(marker, "one")
+  (before, after) = (jpeg_segment(0xe0, "JFIF"), jpeg("Monday", "cat")[2..])
+  first = concat([jpeg_signature, before, segment, after])
+  second = first.replace(segment, each(jpeg_segment(marker, "two"), []))
+  expect (of(first) == of(second)) == (marker is 0xe1 | 0xed | 0xfe)
+}
+
+test "every PNG chunk counts, apart from text, time and Exif" {
+  metadata: List<Text> = ["tEXt", "zTXt", "iTXt", "tIME", "eXIf"]
+  others: List<Text> = [
+    "IHDR", "PLTE", "IDAT", "tRNS", "gAMA", "iCCP", "sRGB", "pHYs", "fdAT", "mkBF",
+  ]
+  for kind in metadata + others {
+    plain = png("Monday", "cat")
+    first = plain + png_chunk(kind, "one")
+    for second in [plain + png_chunk(kind, "two"), plain] {
+      expect (of(first) == of(second)) == metadata.has(kind)
+    }
+  }
+}
+
+test "a damaged file is known by all of its bytes" {
+  expect of(concat([png("Monday", "cat"), "one"])) != of(concat([png("Monday", "cat"), "two"]))
+  expect of(jpeg("Monday", "cat")[..9]) != of(jpeg("Friday", "cat")[..9])
 }
 
 test "a file that's cut off before its pixels is another drawing" {
