@@ -33,6 +33,7 @@ pub fn Board.is_consistent(self) -> Bool {
   all = placed.union(Set.of(@shelf.map(panel => panel.id)))
   all.size == @panels.size + @shelf.size
     and all.all(id => id < @next_id)
+    and Set.of(@questions.map(question => question.panel)).size == @questions.size
     and @questions.all(question => {
       all.has(question.panel)
         and question.candidates.all(id => placed.has(id) and id != question.panel)

@@ -1,0 +1,79 @@
+import server/scenarios { read_file, start_command, wait, write_file }
+import ./main as program
+import ./questions { Question }
+import ./sketches { after_exports }
+import ./studio { export, on_page, saved }
+
+const board_path = "storyboard/board.json"
+
+type Damage =
+  | empty
+  | cut_off
+  | misspelled_field
+  | repeated_id
+  | shelved_twice
+  | also_shelved
+  | reused_id
+  | unknown_panel
+  | shelved_candidate
+  | own_candidate
+  | repeated_question
+
+fn damaged_board(damage: Damage) -> Text {
+  var board = after_exports("ABCD AbcD")  // It asks if @2 is now @5, and if @3 is now @6.
+  match damage {
+    :empty => return ""
+    :cut_off => return json.encode(board).first_bytes(100)
+    :misspelled_field => return json.encode(board).replace("notes", "note")
+    :repeated_id => board.panels[3].id = 1
+    :shelved_twice => board.shelf.push(board.shelf[0])
+    :also_shelved => board.shelf.push(board.panels[0])
+    :reused_id => board.next_id = 6
+    :unknown_panel => board.questions[0].panel = 9
+    :shelved_candidate => board.questions[0].candidates = [3]
+    :own_candidate => board.questions.push(Question { panel: 1, candidates: [1] })
+    :repeated_question => board.questions[1].panel = 2
+  }
+
+  json.encode(board)
+}
+
+test "a damaged board stops every command from starting, and is left as it is" with scenarios {
+  damage = each(Damage.all)
+  scenarios.run(program.main, autostart: false, () => {
+    export("AB")
+    studio.run("scan out")
+    export("NAB")
+    write_file(board_path, damaged_board(damage))
+    before = saved()
+    for command in [
+      "follow out", "scan out", "show", "frames @1 6", "note @1 pan", "unnote @1 1", "rate 12",
+      "settle @2 @5", "accept", "dismiss @2",
+    ] {
+      process = start_command(command)
+      expect process.wait_for_exit(1s) == 1 and process.stderr().contains("is damaged")
+    }
+
+    expect saved() == before
+  })
+}
+
+test "a running follower reports a damaged board once, and goes on when it's mended"
+    with scenarios {
+  scenarios.run(program.main, autostart: false, () => {
+    export("AB")
+    process = start_command("follow out")
+    wait(3s)
+    for at, (letters, expected) in [("NAB", "N, A, B"), ("BA", "B, A")] {
+      backup = read_file(board_path) else panic("there's no board")
+      write_file(board_path, "my notes")
+      export(letters)
+      wait(20s)
+      expect read_file(board_path) == "my notes" and process.stderr().count("is damaged") == at + 1
+
+      write_file(board_path, backup)
+      wait(6s)
+      expect on_page() == expected
+    }
+  })
+}
