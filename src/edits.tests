@@ -38,6 +38,16 @@ test "accepting leaves the questions that need a choice" {
   expect notes(board) == "123-6--89/457"
 }
 
+test "accepting doesn't settle onto a panel that's itself in question" {
+  var board = after_exports("ABCD AbcD")
+  add_note(edit board.panels[1], "b")
+  for letters in ["AxcD", "AxcDb"] { board = board.after_export(export(letters)) }
+  expect asked(board) == "@5: 5.png, @2: 2.png, @3: 3.png"
+
+  expect accept_suggestions(edit board) == 2
+  expect notes(board) == "1-34b/2" and asked(board) == "@2: 2.png"
+}
+
 test "a dismissed question leaves the notes on the shelf" {
   var board = after_exports("ABC ANbC")
   dismiss(edit board, 2)
