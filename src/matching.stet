@@ -40,7 +40,13 @@ fn restore_from_shelf(edit found: Pairs, panels: [Panel], shelf: [Panel], after:
 
   var contested = Set<Fingerprint>()
   for at, panel in panels {
-    if found.file_of[at] is none and panel.is_annotated() { contested.add(panel.drawing) }
+    if not panel.is_annotated() { continue }
+    if found.file_of[at] is none { contested.add(panel.drawing) }
+    contested.extend(panel.earlier_drawings)
+  }
+
+  for panel in shelf {
+    if panel.is_annotated() { contested.extend(panel.earlier_drawings) }
   }
 
   files = sole_positions(after)

@@ -1,4 +1,5 @@
-import ./sketches { after_exports, asked, export }
+import ./panel { ExportedFile }
+import ./sketches { after_exports, annotated, asked, export, notes }
 
 test "certain matches and plain cuts raise no question" {
   expect asked(after_exports(each("ABC NAbC", "ABC AC", "AXBC AXBXC", "ABC AC ANC"))) == ""
@@ -24,6 +25,19 @@ test "a question has only a few candidates" {
 test "a redraw is questioned when the old drawing comes back" {
   expect asked(after_exports("ABC NBC NABC")) == "@1: 2.png"
   expect asked(after_exports("ABC NBC NAC NAB NABC")) == "@1: 2.png"
+}
+
+test "a drawing that comes back is questioned if both a redraw and a shelved panel have shown it" {
+  returned = after_exports("AXBXC AxBC AxXBC")
+  expect notes(returned) == "12-35/4" and asked(returned) == "@2: 3.png, @4: 3.png"
+  expect asked(after_exports("AXBXC AxBC ABC AXBC")) == "@2: 2.png, @4: 2.png"
+}
+
+test "a redraw with nothing to lose doesn't keep a panel on the shelf" {
+  var redrawn = after_exports("AXBXC AxBC")
+  redrawn.panels[1] = Panel { ..redrawn.panels[1], notes: [], frames: none }
+  returned = redrawn.after_export(export("AxXBC"))
+  expect notes(returned) == "1-435/" and asked(returned) == ""
 }
 
 test "a question follows its candidates through later exports" {
@@ -61,6 +75,32 @@ test "after any exports, ids are distinct and a panel that might be a new file i
     current = next
     for edit panel in current.panels {
       if panel.id % 3 != 0 { panel.notes = ["{panel.id}"] }
+    }
+  }
+}
+
+// Every story of one to three panels, from three drawings.
+fn short_stories() -> List<List<ExportedFile>> {
+  letters: List<Text> = ["A", "X", "x"]
+  pairs = letters.flat_map(first => letters.map(last => first + last))
+  triples = pairs.flat_map(first => letters.map(last => first + last))
+  (letters + pairs + triples).map(story => export(story))
+}
+
+test "a panel's drawing never comes back unnoticed: the panel gets it, or is asked about" {
+  start = annotated(each("X", "XA", "XX", "XAX", "AXX"))
+  stories = short_stories()
+  for first in stories {
+    middle = start.after_export(first)
+    away = start.panels.filter(panel => not first.any(file => file.drawing == panel.drawing))
+    if away.is_empty() { continue }
+    for second in stories {
+      end = middle.after_export(second)
+      for panel in away.filter(panel => second.any(file => file.drawing == panel.drawing)) {
+        copies = end.panels.filter(now => now.drawing == panel.drawing).map(now => now.id)
+        question = end.questions.first_where(question => question.panel == panel.id)
+        expect copies.has(panel.id) or question?.candidates.any(id => copies.has(id)) == true
+      }
     }
   }
 }
