@@ -2,6 +2,7 @@
 import unicode
 import ./board { Board }
 import ./panel { Panel, PanelId }
+import ./questions
 
 pub type Refusal =
   | no_such_panel(Text)
@@ -56,12 +57,7 @@ pub fn settle(edit board: Board, source_id: PanelId, target_id: PanelId) {
   take_over(edit board.known_panel(target_id), source)
   board.known_panel(source_id) = Panel { ..source, notes: [], frames: none }
   board.shelf.retain(panel => panel.id != source_id)
-
-  // Now that the target is identified, it's no longer a likely answer to other questions.
-  for edit question in board.questions { question.candidates.retain(id => id != target_id) }
-  board.questions.retain(
-    question => question.panel != source_id and not question.candidates.is_empty()
-  )
+  questions.answer(edit board.questions, board.shelf, source_id, target_id)
 }
 
 fn take_over(edit target: Panel, source: Panel) {

@@ -25,6 +25,20 @@ test "the target keeps its own notes and frame count" {
   expect notes(board) == "12+34/" and board.panels[1].frames == 2
 }
 
+test "a panel whose only candidate is taken is asked about the ones that were passed over" {
+  var board = after_exports("ABCD AcbD")
+  expect asked(board) == "@2: 2.png, @3: 3.png"
+  settle_names(edit board, "@2", "3.png")
+  expect notes(board) == "1-24/3" and asked(board) == "@3: 2.png"
+}
+
+test "a redraw is no longer in doubt once its old drawing is settled as another panel" {
+  var board = after_exports("AXBXC AxBYC AxXBNMC")
+  expect asked(board) == "@2: 3.png, @4: 3.png 5.png 6.png"
+  settle_names(edit board, "@4", "3.png")
+  expect asked(board) == ""
+}
+
 test "a panel can't be settled as itself, or as a shelved one" {
   var board = after_exports("AB A")
   expect settle(edit board, 1, 1) fails :same_panel

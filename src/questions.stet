@@ -39,6 +39,22 @@ pub fn after_export(earlier: Board, found: Pairs, panels: [Panel]) -> List<Quest
   questions
 }
 
+// Closes the source's question. Now that the target is identified, it's no longer a likely answer
+// to the others. A shelved panel that's left with none may be one of the source's other candidates.
+pub fn answer(edit open: List<Question>, shelf: [Panel], source: PanelId, target: PanelId) {
+  for edit question in open { question.candidates.retain(id => id != target) }
+
+  passed_over: List<PanelId> =
+    open.first_where(question => question.panel == source)?.candidates else []
+  for edit question in open {
+    if question.candidates.is_empty() and shelf.any(panel => panel.id == question.panel) {
+      question.candidates = passed_over
+    }
+  }
+
+  open.retain(question => question.panel != source and not question.candidates.is_empty())
+}
+
 // Returns the unmatched files that each known panel might be, with the likeliest first.
 fn possible_files(
   known: [Panel],
