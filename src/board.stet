@@ -27,8 +27,20 @@ pub fn Board.known_panel(self, id: PanelId) -> edit Panel {
   @panel(id) else panic("the id isn't on this board")
 }
 
+pub spec fn Board.has_distinct_ids(self) -> Bool {
+  @panels.all_distinct(panel => panel.id)
+    and @shelf.all_distinct(panel => panel.id)
+    and every placed in @panels { @shelf.all(shelved => shelved.id != placed.id) }
+}
+
+pub spec fn Board.has_note(self, note: Text) -> Bool {
+  @panels.any(panel => panel.notes.has(note)) or @shelf.any(panel => panel.notes.has(note))
+}
+
 // Whether the ids fit together. They may not if the saved board was edited by hand.
 pub fn Board.is_consistent(self) -> Bool {
+  claim if result { @has_distinct_ids() }
+
   placed = Set.of(@panels.map(panel => panel.id))
   all = placed.union(Set.of(@shelf.map(panel => panel.id)))
   all.size == @panels.size + @shelf.size

@@ -50,6 +50,33 @@ pub fn remove_note(edit panel: Panel, number: Int) {
 
 // Says that one panel is now another, which takes over its notes and its frame count.
 pub fn settle(edit board: Board, source_id: PanelId, target_id: PanelId) {
+  proved require board.has_distinct_ids()
+  claim board.has_distinct_ids()
+  claim fails == (source_id == target_id or old board.shelf.any(panel => panel.id == target_id))
+  claim if fails { board == old board }
+
+  // No note is discarded, anywhere on the board.
+  claim every note: Text {
+    if (old board).has_note(note) { board.has_note(note) }
+  }
+
+  // The target has both panels' notes, and the source's frame count unless it had its own.
+  claim board.panels.size == old board.panels.size
+  claim every at, target in old board.panels {
+    every source in old (board.panels + board.shelf) {
+      if succeeds and target.id == target_id and source.id == source_id {
+        has_taken_over(board.panels[at], target, source)
+      }
+    }
+  }
+
+  // No other panel changes, in the story or on the shelf.
+  claim every at, panel in old board.panels {
+    panel.id == source_id or panel.id == target_id or board.panels[at] == panel
+  }
+
+  claim every panel in old board.shelf { panel.id == source_id or board.shelf.has(panel) }
+
   if source_id == target_id { fail Refusal.same_panel }
   if board.shelf.any(panel => panel.id == target_id) { fail Refusal.shelved_target }
 
@@ -60,9 +87,15 @@ pub fn settle(edit board: Board, source_id: PanelId, target_id: PanelId) {
   questions.answer(edit board.questions, board.shelf, source_id, target_id)
 }
 
+spec fn has_taken_over(merged: Panel, target: Panel, source: Panel) -> Bool {
+  (merged.id, merged.name, merged.drawing) == (target.id, target.name, target.drawing)
+    and merged.frames == if target.frames is none { source.frames } else { target.frames }
+    and target.notes.all(note => merged.notes.has(note))
+    and source.notes.all(note => merged.notes.has(note))
+}
+
 fn take_over(edit target: Panel, source: Panel) {
-  claim every note in source.notes { target.notes.has(note) }
-  claim every note in old target.notes { target.notes.has(note) }
+  claim has_taken_over(target, old target, source)
 
   for note in source.notes { target.notes.push_unique(note) }
   target.frames = target.frames else source.frames
@@ -71,6 +104,13 @@ fn take_over(edit target: Panel, source: Panel) {
 // Settles each question that has one candidate, if no other question involves that candidate.
 // Returns how many there were.
 pub fn accept_suggestions(edit board: Board) -> Size {
+  proved require board.has_distinct_ids()
+
+  // No note is discarded, anywhere on the board.
+  claim every note: Text {
+    if (old board).has_note(note) { board.has_note(note) }
+  }
+
   var mentions = Map<PanelId, Int>()
   for question in board.questions {
     mentions.increment(question.panel)
@@ -78,7 +118,15 @@ pub fn accept_suggestions(edit board: Board) -> Size {
   }
 
   clear = board.questions.filter(question => question.candidates is [only] and mentions[only] == 1)
-  for question in clear { settle(edit board, question.panel, question.candidates[0]) }
+  for question in clear {
+    invariant board.has_distinct_ids()
+    invariant every note: Text {
+      if (old board).has_note(note) { board.has_note(note) }
+    }
+
+    settle(edit board, question.panel, question.candidates[0])
+  }
+
   clear.size
 }
 

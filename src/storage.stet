@@ -37,6 +37,8 @@ pub fn BoardFolder.start_board(self) -> Bool {
 }
 
 pub fn BoardFolder.load(self) -> Board {
+  claim if succeeds { result.has_distinct_ids() }
+
   saved = json.decode_saved<Board>(io.read(@board_file())) catch json.Error(e) {
     fail error.other("{@board_file().display()} is damaged: {e}")
   }
