@@ -37,6 +37,10 @@ pub spec fn Board.has_note(self, note: Text) -> Bool {
   @panels.any(panel => panel.notes.has(note)) or @shelf.any(panel => panel.notes.has(note))
 }
 
+pub spec fn Board.asks_about(self, id: PanelId) -> Bool {
+  @questions.any(question => question.panel == id)
+}
+
 // Whether the ids fit together. They may not if the saved board was edited by hand.
 pub fn Board.is_consistent(self) -> Bool {
   claim if result { @has_distinct_ids() }

@@ -2,7 +2,7 @@
 import unicode
 import ./board { Board }
 import ./panel { Panel, PanelId }
-import ./questions
+import ./questions { Question }
 
 pub type Refusal =
   | no_such_panel(Text)
@@ -111,12 +111,23 @@ pub fn accept_suggestions(edit board: Board) -> Size {
     if (old board).has_note(note) { board.has_note(note) }
   }
 
-  var mentions = Map<PanelId, Int>()
-  for question in board.questions {
-    mentions.increment(question.panel)
-    for id in question.candidates { mentions.increment(id) }
+  // Notes only go to their question's one candidate, and never to a panel that's in question too.
+  claim before settle(_, source, target) {
+    (old board).questions.any(asked => asked.panel == source and asked.candidates == [target])
+      and every asked in (old board).questions {
+        asked.panel != target and (asked.panel == source or not asked.candidates.has(target))
+      }
   }
 
+  // A panel that wasn't in question keeps the frame count that was set for it.
+  claim board.panels.size == old board.panels.size
+  claim every at, panel in old board.panels {
+    if panel.frames is not none and not (old board).asks_about(panel.id) {
+      board.panels[at].frames == panel.frames
+    }
+  }
+
+  mentions = count_mentions(board.questions)
   clear = board.questions.filter(question => question.candidates is [only] and mentions[only] == 1)
   for question in clear {
     invariant board.has_distinct_ids()
@@ -124,10 +135,48 @@ pub fn accept_suggestions(edit board: Board) -> Size {
       if (old board).has_note(note) { board.has_note(note) }
     }
 
+    invariant board.panels.size == old board.panels.size
+    invariant every at, panel in old board.panels {
+      board.panels[at].id == panel.id
+        and if panel.frames is not none and not (old board).asks_about(panel.id) {
+          board.panels[at].frames == panel.frames
+        }
+    }
+
     settle(edit board, question.panel, question.candidates[0])
   }
 
   clear.size
+}
+
+spec fn times_mentioned(question: Question, id: PanelId) -> Int {
+  question.candidates.count_of(id) + if question.panel == id { 1 } else { 0 }
+}
+
+fn count_mentions(open: [Question]) -> Map<PanelId, Int> {
+  claim every id: PanelId {
+    (result.get(id) else 0) == open.sum(asked => times_mentioned(asked, id))
+  }
+
+  var mentions = Map<PanelId, Int>()
+  for at, question in open {
+    invariant every id: PanelId {
+      (mentions.get(id) else 0) == open[..at].sum(asked => times_mentioned(asked, id))
+    }
+
+    mentions.get_or_insert(question.panel, 0) += 1
+    spec counted = mentions
+    for done, candidate in question.candidates {
+      invariant every id: PanelId {
+        (mentions.get(id) else 0)
+          == (counted.get(id) else 0) + question.candidates[..done].count_of(id)
+      }
+
+      mentions.get_or_insert(candidate, 0) += 1
+    }
+  }
+
+  mentions
 }
 
 // Closes a panel's question, and leaves its notes where they are.
