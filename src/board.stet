@@ -33,6 +33,10 @@ pub spec fn Board.has_distinct_ids(self) -> Bool {
     and every placed in @panels { @shelf.all(shelved => shelved.id != placed.id) }
 }
 
+pub spec fn Board.has_id(self, id: PanelId) -> Bool {
+  @panels.any(panel => panel.id == id) or @shelf.any(panel => panel.id == id)
+}
+
 pub spec fn Board.has_note(self, note: Text) -> Bool {
   @panels.any(panel => panel.notes.has(note)) or @shelf.any(panel => panel.notes.has(note))
 }
@@ -90,6 +94,34 @@ pub fn Board.after_export(self, files: [ExportedFile]) -> Board {
   // No note or frame count is discarded, whether by this export or after an earlier one.
   claim every panel in @panels + @shelf {
     if panel.notes.size > 0 or panel.frames is not none { result.keeps(panel) }
+  }
+
+  // If a panel with something to lose leaves the story while any file is new, it's asked about.
+  claim every panel in @panels {
+    if (panel.notes.size > 0 or panel.frames is not none)
+        and not result.panels.any(now => now.id == panel.id)
+        and result.panels.any(now => not @has_id(now.id)) {
+      result.asks_about(panel.id)
+    }
+  }
+
+  // So is one that showed a new file's drawing before a redraw, or is left on the shelf with it.
+  claim every panel in @panels + @shelf {
+    every added in result.panels {
+      if (panel.notes.size > 0 or panel.frames is not none)
+          and not @has_id(added.id)
+          and (panel.earlier_drawings.has(added.drawing)
+            or (panel.drawing == added.drawing
+              and not result.panels.any(now => now.id == panel.id))) {
+        result.asks_about(panel.id)
+      }
+    }
+  }
+
+  // Each question suggests up to six panels that are in the story.
+  claim every question in result.questions {
+    1 <= question.candidates.size <= 6
+      and question.candidates.all(id => result.panels.any(panel => panel.id == id))
   }
 
   known = copy @panels + copy @shelf

@@ -9,6 +9,10 @@ import ./panel { Panel }
 pub data Gap { panels: List<Size>, files: List<Size>, is_enclosed: Bool }
 
 pub fn gaps(found: Pairs, panel_count: Size) -> List<Gap> {
+  claim every at, file in found.file_of {
+    if at < panel_count and file is none { result.any(gap => gap.panels.has(at)) }
+  }
+
   var all = List<Gap>()
   var starting_at = Map<Int, List<Size>>()
   var ending_before = Map<Int, List<Size>>()
@@ -36,6 +40,10 @@ fn file_of_neighbor(found: Pairs, panel: Int) -> Size {
 }
 
 pub fn unmatched(partners: [Size?]) -> List<Size> {
+  claim every at, partner in partners {
+    if partner is none { result.has(at) }
+  }
+
   var positions = List<Size>()
   for at, partner in partners {
     if partner is none { positions.push(at) }
@@ -45,8 +53,15 @@ pub fn unmatched(partners: [Size?]) -> List<Size> {
 }
 
 fn unmatched_runs(partners: [Size?]) -> List<List<Size>> {
+  claim every at, partner in partners {
+    if partner is none { result.any(run => run.has(at)) }
+  }
+
   var runs = List<List<Size>>()
-  for at in unmatched(partners) {
+  positions = unmatched(partners)
+  for done, at in positions {
+    invariant every position in positions[..done] { runs.any(run => run.has(position)) }
+
     if at > 0 and partners[at - 1] is none { runs[runs.size - 1].push(at) } else { runs.push([at]) }
   }
 

@@ -1,5 +1,6 @@
 // Lists the matches that are too uncertain to make, with the likeliest answers.
 import ./board { Board }
+import ./fingerprint { Fingerprint }
 import ./neighbors { Gap }
 import ./pairs { Pairs }
 import ./panel { Panel, PanelId }
@@ -10,8 +11,35 @@ pub data Question { panel: PanelId, candidates: List<PanelId> }
 // This only shortens the list, since the artist can answer with any panel.
 const max_candidates = 6
 
+// Whether the known panel at this position might be a file that has no match.
+pub spec fn is_in_doubt(
+  panel: Panel,
+  at: Int,
+  panel_count: Int,
+  found: Pairs,
+  panels: [Panel],
+) -> Bool {
+  is_lost = found.file_of.get(at) is some(none)
+  any file, added in panels {
+    found.panel_of.get(file) is some(none)
+      and (panel.earlier_drawings.has(added.drawing)
+        or (is_lost and (at < panel_count or panel.drawing == added.drawing)))
+  }
+}
+
 // Returns the questions that an export raises or leaves open. `panels` has each file's panel.
 pub fn after_export(earlier: Board, found: Pairs, panels: [Panel]) -> List<Question> {
+  claim every at, panel in earlier.panels + earlier.shelf {
+    if panel.is_annotated() and is_in_doubt(panel, at, earlier.panels.size, found, panels) {
+      result.any(question => question.panel == panel.id)
+    }
+  }
+
+  claim every question in result {
+    1 <= question.candidates.size <= max_candidates
+      and question.candidates.all(id => panels.any(panel => panel.id == id))
+  }
+
   known = copy earlier.panels + copy earlier.shelf
   guesses = possible_files(known, earlier.panels.size, found, panels)
 
@@ -62,27 +90,78 @@ fn possible_files(
   found: Pairs,
   panels: [Panel],
 ) -> List<List<Size>> {
+  claim result.size == known.size
+  claim every at, panel in known {
+    if is_in_doubt(panel, at, panel_count, found, panels) { result[at].size > 0 }
+  }
+
   unplaced = neighbors.unmatched(found.panel_of)
   copies = unplaced.group_by(file => copy panels[file].drawing)
   var guesses = List.filled_by(known.size, at => {
-    // Even a matched panel is in doubt if a drawing that it once showed has come back.
-    var drawings = known[at].earlier_drawings.reversed()
-    if found.file_of[at] is none { drawings.insert(0, known[at].drawing) }
-    drawings
-      .filter(drawing => copies.has(drawing))
-      .flat_map(drawing => nearest(copies[drawing], at))
+    by_drawing(known[at], at, found.file_of[at] is none, copies)
   })
 
-  for gap in neighbors.gaps(found, panel_count) {
-    for offset, panel in gap.panels {
-      guesses[panel].append(in_its_place(gap, offset))
+  spec by_drawings = guesses
+  prove every file, added in panels {
+    if found.panel_of.get(file) is some(none) { has_copy(copies, added.drawing) }
+  }
 
-      // It may have been both moved and redrawn.
-      if guesses[panel].is_empty() { guesses[panel] = nearest(unplaced, panel) }
+  gaps = neighbors.gaps(found, panel_count)
+  for done, gap in gaps {
+    invariant guesses.size == known.size
+    invariant every at, files in guesses {
+      if by_drawings[at].size > 0
+          or (unplaced.size > 0 and gaps[..done].any(seen => seen.panels.has(at))) {
+        files.size > 0
+      }
     }
+
+    add_by_place(edit guesses, gap, unplaced)
   }
 
   guesses
+}
+
+spec fn has_copy(copies: Map<Fingerprint, List<Size>>, drawing: Fingerprint) -> Bool {
+  copies.get(drawing) is some(files) and files.size > 0
+}
+
+// Returns the unmatched files that have a drawing which the panel at this position has shown.
+fn by_drawing(
+  panel: Panel,
+  position: Size,
+  is_lost: Bool,
+  copies: Map<Fingerprint, List<Size>>,
+) -> List<Size> {
+  claim if is_lost and has_copy(copies, panel.drawing) { result.size > 0 }
+  claim if panel.earlier_drawings.any(drawing => has_copy(copies, drawing)) { result.size > 0 }
+
+  // Even a matched panel is in doubt if a drawing that it once showed has come back.
+  var drawings = panel.earlier_drawings.reversed()
+  if is_lost { drawings.insert(0, panel.drawing) }
+  drawings
+    .filter(drawing => copies.has(drawing))
+    .flat_map(drawing => nearest(copies[drawing], position))
+}
+
+fn add_by_place(edit guesses: List<List<Size>>, gap: Gap, unplaced: [Size]) {
+  claim guesses.size == old guesses.size
+  claim every at, files in guesses {
+    if (old guesses)[at].size > 0 or (unplaced.size > 0 and gap.panels.has(at)) { files.size > 0 }
+  }
+
+  for offset, panel in gap.panels {
+    invariant every at, files in guesses {
+      if (old guesses)[at].size > 0 or (unplaced.size > 0 and gap.panels[..offset].has(at)) {
+        files.size > 0
+      }
+    }
+
+    guesses[panel].append(in_its_place(gap, offset))
+
+    // It may have been both moved and redrawn.
+    if guesses[panel].is_empty() { guesses[panel] = nearest(unplaced, panel) }
+  }
 }
 
 // Returns the files that a gap's panel could be, if the gap had only inserts or only cuts.
@@ -95,6 +174,8 @@ fn in_its_place(gap: Gap, offset: Size) -> List<Size> {
 
 // Returns a few of the files on either side of a position. `files` has to be in order.
 fn nearest(files: [Size], position: Size) -> List<Size> {
+  claim result.size == min(files.size, max_candidates)
+
   middle = files.partition_point(file => file < position)
   start = (middle - max_candidates / 2).clamp(0, max(files.size - max_candidates, 0))
   copy files[start..].first_items(max_candidates)
