@@ -47,7 +47,13 @@ pub spec fn Board.asks_about(self, id: PanelId) -> Bool {
 
 // Whether the ids fit together. They may not if the saved board was edited by hand.
 pub fn Board.is_consistent(self) -> Bool {
-  claim if result { @has_distinct_ids() }
+  claim if result {
+    @has_distinct_ids() and @questions.all_distinct(question => question.panel)
+  }
+
+  claim if result {
+    every question in @questions { question.candidates.all(id => id < @next_id) }
+  }
 
   placed = Set.of(@panels.map(panel => panel.id))
   all = placed.union(Set.of(@shelf.map(panel => panel.id)))
@@ -118,6 +124,23 @@ pub fn Board.after_export(self, files: [ExportedFile]) -> Board {
     }
   }
 
+  // A question stays open while its panel is on the shelf and a candidate is in the story.
+  claim every question in @questions {
+    every panel in @shelf {
+      if @is_consistent()
+          and panel.id == question.panel
+          and (panel.notes.size > 0 or panel.frames is not none)
+          and not result.panels.any(now => now.id == panel.id)
+          and result.panels.any(now => question.candidates.has(now.id)) {
+        result.asks_about(panel.id)
+      }
+    }
+  }
+
+  // A new panel never gets an id that has been used.
+  claim result.next_id >= @next_id
+  claim every panel in result.panels { @has_id(panel.id) or @next_id <= panel.id < result.next_id }
+
   // Each question suggests up to six panels that are in the story.
   claim every question in result.questions {
     1 <= question.candidates.size <= 6
@@ -149,6 +172,11 @@ fn panels_for(
     panel.name == files[at].name
       and panel.drawing == files[at].drawing
       and if found.panel_of[at] is some(was) { panel.continues(known[was]) }
+  }
+
+  claim result.1 >= first_id
+  claim every at, panel in result.0 {
+    if found.panel_of[at] is none { first_id <= panel.id < result.1 }
   }
 
   var panels = List<Panel>(), next_id = first_id

@@ -77,6 +77,13 @@ pub fn settle(edit board: Board, source_id: PanelId, target_id: PanelId) {
 
   claim every panel in old board.shelf { panel.id == source_id or board.shelf.has(panel) }
 
+  // Any other question stays open, unless the target was its only candidate.
+  claim every question in old board.questions {
+    if question.panel != source_id and question.candidates.any(id => id != target_id) {
+      board.asks_about(question.panel)
+    }
+  }
+
   if source_id == target_id { fail Refusal.same_panel }
   if board.shelf.any(panel => panel.id == target_id) { fail Refusal.shelved_target }
 

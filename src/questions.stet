@@ -27,12 +27,29 @@ pub spec fn is_in_doubt(
   }
 }
 
+// Whether the known panel at this position has no match, and has a candidate that does.
+pub spec fn stays_open(earlier: Board, panel: Panel, at: Int, found: Pairs) -> Bool {
+  earlier.has_distinct_ids()
+    and earlier.questions.all_distinct(question => question.panel)
+    and panel.is_annotated()
+    and found.file_of.get(at) is some(none)
+    and any question in earlier.questions {
+      question.panel == panel.id and any position, candidate in earlier.panels + earlier.shelf {
+        question.candidates.has(candidate.id) and found.file_of.get(position) is some(some(_))
+      }
+    }
+}
+
 // Returns the questions that an export raises or leaves open. `panels` has each file's panel.
 pub fn after_export(earlier: Board, found: Pairs, panels: [Panel]) -> List<Question> {
   claim every at, panel in earlier.panels + earlier.shelf {
     if panel.is_annotated() and is_in_doubt(panel, at, earlier.panels.size, found, panels) {
       result.any(question => question.panel == panel.id)
     }
+  }
+
+  claim every at, panel in earlier.panels + earlier.shelf {
+    if stays_open(earlier, panel, at, found) { result.any(question => question.panel == panel.id) }
   }
 
   claim every question in result {
@@ -46,12 +63,35 @@ pub fn after_export(earlier: Board, found: Pairs, panels: [Panel]) -> List<Quest
   // A candidate may itself have been lost track of. The guesses about it then take its place.
   var successors = Map<PanelId, List<Size>>()
   for at, panel in known {
+    invariant every done in 0..at {
+      if earlier.has_distinct_ids() and found.file_of.get(done) is some(some(_)) {
+        successors.get(known[done].id) is some(files) and files.size > 0
+      }
+    }
+
     successors[panel.id] = if found.file_of[at] is some(file) { [file] } else { guesses[at] }
   }
 
   open = Map.of(earlier.questions, question => (question.panel, copy question.candidates))
+  prove if earlier.questions.all_distinct(question => question.panel) {
+    every question in earlier.questions { open.get(question.panel) == question.candidates }
+  }
+
   var questions = List<Question>()
   for at, panel in known {
+    invariant every done in 0..at {
+      if known[done].is_annotated()
+          and is_in_doubt(known[done], done, earlier.panels.size, found, panels) {
+        questions.any(question => question.panel == known[done].id)
+      }
+    }
+
+    invariant every done in 0..at {
+      if stays_open(earlier, known[done], done, found) {
+        questions.any(question => question.panel == known[done].id)
+      }
+    }
+
     if not panel.is_annotated() { continue }
 
     var files = copy guesses[at]
@@ -60,6 +100,7 @@ pub fn after_export(earlier: Board, found: Pairs, panels: [Panel]) -> List<Quest
       files.append(candidates.flat_map(id => copy successors[id]))
     }
 
+    prove if stays_open(earlier, panel, at, found) { files.size > 0 }
     candidates = Set.of(files).keys().first_items(max_candidates).map(file => panels[file].id)
     if not candidates.is_empty() { questions.push(Question { panel: panel.id, candidates }) }
   }
@@ -70,11 +111,25 @@ pub fn after_export(earlier: Board, found: Pairs, panels: [Panel]) -> List<Quest
 // Closes the source's question. Now that the target is identified, it's no longer a likely answer
 // to the others. A shelved panel that's left with none may be one of the source's other candidates.
 pub fn answer(edit open: List<Question>, shelf: [Panel], source: PanelId, target: PanelId) {
-  for edit question in open { question.candidates.retain(id => id != target) }
+  claim every question in old open {
+    if question.panel != source and question.candidates.any(id => id != target) {
+      open.any(still => still.panel == question.panel)
+    }
+  }
 
-  passed_over: List<PanelId> =
-    open.first_where(question => question.panel == source)?.candidates else []
+  var passed_over: List<PanelId> =
+    copy open.first_where(question => question.panel == source)?.candidates else []
+  passed_over.retain(id => id != target)
   for edit question in open {
+    invariant open.size == (old open).size
+    invariant every at, was in old open {
+      open[at].panel == was.panel
+        and if was.candidates.any(id => id != target) {
+          open[at].candidates.any(id => id != target)
+        }
+    }
+
+    question.candidates.retain(id => id != target)
     if question.candidates.is_empty() and shelf.any(panel => panel.id == question.panel) {
       question.candidates = passed_over
     }
