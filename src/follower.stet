@@ -4,9 +4,11 @@ import error
 import queue
 import tasks
 import ./exports { Export, Exports }
+import ./pictures { Pictures }
 import ./report
 import ./storage { BoardFolder }
 import ./thumbnails
+import ./board { Board }
 
 const retry_delay = 2s
 
@@ -15,6 +17,8 @@ pub type Mode = once | until_canceled
 pub data Options { exports: Path, quiet: Duration, thumbnails: thumbnails.Options? }
 
 pub fn run(folder: BoardFolder, options: Options, mode: Mode) {
+  claim never uses BoardFolder.change except [take_export]
+
   _lock = folder.open_for_exports(options.exports)
   command = options.thumbnails else return take_exports(folder, options, mode, _ => {})
   queue.Queue<Export>.new(1).with_handle(taken => {
@@ -59,6 +63,20 @@ fn take_exports(folder: BoardFolder, options: Options, mode: Mode, announce: fn(
 }
 
 fn take_export(folder: BoardFolder, files: Export, announce: fn(Export)) {
+  // What's saved is exactly what this export makes of the board that was loaded.
+  claim before BoardFolder.save(_, saved) {
+    last BoardFolder.load returned loaded
+      and last Board.after_export(earlier, exported) returned made
+      and earlier == loaded
+      and exported == files
+      and saved == made
+  }
+
+  claim if succeeds { BoardFolder.save returned _ }
+
+  // Pictures are only swept by a board that has been saved.
+  claim before Pictures.sweep(_, current) { BoardFolder.save(_, current) returned _ }
+
   updated = folder.change((edit board) => board = board.after_export(files))
 
   // Obsolete runs have to be known before their files are swept away.

@@ -16,6 +16,9 @@ import ./timeline { FrameRate, Frames }
 // Redraws and duplicates are found by their neighbors, so no export may leave the story empty.
 claim before Board.after_export(_, files) { files.size > 0 }
 
+// A board is only saved by a change to the one that was loaded, or where there was none.
+claim never uses BoardFolder.save except [BoardFolder.change, BoardFolder.start_board]
+
 // Keeps a timed storyboard current while its panels are renamed, inserted and redrawn.
 data Options {
   board: cli.File?,  // where the board is kept, if not in ./storyboard
@@ -59,7 +62,19 @@ fn Following.for_follower(self, exports: cli.File) -> follower.Options {
   follower.Options { exports: exports.path(), quiet: @quiet, thumbnails: command }
 }
 
+spec fn keeps_notes(before: Board, after: Board) -> Bool {
+  every note: Text {
+    if before.has_note(note) { after.has_note(note) }
+  }
+}
+
 fn run(folder: BoardFolder, command: Command) {
+  // No edit but unnote saves a board that has lost a note. Exports have their claims in follower.
+  claim before BoardFolder.save(_, saved) {
+    command is :unnote(_, _) | :follow(_, _) | :scan(_, _)
+      or any BoardFolder.load(_) returned loaded { keeps_notes(loaded, saved) }
+  }
+
   match command {
     :follow(exports, options) =>
       follower.run(folder, options.for_follower(exports), :until_canceled)

@@ -30,6 +30,10 @@ pub fn BoardFolder.open_for_exports(self, exports: Path) -> io.Lock {
 
 // Saves an empty board, unless there's one already. Returns whether it did.
 pub fn BoardFolder.start_board(self) -> Bool {
+  claim before BoardFolder.save(_, _) {
+    last io.exists(path) returned false and path == @board_file()
+  }
+
   _lock = @take_turn()
   if io.exists(@board_file()) { return false }
   @save(Board {})
@@ -37,7 +41,12 @@ pub fn BoardFolder.start_board(self) -> Bool {
 }
 
 pub fn BoardFolder.load(self) -> Board {
-  claim if succeeds { result.has_distinct_ids() }
+  claim if succeeds { result.is_consistent() and result.has_distinct_ids() }
+  claim if succeeds {
+    any io.read(path, _) returned text {
+      path == @board_file() and json.decode_saved<Board>(text) returns decoded and result == decoded
+    }
+  }
 
   saved = json.decode_saved<Board>(io.read(@board_file())) catch json.Error(e) {
     fail error.other("{@board_file().display()} is damaged: {e}")
@@ -78,5 +87,11 @@ fn BoardFolder.save_page(self, current: Board) {
 fn BoardFolder.take_turn(self) -> io.Lock { io.lock("{@top}/") }
 
 fn BoardFolder.save(self, current: Board) {
+  claim if succeeds {
+    any io.save(path, text, _) returned _ {
+      path == @board_file() and json.means_as_saved(text, current)
+    }
+  }
+
   io.save(@board_file(), "{json.pretty(json.encode(current))}\n")
 }
