@@ -80,3 +80,51 @@ test "a rewrite is seen even if it keeps the file's size and modified time" with
     expect on_page() == "A, b"
   })
 }
+
+test "a longer --quiet waits out a longer pause" with scenarios {
+  scenarios.run(program.main, autostart: false, () => {
+    export("A")
+    process = start_command("follow out --quiet 10s")
+    wait(9s)
+    export("AB")
+    wait(9s)
+    expect process.stdout() == ""
+    wait(2s)
+    expect process.stdout() == "2 panels, 48 frames, 00:00:02:00 at 24 fps\n"
+  })
+}
+
+test "each picture in the folder is a panel, in its name's order, and nothing else is"
+    with scenarios {
+  scenarios.run(program.main, autostart: false, () => {
+    for name in ["p10.JPG", "p9.svg", "p10a.png", "P11.png", ".p1.png", "p2.txt", "p3.png/p4.png"] {
+      write_file("out/{name}", name)
+    }
+
+    main_host().run_function(() => {
+      file_details.make_symlink("p9.svg", "out/p12.svg")
+      file_details.make_symlink("nowhere", "out/p13.png")
+    })
+
+    studio.run("scan out")
+    expect on_page() == "p9.svg, p10.JPG, p10a.png, P11.png, p9.svg"
+
+    // A browser needs the extension to show the copy.
+    expect read_file(picture("p9.svg").replace(".png", ".svg")) == "p9.svg"
+  })
+}
+
+test "a folder that's brought back has its drawings copied again" with scenarios {
+  scenarios.run(program.main, autostart: false, () => {
+    export("AB")
+    export("XY", "other")
+    process = start_command("follow out")
+    for expected in ["A, B", "X, Y", "A, B"] {
+      wait(3s)
+      expect on_page() == expected
+      process.signal(:stop)
+      swap_folders()
+      process.signal(:cont)
+    }
+  })
+}

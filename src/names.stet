@@ -43,5 +43,7 @@ fn parts_of(name: Str) -> List<NamePart> {
 
 // Sorts names as a person would, so p9 comes before p10, and p10 before p10a.
 pub fn in_story_order(names: [Text]) -> List<Text> {
+  claim result.size == names.size and names.all(name => result.has(name))
+
   names.map(name => (parts_of(name), copy name)).sorted().map(((_, name)) => copy name)
 }

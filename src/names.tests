@@ -1,5 +1,7 @@
 test "pictures are panels, unless they're hidden or have a temporary name" {
   expect is_panel(each("1.png", "sc 2.p3.JPG", "opening.tiff"))
+  expect "avif bmp exr gif jpeg jpg png psd svg tga tif tiff webp".words()
+    .all(kind => is_panel("1.{kind}"))
   expect not is_panel(each("", "png", "._1.png", "1.png~", "1.png.tmp", "Thumbs.db"))
 }
 
