@@ -19,4 +19,5 @@ test "a vanished panel waits on the shelf until its drawing comes back" {
 test "a drawing isn't restored if it's unclear which copy is which" {
   expect notes(after_exports("AB A BAB")) == "-1-/2"
   expect notes(after_exports("AXX A AX")) == "1-/23"
+  expect notes(after_exports("AXBXCXD ABXCXD XABCD")) == "-1357/462"
 }

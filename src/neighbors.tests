@@ -38,6 +38,7 @@ test "duplicates that their neighbors can't tell apart aren't guessed" {
   expect notes(after_exports("AXB AXXB")) == "1--3/2"
   expect notes(after_exports("AXXB AXB")) == "1-4/23"
   expect notes(after_exports("XYXY YXYX")) == "----/1234"
+  expect notes(after_exports("AXBXC CXBXA")) == "5-3-1/24"
 }
 
 test "an export that paused while a drawing had two names sorts itself out" {

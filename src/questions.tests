@@ -10,6 +10,7 @@ test "a question suggests the files in a panel's place" {
   expect asked(after_exports("ABCD AbcD")) == "@2: 2.png, @3: 3.png"
   expect asked(after_exports("ABCD AbD")) == "@2: 2.png, @3: 2.png"
   expect asked(after_exports("ABCD CDNAb")) == "@2: 5.png"
+  expect asked(after_exports("ABCD NDbCA")) == "@2: 3.png"
 }
 
 test "a question suggests a panel's duplicates, or else any new drawing" {
@@ -18,13 +19,16 @@ test "a question suggests a panel's duplicates, or else any new drawing" {
   expect asked(after_exports("ABCD ACDb")) == "@2: 4.png"
 }
 
-test "a question has only a few candidates" {
+test "a question has only a few candidates, which are the nearest" {
   expect after_exports("X XXXXXXXXX").questions[0].candidates.size == 6
+  expect asked(after_exports("ABCDEFGHIJ stuvwxyzABCDEFGHJ"))
+    == "@9: 3.png 4.png 5.png 6.png 7.png 8.png"
 }
 
 test "a redraw is questioned when the old drawing comes back" {
   expect asked(after_exports("ABC NBC NABC")) == "@1: 2.png"
   expect asked(after_exports("ABC NBC NAC NAB NABC")) == "@1: 2.png"
+  expect asked(after_exports("ABC NBC MBC MABC")) == "@1: 2.png"
 }
 
 test "a drawing that comes back is questioned if both a redraw and a shelved panel have shown it" {
