@@ -44,6 +44,9 @@ pub fn add_note(edit panel: Panel, note: Str) {
 
 // Notes are numbered from 1.
 pub fn remove_note(edit panel: Panel, number: Int) {
+  claim fails == not (1 <= number <= old panel.notes.size)
+  claim panel.notes == if fails { old panel.notes } else { (old panel.notes).without(number - 1) }
+
   if number < 1 or number > panel.notes.size { fail Refusal.no_such_note(number) }
   _ = panel.notes.remove(number - 1)
 }
@@ -189,6 +192,9 @@ fn count_mentions(open: [Question]) -> Map<PanelId, Int> {
 // Closes a panel's question, and leaves its notes where they are.
 pub fn dismiss(edit board: Board, id: PanelId) {
   claim board.panels == old board.panels and board.shelf == old board.shelf
+  claim every question in old board.questions {
+    question.panel == id or board.questions.has(question)
+  }
 
   at = board.questions.find_where(question => question.panel == id) else fail Refusal.no_question
   _ = board.questions.remove(at)

@@ -69,6 +69,22 @@ test "a dismissed question leaves the notes on the shelf" {
   expect dismiss(edit board, 2) fails :no_question
 }
 
+test "dismissing one question leaves the others" {
+  var board = after_exports("ABCD AbcD")
+  dismiss(edit board, 3)
+  expect asked(board) == "@2: 2.png"
+}
+
+test "a shelved panel whose last note is removed stays until the next export" {
+  var board = after_exports("ABC ANbC")
+  board.shelf[0].frames = none
+  remove_note(edit board.shelf[0], 1)
+  expect notes(board) == "1--3/-" and asked(board) == "@2: 2.png 3.png"
+
+  board = board.after_export(export("ANbC"))
+  expect notes(board) == "1--3/" and asked(board) == ""
+}
+
 type Letter = a | b | c | d | e
 type Story = List<Letter> where it.size <= 6
 type Action = export(Story) | note(u8) | settle(u8, u8) | dismiss(u8) | accept

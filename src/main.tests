@@ -149,6 +149,15 @@ test "a note is added once, and removed by its number" with scenarios {
   })
 }
 
+test "unnote removes the note that show gives that number" with scenarios {
+  with_board("A", () => {
+    for note in ["pan", "zoom", "cut"] { studio.run("note @1 {note}") }
+    expect shown().ends_with("frames 1-24\n    1. pan\n    2. zoom\n    3. cut")
+    studio.run("unnote @1 2")
+    expect shown().ends_with("frames 1-24\n    1. pan\n    2. cut")
+  })
+}
+
 table Mistake     | command: Str           | exit_code: Int {
   unknown_name    | "note 9.png pan"       | 1
   unknown_id      | "frames @9 12"         | 1
