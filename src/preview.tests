@@ -23,3 +23,8 @@ test "the player is given the frame rate and each shot's frames" {
   page = render(Board { ..after_exports("AB"), rate: 30 }, Set()).into_text()
   expect page.contains(`data-rate="30"`) and page.contains("data-first='2' data-last='3'")
 }
+
+test "the page's timecodes go by the board's rate" {
+  page = render(Board { ..after_exports("AB NAB"), rate: 10 }, Set()).into_text()
+  expect page.contains("<b>00:00:02:05</b> 2 frames (26–27)")
+}

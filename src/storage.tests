@@ -1,4 +1,6 @@
-import server/scenarios { read_file, start_command, wait, write_file }
+import server/scenarios {
+  main_host, read_file, remove_file, run_command, start_command, wait, write_file,
+}
 import ./main as program
 import ./questions { Question }
 import ./sketches { after_exports }
@@ -75,5 +77,27 @@ test "a running follower reports a damaged board once, and goes on when it's men
       wait(6s)
       expect on_page() == expected
     }
+  })
+}
+
+test "a page that can't be written is reported, and the edit is kept" with scenarios {
+  scenarios.run(program.main, autostart: false, () => {
+    export("A")
+    studio.run("scan out")
+    remove_file("storyboard/preview.html")
+    write_file("storyboard/preview.html/in_the_way", "")
+    outcome = run_command("note @1 pan")
+    expect outcome.exit_code == 1 and outcome.stderr.contains("saved, but not its page")
+    expect studio.shown().ends_with("1. pan")
+  })
+}
+
+test "a missing exports folder stops a command from starting, and leaves no board" with scenarios {
+  command = each("follow oot", "scan oot")
+  scenarios.run(program.main, autostart: false, () => {
+    process = start_command(command)
+    expect process.wait_for_exit(1s) == 1
+    expect process.stderr() == "panels: \"oot\": no such file or folder\n"
+    expect not main_host().run_function(() => io.exists("storyboard"))
   })
 }

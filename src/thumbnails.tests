@@ -1,5 +1,7 @@
 import json
-import server/scenarios { main_host, power_loss, read_file, run_command, start_command, wait }
+import server/scenarios {
+  check_concurrent, main_host, power_loss, read_file, run_command, start_command, wait,
+}
 import ./board { Board }
 import ./main as program
 import ./studio { export, on_page }
@@ -131,6 +133,14 @@ test "a power cut leaves a thumbnail whole, though its command didn't sync it" w
     power_loss()
     studio.run("scan out --thumbnail shrink")
     expect runs() == "A" and on_page() == "small A"
+  })
+}
+
+test "an edit isn't lost from the page to a thumbnail that finishes at the same time"
+    with scenarios {
+  with_exports("A", () => {
+    studio.run("scan out")
+    check_concurrent("scan out --quiet 1ms --thumbnail shrink", "note @1 pan")
   })
 }
 
