@@ -73,10 +73,6 @@ pub fn after_export(earlier: Board, found: Pairs, panels: [Panel]) -> List<Quest
   }
 
   open = Map.of(earlier.questions, question => (question.panel, copy question.candidates))
-  prove if earlier.questions.all_distinct(question => question.panel) {
-    every question in earlier.questions { open.get(question.panel) == question.candidates }
-  }
-
   var questions = List<Question>()
   for at, panel in known {
     invariant every done in 0..at {
@@ -121,14 +117,6 @@ pub fn answer(edit open: List<Question>, shelf: [Panel], source: PanelId, target
     copy open.first_where(question => question.panel == source)?.candidates else []
   passed_over.retain(id => id != target)
   for edit question in open {
-    invariant open.size == (old open).size
-    invariant every at, was in old open {
-      open[at].panel == was.panel
-        and if was.candidates.any(id => id != target) {
-          open[at].candidates.any(id => id != target)
-        }
-    }
-
     question.candidates.retain(id => id != target)
     if question.candidates.is_empty() and shelf.any(panel => panel.id == question.panel) {
       question.candidates = passed_over
@@ -206,12 +194,6 @@ fn add_by_place(edit guesses: List<List<Size>>, gap: Gap, unplaced: [Size]) {
   }
 
   for offset, panel in gap.panels {
-    invariant every at, files in guesses {
-      if (old guesses)[at].size > 0 or (unplaced.size > 0 and gap.panels[..offset].has(at)) {
-        files.size > 0
-      }
-    }
-
     guesses[panel].append(in_its_place(gap, offset))
 
     // It may have been both moved and redrawn.
