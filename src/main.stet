@@ -7,6 +7,7 @@ import ./board { Board }
 import ./edits
 import ./follower
 import ./panel { Panel }
+import ./pictures { Pictures }
 import ./report
 import ./schedule { JobLimit }
 import ./storage { BoardFolder }
@@ -18,6 +19,19 @@ claim before Board.after_export(_, files) { files.size > 0 }
 
 // A board is only saved by a change to the one that was loaded, or where there was none.
 claim never uses BoardFolder.save except [BoardFolder.change, BoardFolder.start_board]
+
+// No other code writes a file, so none can get around the claims about saving.
+claim never uses files except [
+  files.read,
+  io.lock,
+  io.make_folders,
+  BoardFolder.save,
+  BoardFolder.save_page,
+  Pictures.keep,
+  Pictures.sweep,
+  thumbnails.Runner.start,
+  thumbnails.Runner.publish,
+]
 
 // Keeps a timed storyboard current while its panels are renamed, inserted and redrawn.
 data Options {
