@@ -15,6 +15,7 @@ None.
 
 ## Other rules
 - A panel is a file directly in the exports folder, with a picture's extension (src/names.stet lists them) and no dot at the start of its name.
+- A link to a file within the exports folder counts as a file, and a broken link is skipped. A link that leads outside the folder makes the export fail, with "access is denied".
 - Names are ordered with numbers by value, ignoring ASCII case: p9, p10, p10a, p11.
 - Two files are the same drawing if their bytes are the same, apart from a PNG's or a JPEG's text, time and Exif data. Pixels aren't compared.
 - An export has ended when no panel file has changed for `--quiet` (2 s), and none that changed is still open for writing, where the system can tell.
@@ -26,12 +27,14 @@ None.
 - A new drawing in exactly one panel's place is a redraw. If the old drawing ever comes back, the artist is asked.
 - Neighbors that are redrawn at once count as uncertain, so their notes and frame counts wait for `accept`.
 - Duplicates are matched if their neighbors tell them apart, or if just one is left over on each side. Duplicating a panel right beside itself raises a question.
-- A shelved panel returns by itself when its drawing does, if there's one copy and no other panel claims it.
-- A panel with no notes and no frame count is never shelved or asked about. Ids aren't reused.
+- A shelved panel returns by itself when its drawing does, if there's one copy and no other panel claims it. A panel with notes or a frame count also claims the drawings that it showed before a redraw, so the artist is then asked about both.
+- A panel with no notes and no frame count is never shelved or asked about. One whose last note is removed keeps its place on the shelf and its question until the next export. Ids aren't reused.
 - A question suggests up to six panels, and any panel can be the answer.
 - When a panel is settled onto another, the second keeps its own notes, and its frame count if one was set.
+- Settling takes the second panel out of the other questions. A shelved panel that's left with no suggestion gets the settled question's other ones. A question that still has none is closed.
 - A panel doesn't get the same note twice.
 - A failed thumbnail is reported, and tried again at the next export or run. It makes `scan` exit with 1, after the board has been updated.
 - A missing exports folder or a damaged board stops a command from starting. A follower that's already running reports it and keeps trying. A damaged board is never overwritten.
+- A board is damaged if it can't be parsed, or has an unknown field, a repeated or unknown id, or two questions about one panel.
 - Only one `follow` or `scan` runs on a board at a time.
 - The board's pictures/ folder has a copy of each drawing in the story or on the shelf. Other drawings' copies and thumbnails are removed.
