@@ -53,6 +53,21 @@ test "a question ends when its drawing returns or its candidates go" {
   expect asked(after_exports(each("ABC AxyC AxyBC", "ABC AxyC AC"))) == ""
 }
 
+test "a redraw is still in question after it has been cut and brought back" {
+  returned = after_exports("ABC NBC NABC ABC NABC")
+  expect notes(returned) == "1-23/" and asked(returned) == "@1: 2.png"
+  expect asked(after_exports("ABC NBC NABC ABC aBC NaBC")) == "@1: 2.png"
+
+  // The files that were only in its place are no longer suggested.
+  expect asked(after_exports("ABC NBC NABC xyABC NxyABC")) == "@1: 4.png"
+  expect asked(after_exports("ABC NBC xyBC NxyBC")) == ""
+}
+
+test "new files don't crowd the drawing that came back out of its question" {
+  expect asked(after_exports("ABC NBC NABC stuvwxABC")) == "@1: 7.png 1.png 2.png 3.png 4.png 5.png"
+  expect asked(after_exports("ABC NBC NABC stuvwxABC ABC")) == "@1: 1.png"
+}
+
 test "nothing is asked about a panel that has nothing to lose" {
   expect Board {}.after_export(export("ABC")).after_export(export("AxyC")).questions.is_empty()
 }
