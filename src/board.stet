@@ -137,6 +137,21 @@ pub fn Board.after_export(self, files: [ExportedFile]) -> Board {
     }
   }
 
+  // A suggested drawing that it showed before a redraw keeps it in question, wherever it now is.
+  claim every question in @questions {
+    every panel in @panels + @shelf {
+      every now in result.panels {
+        if @is_consistent()
+            and panel.id == question.panel
+            and (panel.notes.size > 0 or panel.frames is not none)
+            and question.candidates.has(now.id)
+            and panel.earlier_drawings.has(now.drawing) {
+          result.asks_about(panel.id)
+        }
+      }
+    }
+  }
+
   // A new panel never gets an id that has been used.
   claim result.next_id >= @next_id
   claim every panel in result.panels { @has_id(panel.id) or @next_id <= panel.id < result.next_id }

@@ -123,3 +123,24 @@ test "a panel's drawing never comes back unnoticed: the panel gets it, or is ask
     }
   }
 }
+
+// Tries every run of this many more exports. No story has a duplicate, so a drawing's owner is
+// clear.
+fn expect_owners_found(start: Board, current: Board, stories: [List<ExportedFile>], exports: Int) {
+  for owner in start.panels {
+    now = current.panels.first_where(panel => panel.drawing == owner.drawing) else continue
+    question = current.questions.first_where(question => question.panel == owner.id)
+    expect now.id == owner.id or question?.candidates.has(now.id) == true
+  }
+
+  if exports == 0 { return }
+  for story in stories {
+    expect_owners_found(start, current.after_export(story), stories, exports - 1)
+  }
+}
+
+test "a drawing that's in the story has the notes that were written on it, or is suggested" {
+  start = annotated("AB")
+  stories = "A B N AB NB NAB ANB BNA stuvwxAB".words().map(letters => export(letters))
+  expect_owners_found(start, start, stories, 4)
+}
