@@ -30,6 +30,7 @@ None.
 - A shelved panel returns by itself when its drawing does, if there's one copy and no other panel claims it. A panel with notes or a frame count also claims the drawings that it showed before a redraw, so the artist is then asked about both.
 - A panel with no notes and no frame count is never shelved or asked about. One whose last note is removed keeps its place on the shelf and its question until the next export. Ids aren't reused.
 - A question suggests up to six panels, and any panel can be the answer.
+- An export closes a question when all of its suggestions have been cut, or when its shelved panel returns. A panel that returns is still asked about any suggestion that it was redrawn from, and those are listed first.
 - When a panel is settled onto another, the second keeps its own notes, and its frame count if one was set.
 - Settling takes the second panel out of the other questions. A shelved panel that's left with no suggestion gets the settled question's other ones. A question that still has none is closed.
 - A panel doesn't get the same note twice.

@@ -28,6 +28,11 @@ pub fn Panel.has_shown(self, drawing: Fingerprint) -> Bool {
   @drawing == drawing or @earlier_drawings.has(drawing)
 }
 
+// Whether a drawing that this panel showed before a redraw has turned up as the other panel.
+pub fn Panel.was_redrawn_from(self, other: Panel) -> Bool {
+  @earlier_drawings.any(drawing => other.has_shown(drawing))
+}
+
 pub spec fn Panel.continues(self, earlier: Panel) -> Bool {
   @id == earlier.id and @notes == earlier.notes and @frames == earlier.frames
 }

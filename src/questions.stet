@@ -27,15 +27,24 @@ pub spec fn is_in_doubt(
   }
 }
 
-// Whether the known panel at this position has no match, and has a candidate that does.
-pub spec fn stays_open(earlier: Board, panel: Panel, at: Int, found: Pairs) -> Bool {
+// Whether the known panel at this position has a candidate with a match, and either has no match
+// itself or was redrawn from that candidate.
+pub spec fn stays_open(
+  earlier: Board,
+  panel: Panel,
+  at: Int,
+  found: Pairs,
+  panels: [Panel],
+) -> Bool {
   earlier.has_distinct_ids()
     and earlier.questions.all_distinct(question => question.panel)
     and panel.is_annotated()
-    and found.file_of.get(at) is some(none)
     and any question in earlier.questions {
       question.panel == panel.id and any position, candidate in earlier.panels + earlier.shelf {
-        question.candidates.has(candidate.id) and found.file_of.get(position) is some(some(_))
+        question.candidates.has(candidate.id)
+          and found.file_of.get(position) is some(some(file))
+          and (found.file_of.get(at) is some(none)
+            or (file < panels.size and panel.was_redrawn_from(panels[file])))
       }
     }
 }
@@ -49,7 +58,9 @@ pub fn after_export(earlier: Board, found: Pairs, panels: [Panel]) -> List<Quest
   }
 
   claim every at, panel in earlier.panels + earlier.shelf {
-    if stays_open(earlier, panel, at, found) { result.any(question => question.panel == panel.id) }
+    if stays_open(earlier, panel, at, found, panels) {
+      result.any(question => question.panel == panel.id)
+    }
   }
 
   claim every question in result {
@@ -64,8 +75,8 @@ pub fn after_export(earlier: Board, found: Pairs, panels: [Panel]) -> List<Quest
   var successors = Map<PanelId, List<Size>>()
   for at, panel in known {
     invariant every done in 0..at {
-      if earlier.has_distinct_ids() and found.file_of.get(done) is some(some(_)) {
-        successors.get(known[done].id) is some(files) and files.size > 0
+      if earlier.has_distinct_ids() and found.file_of.get(done) is some(some(file)) {
+        successors.get(known[done].id) is some(files) and files.has(file)
       }
     }
 
@@ -83,20 +94,25 @@ pub fn after_export(earlier: Board, found: Pairs, panels: [Panel]) -> List<Quest
     }
 
     invariant every done in 0..at {
-      if stays_open(earlier, known[done], done, found) {
+      if stays_open(earlier, known[done], done, found, panels) {
         questions.any(question => question.panel == known[done].id)
       }
     }
 
     if not panel.is_annotated() { continue }
 
-    var files = copy guesses[at]
-    was_restored = at >= earlier.panels.size and found.file_of[at] is not none
-    if not was_restored and open.get(panel.id) is some(candidates) {
-      files.append(candidates.flat_map(id => copy successors[id]))
+    var suggested = List<Size>()
+    if open.get(panel.id) is some(candidates) {
+      suggested = candidates.flat_map(id => copy successors[id])
     }
 
-    prove if stays_open(earlier, panel, at, found) { files.size > 0 }
+    // A return from the shelf shows where a panel is, but not that its redraw was a right guess.
+    was_restored = at >= earlier.panels.size and found.file_of[at] is not none
+    var files = suggested.filter(file => panel.was_redrawn_from(panels[file]))
+    files.extend(guesses[at])
+    if not was_restored { files.extend(suggested) }
+
+    prove if stays_open(earlier, panel, at, found, panels) { files.size > 0 }
     candidates = Set.of(files).keys().first_items(max_candidates).map(file => panels[file].id)
     if not candidates.is_empty() { questions.push(Question { panel: panel.id, candidates }) }
   }
