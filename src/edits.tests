@@ -17,6 +17,13 @@ test "settling corrects a wrong redraw" {
   expect notes(board) == "-123/" and asked(board) == "" and board.panels[0].frames is none
 }
 
+test "a wrong redraw is still questioned after its notes have been settled onto another" {
+  var board = after_exports("ABCD ANCD AncD")
+  expect accept_suggestions(edit board) == 2
+  returned = board.after_export(export("AnBcD"))
+  expect notes(returned) == "12-34/" and asked(returned) == "@5: 3.png"
+}
+
 test "the target keeps its own notes and frame count" {
   var board = after_exports("ABCD AbD")
   settle_names(edit board, "@2", "2.png")
