@@ -63,7 +63,7 @@ pub fn settle(edit board: Board, source_id: PanelId, target_id: PanelId) {
     if (old board).has_note(note) { board.has_note(note) }
   }
 
-  // The target has both panels' notes, and the source's frame count unless it had its own.
+  // The target has both panels' notes and redraws, and the source's frame count if it had none.
   claim board.panels.size == old board.panels.size
   claim every at, target in old board.panels {
     every source in old (board.panels + board.shelf) {
@@ -102,6 +102,8 @@ spec fn has_taken_over(merged: Panel, target: Panel, source: Panel) -> Bool {
     and merged.frames == if target.frames is none { source.frames } else { target.frames }
     and target.notes.all(note => merged.notes.has(note))
     and source.notes.all(note => merged.notes.has(note))
+    and merged.remembers_redraws(target)
+    and merged.remembers_redraws(source)
 }
 
 fn take_over(edit target: Panel, source: Panel) {

@@ -33,8 +33,17 @@ pub fn Panel.was_redrawn_from(self, other: Panel) -> Bool {
   @earlier_drawings.any(drawing => other.has_shown(drawing))
 }
 
+// Whether it knows of each drawing that the other panel's notes were moved from by a guess.
+pub spec fn Panel.remembers_redraws(self, other: Panel) -> Bool {
+  every drawing in other.earlier_drawings { @drawing == drawing or @earlier_drawings.has(drawing) }
+}
+
 pub spec fn Panel.continues(self, earlier: Panel) -> Bool {
-  @id == earlier.id and @notes == earlier.notes and @frames == earlier.frames
+  @id == earlier.id
+    and @notes == earlier.notes
+    and @frames == earlier.frames
+    and @remembers_redraws(earlier)
+    and (@drawing == earlier.drawing or @earlier_drawings.has(earlier.drawing))
 }
 
 pub fn Panel.exported_as(self, file: ExportedFile) -> Panel {
