@@ -31,7 +31,7 @@ None.
 - A panel with no notes and no frame count is never shelved or asked about. One whose last note is removed keeps its place on the shelf and its question until the next export. Ids aren't reused.
 - A question suggests up to six panels, and any panel can be the answer.
 - An export closes a question when all of its suggestions have been cut, or when its shelved panel returns. A panel that returns is still asked about any suggestion that it was redrawn from, and those are listed first.
-- When a panel is settled onto another, the second keeps its own notes, and its frame count if one was set.
+- When a panel is settled onto another, the second keeps its own notes, and its frame count if one was set. It also takes over the drawings that the first showed before a redraw, so it's asked about if one of those comes back.
 - Settling takes the second panel out of the other questions. A shelved panel that's left with no suggestion gets the settled question's other ones. A question that still has none is closed.
 - A panel doesn't get the same note twice.
 - A failed thumbnail is reported, and tried again at the next export or run. It makes `scan` exit with 1, after the board has been updated.

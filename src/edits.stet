@@ -111,6 +111,9 @@ fn take_over(edit target: Panel, source: Panel) {
 
   for note in source.notes { target.notes.push_unique(note) }
   target.frames = target.frames else source.frames
+  for drawing in source.earlier_drawings {
+    if not target.has_shown(drawing) { target.earlier_drawings.push(drawing) }
+  }
 }
 
 // Settles each question that has one candidate, if no other question involves that candidate.
