@@ -91,6 +91,32 @@ test "a run that fails, hangs or writes nothing is reported, and leaves the draw
   })
 }
 
+// Stands in for a broken command, whose name says what it leaves at the output's path.
+fn botch(name: Str) -> u8 {
+  [_, output] = Env.args() else return 2
+  (leaves, ending) = name.cut('-')
+  {
+    match leaves {
+      "shrink" => return shrink(name)
+      "empty_file" => io.save("{output}", "")
+      else => return 2
+    }
+  } catch _ {
+    return 1
+  }
+
+  if ending == "fails" { 3 } else { 0 }
+}
+
+test "an empty file isn't a thumbnail" with scenarios {
+  scenarios.run(program.main, autostart: false, other_programs: botch, () => {
+    export("A")
+    outcome = run_command("scan out --thumbnail empty_file")
+    expect on_page() == "A" and outcome.exit_code == 1
+    expect outcome.stderr.contains("no thumbnail for 1.png: the command wrote no picture")
+  })
+}
+
 test "a follower that's stopped halfway through a thumbnail makes it again" with scenarios {
   with_exports("A", () => {
     process = start_command("follow out --thumbnail shrink")
