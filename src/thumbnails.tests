@@ -1,3 +1,4 @@
+import file_details
 import json
 import server/scenarios {
   check_concurrent, main_host, power_loss, read_file, run_command, start_command, wait,
@@ -98,7 +99,13 @@ fn botch(name: Str) -> u8 {
   {
     match leaves {
       "shrink" => return shrink(name)
+      "nothing" => {}
       "empty_file" => io.save("{output}", "")
+      "broken_link" => file_details.make_symlink("nowhere", "{output}")
+      "folder" => {
+        io.make_folders("{output}")
+        io.save("{output}/small.png", "small")
+      }
       else => return 2
     }
   } catch _ {
@@ -114,6 +121,23 @@ test "an empty file isn't a thumbnail" with scenarios {
     outcome = run_command("scan out --thumbnail empty_file")
     expect on_page() == "A" and outcome.exit_code == 1
     expect outcome.stderr.contains("no thumbnail for 1.png: the command wrote no picture")
+  })
+}
+
+test "whatever a broken command leaves is reported, isn't shown and doesn't hinder the next export"
+    with scenarios {
+  leaves = each("nothing", "empty_file", "broken_link", "folder")
+  ending = each("succeeds", "fails")
+  next = each("A", "B")
+  scenarios.run(program.main, autostart: false, other_programs: botch, () => {
+    export("A")
+    outcome = run_command("scan out --thumbnail {leaves}-{ending}")
+    expect on_page() == "A" and outcome.exit_code == 1
+    expect outcome.stderr.contains("no thumbnail for 1.png")
+
+    export(next)
+    studio.run("scan out --thumbnail shrink")
+    expect on_page() == "small {next}"
   })
 }
 
