@@ -34,6 +34,7 @@ None.
 - When a panel is settled onto another, the second keeps its own notes, and its frame count if one was set. It also takes over the drawings that the first showed before a redraw, so it's asked about if one of those comes back.
 - Settling takes the second panel out of the other questions. A shelved panel that's left with no suggestion gets the settled question's other ones. A question that still has none is closed.
 - A panel doesn't get the same note twice.
+- A thumbnail fails unless its command exits with 0 and leaves a file that isn't empty. The file's contents aren't checked.
 - A failed thumbnail is reported, and tried again at the next export or run. It makes `scan` exit with 1, after the board has been updated.
 - A missing exports folder or a damaged board stops a command from starting. A follower that's already running reports it and keeps trying. A damaged board is never overwritten.
 - A board is damaged if it can't be parsed, or has an unknown field, a repeated or unknown id, or two questions about one panel.

@@ -29,11 +29,12 @@ pub fn Pictures.names(self) -> Set<Text> {
 }
 
 // Removes the pictures of drawings that have left the board. Files with other names aren't ours.
+// A draft may be a folder, if a thumbnail command took its path for one.
 pub fn Pictures.sweep(self, current: Board) {
   var in_use = Set.of(current.panels.map(panel => panel.drawing))
   in_use.extend(current.shelf.map(panel => panel.drawing))
   for name in @names() {
     drawing = Fingerprint.of(name.cut('.').0) else continue
-    if not in_use.has(drawing) { io.remove(@path(name), durable: false) }
+    if not in_use.has(drawing) { io.remove_tree(@path(name), durable: false) }
   }
 }

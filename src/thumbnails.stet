@@ -94,7 +94,7 @@ fn Runner.start_commands(edit self) {
 fn Runner.start(edit self, file: ExportedFile) {
   input = @folder.pictures().path(copy_name(file.drawing, file.name))
   draft = @folder.pictures().path(draft_name(file.drawing))
-  io.remove(draft, durable: false)  // An earlier run may have left half of one.
+  io.remove_tree(draft, durable: false)  // An earlier run may have left half of one.
 
   started = exec.start(
     "{@options.program.setting()} {any_argument(input)} {any_argument(draft)}",
@@ -128,7 +128,9 @@ fn Runner.end(edit self, drawing: Fingerprint, status: exec.ExitStatus) {
 
 fn Runner.publish(edit self, drawing: Fingerprint) {
   draft = @folder.pictures().path(draft_name(drawing))
-  io.sync(draft)
+  has_picture = io.stat(draft) is some(written) and written.kind is :file and written.size > 0
+  if not has_picture { fail error.other("the command wrote no picture") }
+
   io.rename(draft, @folder.pictures().path(thumbnail_name(drawing)))
   @page_due = @page_due else (Clock.monotonic() + page_interval)
 }
