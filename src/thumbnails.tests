@@ -8,7 +8,8 @@ import ./main as program
 import ./studio { export, on_page }
 
 // Stands in for a thumbnail command. It writes half of its output, and takes 10 s over the rest. It
-// fails on the drawing F, hangs on H, and writes nothing for E or if it's run as `idle`.
+// fails on the drawing F, hangs on H, and writes nothing for E or if it's run as `idle`. As
+// `quick`, it takes no time.
 fn shrink(name: Str) -> u8 {
   [input, output] = Env.args() else return 2
   {
@@ -16,7 +17,10 @@ fn shrink(name: Str) -> u8 {
     io.append_lines("runs", "{drawing}\n")
     if drawing == "E" or name == "idle" { return 0 }
     io.save("{output}", "small")
-    _ = tasks.sleep(if drawing == "H" { 1h } else { 10s })
+    if name != "quick" {
+      _ = tasks.sleep(if drawing == "H" { 1h } else { 10s })
+    }
+
     if drawing == "F" { return 3 }
     io.open_to_write("{output}").add(" {drawing}")
   } catch _ {
@@ -191,6 +195,26 @@ test "an edit isn't lost from the page to a thumbnail that finishes at the same 
   with_exports("A", () => {
     studio.run("scan out")
     check_concurrent("scan out --quiet 1ms --thumbnail shrink", "note @1 pan")
+  })
+}
+
+// An export of two panels has been taken in, and its thumbnail shown, by this call to the disk.
+const last_disk_call = 200
+
+test "whichever call to the disk fails, the follower keeps following" with scenarios {
+  call = each(0..=last_disk_call)
+  with_exports("A", () => {
+    process = start_command("follow out --quiet 1ms --thumbnail quick")
+    wait(1s)
+    export("AB")
+    main_host().edit_disk(disk => { disk.failing_calls = [call] })
+    wait(1s)
+    was_reached = main_host().edit_disk(disk => replace(edit disk.failing_calls, []).is_empty())
+    if call == last_disk_call { expect not was_reached and on_page() == "small A, small B" }
+
+    export("NAB")
+    wait(4s)
+    expect process.exit_code() is none and on_page() == "small N, small A, small B"
   })
 }
 
