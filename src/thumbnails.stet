@@ -15,6 +15,12 @@ import ./storage { BoardFolder }
 
 pub data Options { program: cli.Setting, max_running: JobLimit, time_limit: Duration }
 
+pub type Incomplete {}
+
+pub Incomplete is Shown {
+  fn text(self) -> LogLine { "some thumbnails are missing from the page" }
+}
+
 // How long an abandoned command has to clean up before it's killed.
 const grace = 1s
 
@@ -32,11 +38,12 @@ type Runner {
 }
 
 // Makes thumbnails for the latest export in the queue, until the queue is closed and they're done.
+// Any other failure would end the follower, so each is reported where it happens.
 pub fn run(
   folder: BoardFolder,
   options: Options,
   exports: concurrent fn(take queue.Request<Export>) -> queue.Response<Export>,
-) {
+) fails Incomplete {
   var runner = Runner {
     folder,
     options,
@@ -71,9 +78,7 @@ pub fn run(
   }
 
   runner.commands.stop_all()
-  if runner.failures > 0 {
-    fail error.other("some thumbnails are missing from the page")
-  }
+  if runner.failures > 0 { fail Incomplete {} }
 }
 
 fn Runner.aim_at(edit self, files: Export) {
