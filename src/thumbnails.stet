@@ -82,9 +82,13 @@ pub fn run(
 }
 
 fn Runner.aim_at(edit self, files: Export) {
-  made = @folder.pictures().names()
-  missing = files.filter(file => not made.has(thumbnail_name(file.drawing)))
+  missing = files.filter(file => @needs_thumbnail(file.drawing))
   for obsolete in @schedule.want(missing) { @commands.stop(obsolete) }
+}
+
+// If the disk can't say, a run will either make the thumbnail or report the trouble.
+fn Runner.needs_thumbnail(self, drawing: Fingerprint) -> Bool {
+  (not io.exists(@folder.pictures().path(thumbnail_name(drawing)))) catch _ { true }
 }
 
 fn Runner.start_commands(edit self) {

@@ -198,8 +198,8 @@ test "an edit isn't lost from the page to a thumbnail that finishes at the same 
   })
 }
 
-// An export of two panels has been taken in, and its thumbnail shown, by this call to the disk.
-const last_disk_call = 200
+// The second in which it takes in two panels has fewer calls to the disk than this.
+const last_disk_call = 250
 
 test "whichever call to the disk fails, the follower keeps following" with scenarios {
   call = each(0..=last_disk_call)
