@@ -47,6 +47,9 @@ pub fn Exports.new(folder: Path, quiet: Duration, copies: Pictures) -> Exports {
 // Waits for a burst that it hasn't answered for yet to end. Returns the export, or none if the
 // folder was left with no panels.
 pub fn Exports.next(edit self) -> Export? {
+  // Waiting again is only for an export that has changed, and never hides trouble with the copies.
+  claim before Exports.wait_for_burst_end(_) { Pictures.keep never failed }
+
   loop {
     versions = @wait_for_burst_end()
     files = @read(versions) catch io.Error { reason: :missing | :changed, .. } { continue }
