@@ -30,6 +30,9 @@ fn FileVersion.new(name: Str, file: Metadata) -> FileVersion {
   }
 }
 
+// A listed file was changed or removed before it had been read.
+type Superseded {}
+
 pub type Exports {
   folder: Path,
   quiet: Duration,
@@ -52,7 +55,7 @@ pub fn Exports.next(edit self) -> Export? {
 
   loop {
     versions = @wait_for_burst_end()
-    files = @read(versions) catch io.Error { reason: :missing | :changed, .. } { continue }
+    files = @read(versions) catch Superseded(_) { continue }
 
     // If the folder changed during the reading, these files may be only part of an export.
     if @list() != versions { continue }
@@ -119,11 +122,15 @@ fn Exports.read(edit self, versions: [FileVersion]) -> List<ExportedFile> {
 // Fails if the name has come to mean another file or version, whose drawing would otherwise be
 // remembered as this one's.
 fn Exports.contents_of(self, version: FileVersion) -> List<u8> {
-  file = io.open("{@folder}/{version.name}")
-  contents = file.read_all()
-  if FileVersion.new(version.name, file_details.metadata_of(file)) != version {
-    fail file.error(:changed)
-  }
+  {
+    file = io.open("{@folder}/{version.name}")
+    contents = file.read_all()
+    if FileVersion.new(version.name, file_details.metadata_of(file)) != version {
+      fail Superseded {}
+    }
 
-  contents
+    contents
+  } catch io.Error { reason: :missing | :changed, .. } {
+    fail Superseded {}
+  }
 }
