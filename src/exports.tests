@@ -1,5 +1,7 @@
 import sim
-import server/scenarios { main_host, read_file, start_command, wait, wait_for, write_file }
+import server/scenarios {
+  main_host, read_file, remove_file, start_command, wait, wait_for, write_file,
+}
 import ./main as program
 import ./studio { export, on_page, picture }
 
@@ -139,5 +141,18 @@ test "a scan that has nowhere to copy the drawings says so" with scenarios {
 
     process = start_command("scan out")
     expect process.wait_for_exit(1m) == 1 and process.stderr().contains("storyboard/pictures")
+  })
+}
+
+test "the next export replaces a copy that was deleted, though its file is as it was"
+    with scenarios {
+  scenarios.run(program.main, autostart: false, () => {
+    export("A")
+    _ = start_command("follow out")
+    wait(3s)
+    remove_file(picture("A"))
+    write_file("out/2.png", "B")
+    wait(3s)
+    expect on_page() == "A, B"
   })
 }
