@@ -1,7 +1,7 @@
 import file_details
 import json
 import server/scenarios {
-  check_concurrent, main_host, power_loss, read_file, run_command, start_command, wait,
+  check_concurrent, main_host, power_loss, read_file, run_command, start_command, wait, write_file,
 }
 import ./board { Board }
 import ./main as program
@@ -195,6 +195,27 @@ test "an edit isn't lost from the page to a thumbnail that finishes at the same 
   with_exports("A", () => {
     studio.run("scan out")
     check_concurrent("scan out --quiet 1ms --thumbnail shrink", "note @1 pan")
+  })
+}
+
+test "whatever is deleted from the pictures, any export makes the page whole again" with scenarios {
+  drawing = fingerprint.of("A")
+  deleted: List<Text> = each(
+    ["pictures"],
+    ["pictures/{thumbnail_name(drawing)}"],
+    ["pictures/{thumbnail_name(drawing)}", "pictures/{copy_name(drawing, "1.png")}"],
+  )
+  (changed, expected) = each(("2.png", "small A, small N"), ("3.png", "small A, small B, small N"))
+  with_exports("AB", () => {
+    process = start_command("follow out --thumbnail quick")
+    wait(5s)
+    main_host().run_function(() => {
+      for name in deleted { io.Folder.open_to_edit("storyboard").remove_tree(name) }
+    })
+
+    write_file("out/{changed}", "N")
+    wait(5s)
+    expect on_page() == expected and process.stderr() == ""
   })
 }
 
