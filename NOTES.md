@@ -39,4 +39,4 @@ None.
 - A missing exports folder or a damaged board stops a command from starting. A follower that's already running reports it and keeps trying. A damaged board is never overwritten.
 - A board is damaged if it can't be parsed, or has an unknown field, a repeated or unknown id, or two questions about one panel.
 - Only one `follow` or `scan` runs on a board at a time.
-- The board's pictures/ folder has a copy of each drawing in the story or on the shelf. Other drawings' copies and thumbnails are removed.
+- The board's pictures/ folder has a copy of each drawing in the story or on the shelf. Other drawings' copies and thumbnails are removed. If an exported drawing's copy or thumbnail is deleted, the next export or run makes it again.

@@ -101,6 +101,10 @@ fn Exports.list(self) -> List<FileVersion> {
 }
 
 fn Exports.read(edit self, versions: [FileVersion]) -> List<ExportedFile> {
+  // A file is read again if its copy has been deleted.
+  kept = @copies.names()
+  @drawings.retain((version, drawing) => kept.has(pictures.copy_name(drawing, version.name)))
+
   by_name = Map.of(versions, version => (copy version.name, copy version))
   var files = List<ExportedFile>()
   for name in names.in_story_order(by_name.keys()) {
