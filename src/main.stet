@@ -6,7 +6,7 @@ import tasks
 import ./board { Board }
 import ./edits
 import ./follower
-import ./panel { Panel }
+import ./panel { Panel, PanelId }
 import ./pictures { Pictures }
 import ./report
 import ./schedule { JobLimit }
@@ -82,11 +82,49 @@ spec fn keeps_notes(before: Board, after: Board) -> Bool {
   }
 }
 
+// Whether a panel has the frame count or the notes that the command gives it, and no other change.
+spec fn Command.changes_panel(self, was: Panel, now: Panel) -> Bool {
+  match self {
+    :frames(_, count) => now == Panel { ..was, frames: count }
+    :note(_, text) => now == Panel { ..was, notes: now.notes }
+      and now.notes == if was.notes.has(text) { was.notes } else { was.notes + [text] }
+    :unnote(_, number) => now == Panel { ..was, notes: now.notes }
+      and 1 <= number <= was.notes.size
+      and now.notes == was.notes.without(number - 1)
+    else => false
+  }
+}
+
+spec fn Command.changes_only(self, id: PanelId, before: [Panel], after: [Panel]) -> Bool {
+  after.size == before.size and every at, was in before {
+    if was.id == id { @changes_panel(was, after[at]) } else { after[at] == was }
+  }
+}
+
 fn run(folder: BoardFolder, command: Command) {
   // No edit but unnote saves a board that has lost a note. Exports have their claims in follower.
   claim before BoardFolder.save(_, saved) {
     command is :unnote(_, _) | :follow(_, _) | :scan(_, _)
       or any BoardFolder.load(_) returned loaded { keeps_notes(loaded, saved) }
+  }
+
+  // An edit to a panel saves just that change, to just the panel that was found.
+  claim before BoardFolder.save(_, saved) {
+    if command is :frames(_, _) | :note(_, _) | :unnote(_, _) {
+      any BoardFolder.load(_) returned loaded {
+        saved == Board { ..loaded, panels: saved.panels, shelf: saved.shelf }
+          and any edits.find(_, _) returned id {
+            command.changes_only(id, loaded.panels, saved.panels)
+              and command.changes_only(id, loaded.shelf, saved.shelf)
+          }
+      }
+    }
+  }
+
+  claim before BoardFolder.save(_, saved) {
+    if command is :rate(rate) {
+      any BoardFolder.load(_) returned loaded { saved == Board { ..loaded, rate } }
+    }
   }
 
   match command {
