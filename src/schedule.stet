@@ -23,6 +23,8 @@ pub fn Schedule.want(edit self, take files: List<ExportedFile>) -> List<Fingerpr
       == (@running.has(drawing) and not (old files).any(file => file.drawing == drawing))
   }
 
+  claim @running == old @running and result.all(drawing => @abandoned.has(drawing))
+
   obsolete = @running.keys().filter(drawing => not files.any(file => file.drawing == drawing))
   @abandoned.extend(obsolete)
   @wanted = files
@@ -38,6 +40,8 @@ pub fn Schedule.start_next(edit self) -> ExportedFile? {
   claim (result is not none)
     == old (@running.size < @max_running and @wanted.any(file => not @running.has(file.drawing)))
 
+  claim every drawing in old @running { @running.has(drawing) }
+
   if @running.size == @max_running { return none }
   next = copy try @wanted.first_where(file => not @running.has(file.drawing))
   @running.add(next.drawing)
@@ -48,6 +52,12 @@ pub type Ending = finished | abandoned
 
 // An abandoned run doesn't count, so its drawing is started again if it's been wanted since.
 pub fn Schedule.end(edit self, drawing: Fingerprint) -> Ending {
+  claim every other: Fingerprint {
+    @running.has(other) == (other != drawing and (old @running).has(other))
+  }
+
+  claim (result is :abandoned) == (old @abandoned).has(drawing)
+
   @running.swap_remove(drawing)
   if @abandoned.swap_remove(drawing) { return :abandoned }
   @wanted.retain(file => file.drawing != drawing)

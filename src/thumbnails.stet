@@ -44,6 +44,8 @@ pub fn run(
   options: Options,
   exports: concurrent fn(take queue.Request<Export>) -> queue.Response<Export>,
 ) fails Incomplete {
+  claim never uses Runner.publish except [Runner.end]
+
   var runner = Runner {
     folder,
     options,
