@@ -87,6 +87,7 @@ fn BoardFolder.save_page(self, current: Board) {
 fn BoardFolder.take_turn(self) -> io.Lock { io.lock("{@top}/") }
 
 fn BoardFolder.save(self, current: Board) {
+  require current.is_consistent()  // Otherwise a bug would leave a board that no command can load.
   claim if succeeds {
     any io.save(path, text, _) returned _ {
       path == @board_file() and json.means_as_saved(text, current)
