@@ -86,6 +86,8 @@ pub fn Board.after_export(self, files: [ExportedFile]) -> Board {
     result.panels[at].name == file.name and result.panels[at].drawing == file.drawing
   }
 
+  claim result.rate == @rate
+
   // An unchanged drawing with no duplicate keeps its notes and frame count, whatever its name.
   claim every now in 0..files.size {
     every was in 0..@panels.size {

@@ -73,6 +73,11 @@ pub fn settle(edit board: Board, source_id: PanelId, target_id: PanelId) {
     }
   }
 
+  // They're moved, so the source is left with neither notes nor a frame count.
+  claim every panel in board.panels + board.shelf {
+    if succeeds and panel.id == source_id { panel.notes.size == 0 and panel.frames is none }
+  }
+
   // No other panel changes, in the story or on the shelf.
   claim every at, panel in old board.panels {
     panel.id == source_id or panel.id == target_id or board.panels[at] == panel
