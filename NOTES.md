@@ -1,7 +1,13 @@
 # Notes
 
 ## Open questions
-None.
+1. Should a panel that was cut be asked about when a later export puts a new drawing in its place? Now it stays on the shelf with no question. So if you delete the old files in two batches, more than `--quiet` apart, and then export a redraw, its timing is silently left on the shelf. Rule 8 covers only the time that the folder is wholly empty. Asking would also bring questions about panels that you really cut.
+2. Should `accept` act on a suggestion from another part of the story? Now, if you cut the last panel and add a first one, `accept` moves the notes there, since that's the only new drawing. It could leave such questions for `settle`.
+3. Whose frame count should win when both panels have one? Now `settle` and `accept` keep the second's, and drop the first's without saying so. They could say so, or refuse.
+4. Should pixels be compared? Now a format that stamps each export, other than in a PNG's or a JPEG's usual metadata, makes every panel look redrawn. And a picture that's turned only by its Exif orientation looks unchanged, so the page shows it the old way up.
+5. Should a link to outside the exports folder be followed, or skipped? Now it fails the export. Following it would mean letting `panels` read files anywhere.
+6. Should an edit by file name be refused while an export hasn't been taken in? Now `note 2.png` goes to the panel that was 2.png at the last export that the board saw.
+7. Should the page keep reloading while text is selected, and work fully by keyboard? By its script, selecting a command to copy stops the reloads until you click elsewhere, and only a mouse can play from a later shot.
 
 ## Rules that always hold
 1. A drawing that I only renamed or moved, and that has no duplicate, keeps its notes and its frame count.
@@ -15,7 +21,7 @@ None.
 
 ## Other rules
 - A panel is a file directly in the exports folder, with a picture's extension (src/names.stet lists them) and no dot at the start of its name.
-- A link to a file within the exports folder counts as a file, and a broken link is skipped. A link that leads outside the folder makes the export fail, with "access is denied".
+- A link to a file within the exports folder counts as a file, and a link to a missing file there is skipped. A link whose path leaves the folder makes the export fail with "access is denied", even if it's broken. A loop of links fails it too.
 - Names are ordered with numbers by value, ignoring ASCII case: p9, p10, p10a, p11.
 - Two files are the same drawing if their bytes are the same, apart from a PNG's or a JPEG's text, time and Exif data. Pixels aren't compared.
 - An export has ended when no panel file has changed for `--quiet` (2 s), and none that changed is still open for writing, where the system can tell.
@@ -24,7 +30,7 @@ None.
 - With no board yet, `follow` starts an empty board and page at once, and `scan` starts one only when it has an export.
 - A panel lasts 24 frames until that's set, and a board runs at 24 a second. Frames count from 1 and timecodes from zero. The rate is a whole number.
 - Each panel is one shot.
-- A new drawing in exactly one panel's place is a redraw. If the old drawing ever comes back, the artist is asked.
+- A new drawing in exactly one panel's place is a redraw. If the old drawing ever comes back, the artist is asked, unless it simply replaces the redraw.
 - Neighbors that are redrawn at once count as uncertain, so their notes and frame counts wait for `accept`.
 - Duplicates are matched if their neighbors tell them apart, or if just one is left over on each side. Duplicating a panel right beside itself raises a question.
 - A shelved panel returns by itself when its drawing does, if there's one copy and no other panel claims it. A panel with notes or a frame count also claims the drawings that it showed before a redraw, so the artist is then asked about both.
