@@ -13,6 +13,10 @@ test "a question suggests the files in a panel's place" {
   expect asked(after_exports("ABCD NDbCA")) == "@2: 3.png"
 }
 
+test "a redraw is asked about when it comes in a later export than the one that shelved its panel" {
+  expect asked(after_exports(each("ABCD CD AbCD", "ABCD A AbCD"))) == "@2: 2.png"
+}
+
 test "a question suggests a panel's duplicates, or else any new drawing" {
   expect asked(after_exports("AXB AXXB")) == "@2: 2.png 3.png"
   expect asked(after_exports("AB A BAB")) == "@2: 1.png 3.png"
