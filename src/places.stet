@@ -1,0 +1,1 @@
+// Where each shelved panel was in the story.
