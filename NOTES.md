@@ -1,7 +1,6 @@
 # Notes
 
 ## Open questions
-1. Should a panel that was cut be asked about when a later export puts a new drawing in its place? Now it stays on the shelf with no question. So if you delete the old files in two batches, more than `--quiet` apart, and then export a redraw, its timing is silently left on the shelf. Rule 8 covers only the time that the folder is wholly empty. Asking would also bring questions about panels that you really cut.
 2. Should `accept` act on a suggestion from another part of the story? Now, if you cut the last panel and add a first one, `accept` moves the notes there, since that's the only new drawing. It could leave such questions for `settle`.
 3. Whose frame count should win when both panels have one? Now `settle` and `accept` keep the second's, and drop the first's without saying so. They could say so, or refuse.
 4. Should pixels be compared? Now a format that stamps each export, other than in a PNG's or a JPEG's usual metadata, makes every panel look redrawn. And a picture that's turned only by its Exif orientation looks unchanged, so the page shows it the old way up.
@@ -18,6 +17,7 @@
 6. An export that's still being written doesn't change the board.
 7. A panel never shows another drawing's thumbnail, or half of one.
 8. Emptying the folder before an export, for however long, never changes what that export does to my board.
+9. When a new drawing turns up in a shelved panel's place, I'm asked, unless I've dismissed it.
 
 ## Other rules
 - A panel is a file directly in the exports folder, with a picture's extension (src/names.stet lists them) and no dot at the start of its name.
@@ -36,6 +36,9 @@
 - A shelved panel returns by itself when its drawing does, if there's one copy and no other panel claims it. A panel with notes or a frame count also claims the drawings that it showed before a redraw, so the artist is then asked about both.
 - A panel with no notes and no frame count is never shelved or asked about. One whose last note is removed keeps its place on the shelf and its question until the next export. Ids aren't reused.
 - A question suggests up to six panels, and any panel can be the answer.
+- A stand-in for a shelved panel's neighbor is the next one outward in the story as it was when that panel left. A panel counts as newer by when it was first added, even if it has been on the shelf since.
+- Panels that are added in a shelved panel's place go after the suggestions that its question has. If more than six are added at once, the six nearest to where it was come into it. A redraw that's matched, or a panel that returns from the shelf, isn't an added panel.
+- A dismissed panel keeps its place, and is still asked about a new copy of a drawing that it has shown.
 - An export closes a question when all of its suggestions have been cut, or when its shelved panel returns. A panel that returns is still asked about any suggestion that it was redrawn from, and those are listed first.
 - When a panel is settled onto another, the second keeps its own notes, and its frame count if one was set. It also takes over the drawings that the first showed before a redraw, so it's asked about if one of those comes back.
 - Settling takes the second panel out of the other questions. A shelved panel that's left with no suggestion gets the settled question's other ones. A question that still has none is closed.

@@ -3,6 +3,7 @@ import json { Json }
 import ./matching { has_no_duplicate }
 import ./pairs { Pairs }
 import ./panel { ExportedFile, Panel, PanelId }
+import ./places { Departure }
 import ./questions { Question }
 import ./timeline { FrameRate, Shot }
 
@@ -11,6 +12,7 @@ pub data Board {
   panels: List<Panel> = [],  // These are in story order.
   // The panels that have notes or a frame count, and that no file is known to be.
   shelf: List<Panel> = [],
+  departures: List<Departure> = [],  // These give the shelved panels their places.
   questions: List<Question> = [],
   next_id: PanelId = 1,
 }
@@ -167,10 +169,12 @@ pub fn Board.after_export(self, files: [ExportedFile]) -> Board {
   known = copy @panels + copy @shelf
   found = matching.match_export(@panels, @shelf, files)
   (panels, next_id) = panels_for(files, known, found, @next_id)
+  shelf = left_over(known, found)
   Board {
     rate: @rate,
     panels,
-    shelf: left_over(known, found),
+    shelf,
+    departures: places.after_export(self, shelf),
     questions: questions.after_export(self, found, panels),
     next_id,
   }

@@ -2,6 +2,7 @@
 import unicode
 import ./board { Board }
 import ./panel { Panel, PanelId }
+import ./places
 import ./questions { Question }
 
 pub type Refusal =
@@ -208,4 +209,5 @@ pub fn dismiss(edit board: Board, id: PanelId) {
 
   at = board.questions.find_where(question => question.panel == id) else fail Refusal.no_question
   _ = board.questions.remove(at)
+  places.dismiss(edit board.departures, id)
 }

@@ -1,1 +1,89 @@
 // Where each shelved panel was in the story.
+//
+// A panel's neighbors are those that were on either side when it left, or the story's ends. While
+// one is out of the story, the next one outward stands in. Its place is the unbroken run of newer
+// panels just after the first neighbor, and that just before the second.
+import ./board { Board }
+import ./panel { Panel, PanelId }
+
+// The panels that one export shelved share this, since a slow export can shelve a whole film.
+pub data Departure {
+  story: List<PanelId>,           // as it was before that export
+  first_new_id: PanelId,          // Panels from this one on are newer.
+  shelved: List<PanelId>,         // those that haven't returned since
+  dismissed: List<PanelId> = [],  // those that aren't asked about by their place
+}
+
+// Returns the departures of the panels that an export leaves on the shelf.
+pub fn after_export(earlier: Board, shelf: [Panel]) -> List<Departure> {
+  story = earlier.panels.map(panel => panel.id)
+  latest = Departure { story, first_new_id: earlier.next_id, shelved: story }
+  on_shelf = Set.of(shelf.map(panel => panel.id))
+  var departures = copy earlier.departures + [latest]
+  for edit departure in departures {
+    departure.shelved.retain(id => on_shelf.has(id))
+    departure.dismissed.retain(id => on_shelf.has(id))
+  }
+
+  departures.retain(departure => not departure.shelved.is_empty())
+  departures
+}
+
+pub fn dismiss(edit departures: List<Departure>, id: PanelId) {
+  for edit departure in departures {
+    if departure.shelved.has(id) { departure.dismissed.push_unique(id) }
+  }
+}
+
+// The panels that are in the story now.
+pub type Story { pub readonly ids: List<PanelId>, members: Set<PanelId> }
+
+pub fn Story.new(panels: [Panel]) -> Story {
+  ids = panels.map(panel => panel.id)
+  Story { ids, members: Set.of(ids) }
+}
+
+// Positions in the story, of which the end isn't one.
+data Run { start: Size, end: Size }
+
+pub type Place {
+  after_first: Run,
+  before_second: Run,
+  pub likeliest: Size,  // the position that's as far past the first neighbor as the panel was
+  pub is_dismissed: Bool,
+}
+
+pub fn Place.has(self, at: Int) -> Bool {
+  @after_first.start <= at < @after_first.end or @before_second.start <= at < @before_second.end
+}
+
+// Returns none for a panel that's in the story, or that was shelved before places were kept.
+pub fn Story.place_of(self, id: PanelId, departures: [Departure]) -> Place? {
+  departure = try departures.first_where(departure => departure.shelved.has(id))
+  was = try departure.story.find(id)
+  (before, after) = (departure.story[..was], departure.story[was + 1..])
+  first = before.find_last_where(neighbor => @members.has(neighbor))
+  second = after.find_where(neighbor => @members.has(neighbor))
+  start = if first is some(at) { @position_of(before[at]) + 1 } else { 0 }
+  end = if second is some(at) { @position_of(after[at]) } else { @ids.size }
+  Place {
+    after_first: @run_from(start, departure.first_new_id),
+    before_second: @run_up_to(end, departure.first_new_id),
+    likeliest: start + if first is some(at) { was - at - 1 } else { was },
+    is_dismissed: departure.dismissed.has(id),
+  }
+}
+
+fn Story.position_of(self, id: PanelId) -> Size {
+  @ids.find(id) else panic("a member has a position")
+}
+
+fn Story.run_from(self, start: Size, first_new_id: PanelId) -> Run {
+  older = @ids[start..].find_where(id => id < first_new_id)
+  Run { start, end: if older is some(offset) { start + offset } else { @ids.size } }
+}
+
+fn Story.run_up_to(self, end: Size, first_new_id: PanelId) -> Run {
+  older = @ids[..end].find_last_where(id => id < first_new_id)
+  Run { start: if older is some(at) { at + 1 } else { 0 }, end }
+}

@@ -1,7 +1,64 @@
 import ./board { Board }
 import ./edits
 import ./panel { PanelId }
-import ./sketches { annotated, export }
+import ./sketches { after_exports, annotated, asked, export, notes }
+
+test "a panel that's added in a shelved panel's place is suggested, and never matched" {
+  later = after_exports("ABC AC ANC")
+  expect asked(later) == "@2: 2.png" and notes(later) == "1-3/2"
+  expect asked(after_exports("ABC BC NBCM")) == "@1: 1.png"
+  expect asked(after_exports("ABC AB NABM")) == "@3: 4.png"
+}
+
+test "a place is beside each neighbor, and ends at an older panel" {
+  expect asked(after_exports("ABCDE ACDE AwDxEyCz")) == "@2: 2.png 6.png"
+  expect asked(after_exports("ABCD ACD xCDAy")) == "@2: 1.png 5.png"
+  expect asked(after_exports("ABCD NACD ANCD ANxCD")) == "@2: 2.png 3.png"
+}
+
+test "the next panel outward stands in for a neighbor until that returns" {
+  expect asked(after_exports("ABCDE ABDE ADE AxEyD")) == "@2: 2.png 4.png, @3: 2.png 4.png"
+  expect asked(after_exports("ABCDE ABDE ADE AxByDE")) == "@3: 4.png"
+}
+
+test "new panels in its place join a panel's open question, which has six at most" {
+  expect asked(after_exports("ABC AxyC AzxyC")) == "@2: 3.png 4.png 2.png"
+  expect asked(after_exports("ABC NAC NAstuvwxyC")) == "@2: 1.png 3.png 4.png 5.png 6.png 7.png"
+}
+
+test "in a long run of new panels, those nearest to where the panel was are suggested" {
+  var board = Board {}.after_export(export("ABCDEFGHIJKLMN"))
+  board.panels[9].frames = 36
+  for letters in ["A", "ABCDEFGHIjKLMN"] { board = board.after_export(export(letters)) }
+  expect asked(board) == "@10: 7.png 8.png 9.png 10.png 11.png 12.png"
+}
+
+test "a dismissed panel isn't asked about by its place until it has returned and left again" {
+  var board = after_exports("ABC AC AxC")
+  edits.dismiss(edit board, 2)
+  for letters in ["AxyC", "ABC", "AC"] {
+    board = board.after_export(export(letters))
+    expect asked(board) == ""
+  }
+
+  expect asked(board.after_export(export("AzC"))) == "@2: 2.png"
+}
+
+test "a dismissed panel is still asked about copies of its drawing" {
+  var board = after_exports("ABC AC AxC")
+  edits.dismiss(edit board, 2)
+  expect asked(board.after_export(export("BAxyCB"))) == "@2: 1.png 6.png"
+}
+
+test "what an older board has on its shelf has no place" {
+  board = Board { ..after_exports("ABC AC"), departures: [] }
+  expect asked(board.after_export(export("AbC"))) == ""
+}
+
+test "an earlier story is only kept while a panel that left it is on the shelf" {
+  expect after_exports("ABCD AD").departures.size == 1
+  expect after_exports("ABCD AD ABD ABCD").departures.is_empty()
+}
 
 // What the artist knows of a panel on the shelf. The board's own record of it isn't used here.
 data Absence {
@@ -100,17 +157,17 @@ fn Change.apply(self, edit story: List<u8>, edit unused: List<u8>) {
 }
 
 fn Watched.reply(edit self, reply: Reply) {
-  asked = @board.questions.map(question => question.panel)
+  open = @board.questions.map(question => question.panel)
   story = story_of(@board)
   match reply {
     :nothing => {}
-    :dismiss(choice) => if not asked.is_empty() {
-      id = asked[choice % asked.size]
+    :dismiss(choice) => if not open.is_empty() {
+      id = open[choice % open.size]
       edits.dismiss(edit @board, id)
       if edit @absences.get(id) is some(absence) { absence.is_dismissed = true }
     }
-    :settle(choice, at) => if not asked.is_empty() {
-      (source, target) = (asked[choice % asked.size], story[at % story.size])
+    :settle(choice, at) => if not open.is_empty() {
+      (source, target) = (open[choice % open.size], story[at % story.size])
       if source != target { edits.settle(edit @board, source, target) }
     }
     :note(at) => edits.add_note(edit @board.panels[at % story.size], "later")

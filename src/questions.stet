@@ -4,6 +4,7 @@ import ./fingerprint { Fingerprint }
 import ./neighbors { Gap }
 import ./pairs { Pairs }
 import ./panel { Panel, PanelId }
+import ./places { Place }
 
 // Asks whether a panel's notes and frame count belong to one of the candidates.
 pub data Question { panel: PanelId, candidates: List<PanelId> }
@@ -84,6 +85,8 @@ pub fn after_export(earlier: Board, found: Pairs, panels: [Panel]) -> List<Quest
   }
 
   open = Map.of(earlier.questions, question => (question.panel, copy question.candidates))
+  story = places.Story.new(panels)
+  added = neighbors.unmatched(found.panel_of)
   var questions = List<Question>()
   for at, panel in known {
     invariant every done in 0..at {
@@ -111,6 +114,9 @@ pub fn after_export(earlier: Board, found: Pairs, panels: [Panel]) -> List<Quest
     var files = suggested.filter(file => panel.was_redrawn_from(panels[file]))
     files.extend(guesses[at])
     if not was_restored { files.extend(suggested) }
+    if at >= earlier.panels.size and not was_restored {
+      files.extend(by_kept_place(story.place_of(panel.id, earlier.departures), added))
+    }
 
     prove if stays_open(earlier, panel, at, found, panels) { files.size > 0 }
     candidates = Set.of(files).keys().first_items(max_candidates).map(file => panels[file].id)
@@ -118,6 +124,13 @@ pub fn after_export(earlier: Board, found: Pairs, panels: [Panel]) -> List<Quest
   }
 
   questions
+}
+
+// Returns a few of the added files that are in a shelved panel's place, unless it was dismissed.
+fn by_kept_place(kept: Place?, added: [Size]) -> List<Size> {
+  place = kept else return []
+  if place.is_dismissed { return [] }
+  nearest(added.filter(file => place.has(file)), place.likeliest)
 }
 
 // Closes the source's question. Now that the target is identified, it's no longer a likely answer

@@ -2,7 +2,7 @@ import ./panel { ExportedFile }
 import ./sketches { after_exports, annotated, asked, export, notes }
 
 test "certain matches and plain cuts raise no question" {
-  expect asked(after_exports(each("ABC NAbC", "ABC AC", "AXBC AXBXC", "ABC AC ANC"))) == ""
+  expect asked(after_exports(each("ABC NAbC", "ABC AC", "AXBC AXBXC", "ABC AC NAC"))) == ""
 }
 
 test "a question suggests the files in a panel's place" {
@@ -50,7 +50,9 @@ test "a redraw with nothing to lose doesn't keep a panel on the shelf" {
 
 test "a question follows its candidates through later exports" {
   expect asked(after_exports("ABCD AbcD NAbcD")) == "@2: 3.png, @3: 4.png"
-  expect asked(after_exports("ABCD AbcD AxyD")) == "@2: 2.png, @3: 3.png"
+
+  // Each candidate's successor comes first, and then the other panel that's new in its place.
+  expect asked(after_exports("ABCD AbcD AxyD")) == "@2: 2.png 3.png, @3: 3.png 2.png"
 }
 
 test "a question ends when its drawing returns or its candidates go" {
