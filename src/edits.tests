@@ -59,6 +59,15 @@ test "accepting leaves the questions that need a choice" {
   expect notes(board) == "123-6--89/457"
 }
 
+test "accepting leaves a suggestion from another part of the story, which settle still takes" {
+  var board = after_exports("ABCD NABC")
+  expect accept_suggestions(edit board) == 0
+  expect notes(board) == "-123/4" and asked(board) == "@4: 1.png"
+
+  settle_names(edit board, "@4", "1.png")
+  expect notes(board) == "4123/"
+}
+
 test "accepting doesn't settle onto a panel that's itself in question" {
   var board = after_exports("ABCD AbcD")
   add_note(edit board.panels[1], "b")
