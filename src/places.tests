@@ -1,6 +1,6 @@
 import ./board { Board }
 import ./edits
-import ./panel { PanelId }
+import ./panel { Panel, PanelId }
 import ./sketches { after_exports, annotated, asked, export, notes }
 
 test "a panel that's added in a shelved panel's place is suggested, and never matched" {
@@ -192,4 +192,35 @@ test "a shelved panel is asked about just the panels that are added in its place
   rounds: Rounds,
 ) {
   play(rounds, _ => {})
+}
+
+fn have_shared_a_drawing(first: Panel, second: Panel) -> Bool {
+  Set.of(first.earlier_drawings + [first.drawing])
+    .has_any(Set.of(second.earlier_drawings + [second.drawing]))
+}
+
+test "accept moves notes just to a sole suggestion that's in their place or shared their drawing" (
+  rounds: Rounds,
+) {
+  play(rounds, watched => {
+    before = watched.board
+    var after = copy before
+    _ = edits.accept_suggestions(edit after)
+
+    mentions = before.questions.flat_map(question => question.candidates + [question.panel])
+    for question in before.questions {
+      (source, target) = (question.panel, question.candidates[0])
+      is_sole = question.candidates.size == 1 and mentions.count(id => id == target) == 1
+      is_related = watched.place_of(source).has(target)
+        or have_shared_a_drawing(before.known_panel(source), before.known_panel(target))
+      notes_written = before.known_panel(source).notes
+      if is_sole and is_related {
+        expect notes_written.all(note => after.known_panel(target).notes.has(note))
+        expect suggestions(after, source).is_empty()
+      } else {
+        expect after.questions.has(question)
+        expect after.known_panel(source) == before.known_panel(source)
+      }
+    }
+  })
 }
