@@ -1,7 +1,6 @@
 # Notes
 
 ## Open questions
-2. Should `accept` act on a suggestion from another part of the story? Now, if you cut the last panel and add a first one, `accept` moves the notes there, since that's the only new drawing. It could leave such questions for `settle`.
 3. Whose frame count should win when both panels have one? Now `settle` and `accept` keep the second's, and drop the first's without saying so. They could say so, or refuse.
 4. Should pixels be compared? Now a format that stamps each export, other than in a PNG's or a JPEG's usual metadata, makes every panel look redrawn. And a picture that's turned only by its Exif orientation looks unchanged, so the page shows it the old way up.
 5. Should a link to outside the exports folder be followed, or skipped? Now it fails the export. Following it would mean letting `panels` read files anywhere.
@@ -18,6 +17,7 @@
 7. A panel never shows another drawing's thumbnail, or half of one.
 8. Emptying the folder before an export, for however long, never changes what that export does to my board.
 9. When a new drawing turns up in a shelved panel's place, I'm asked, unless I've dismissed it.
+10. `accept` never moves my notes to an unrelated drawing elsewhere in the story.
 
 ## Other rules
 - A panel is a file directly in the exports folder, with a picture's extension (src/names.stet lists them) and no dot at the start of its name.
@@ -38,6 +38,7 @@
 - A question suggests up to six panels, and any panel can be the answer.
 - A stand-in for a shelved panel's neighbor is the next one outward in the story as it was when that panel left. A panel counts as newer by when it was first added, even if it has been on the shelf since.
 - Panels that are added in a shelved panel's place go after the suggestions that its question has. If more than six are added at once, the six nearest to where it was come into it. A redraw that's matched, or a panel that returns from the shelf, isn't an added panel.
+- `accept` goes by where the suggestion is now, and not where it was when the question was raised. A panel that's in the story has no place.
 - A dismissed panel keeps its place, and is still asked about a new copy of a drawing that it has shown.
 - An export closes a question when all of its suggestions have been cut, or when its shelved panel returns. A panel that returns is still asked about any suggestion that it was redrawn from, and those are listed first.
 - When a panel is settled onto another, the second keeps its own notes, and its frame count if one was set. It also takes over the drawings that the first showed before a redraw, so it's asked about if one of those comes back.

@@ -122,8 +122,8 @@ fn take_over(edit target: Panel, source: Panel) {
   }
 }
 
-// Settles each question that has one candidate, if no other question involves that candidate.
-// Returns how many there were.
+// Settles each question that has one candidate, if that's related to its panel and no other
+// question involves it. Returns how many there were.
 pub fn accept_suggestions(edit board: Board) -> Size {
   proved require board.has_distinct_ids()
 
@@ -149,7 +149,13 @@ pub fn accept_suggestions(edit board: Board) -> Size {
   }
 
   mentions = count_mentions(board.questions)
-  clear = board.questions.filter(question => question.candidates is [only] and mentions[only] == 1)
+  story = places.Story.new(board.panels)
+  clear = board.questions.filter(question => {
+    question.candidates is [only]
+      and mentions[only] == 1
+      and is_related(board, story, question.panel, only)
+  })
+
   for question in clear {
     invariant board.has_distinct_ids()
     invariant every note: Text {
@@ -168,6 +174,13 @@ pub fn accept_suggestions(edit board: Board) -> Size {
   }
 
   clear.size
+}
+
+// Whether a panel in the story is in the other's place, or the two have shown the same drawing.
+fn is_related(board: Board, story: places.Story, source: PanelId, target: PanelId) -> Bool {
+  board.known_panel(source).shares_a_drawing(board.known_panel(target))
+    or (story.place_of(source, board.departures) is some(place)
+      and place.has(story.position_of(target)))
 }
 
 spec fn times_mentioned(question: Question, id: PanelId) -> Int {

@@ -68,6 +68,26 @@ test "accepting leaves a suggestion from another part of the story, which settle
   expect notes(board) == "4123/"
 }
 
+test "accepting settles a suggestion in the panel's place, or one that has shown its drawing" {
+  (exports, expected) = each(
+    ("ABCD CD AbCD", "1234/"),
+    ("ABC NBC NBCA", "-231/"),  // A was taken as redrawn, and has come back at the far end.
+  )
+
+  var board = after_exports(exports)
+  expect accept_suggestions(edit board) == 1 and notes(board) == expected
+}
+
+test "accepting goes by where the suggestion is now" {
+  var board = after_exports("ABCD ACD AbCD ACbD")
+  expect accept_suggestions(edit board) == 0 and asked(board) == "@2: 3.png"
+}
+
+test "accepting leaves a panel that an older board shelved, since it has no place" {
+  var board = Board { ..after_exports("ABCD AbcD"), departures: [] }
+  expect accept_suggestions(edit board) == 0 and notes(board) == "1--4/23"
+}
+
 test "accepting doesn't settle onto a panel that's itself in question" {
   var board = after_exports("ABCD AbcD")
   add_note(edit board.panels[1], "b")

@@ -33,6 +33,10 @@ pub fn Panel.was_redrawn_from(self, other: Panel) -> Bool {
   @earlier_drawings.any(drawing => other.has_shown(drawing))
 }
 
+pub fn Panel.shares_a_drawing(self, other: Panel) -> Bool {
+  other.has_shown(@drawing) or @was_redrawn_from(other)
+}
+
 // Whether it knows of each drawing that the other panel's notes were moved from by a guess.
 pub spec fn Panel.remembers_redraws(self, other: Panel) -> Bool {
   every drawing in other.earlier_drawings { @drawing == drawing or @earlier_drawings.has(drawing) }

@@ -74,8 +74,8 @@ pub fn Story.place_of(self, id: PanelId, departures: [Departure]) -> Place? {
   }
 }
 
-fn Story.position_of(self, id: PanelId) -> Size {
-  @ids.find(id) else panic("a member has a position")
+pub fn Story.position_of(self, id: PanelId) -> Size {
+  @ids.find(id) else panic("the panel isn't in the story")
 }
 
 fn Story.run_from(self, start: Size, first_new_id: PanelId) -> Run {
