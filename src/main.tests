@@ -206,6 +206,14 @@ test "the artist settles, accepts and dismisses questions" with scenarios {
   })
 }
 
+test "settle says which frame count it dropped" with scenarios {
+  with_board("AB", () => {
+    for command in ["frames @1 36", "frames @2 30"] { studio.run(command) }
+    expect run_command("settle 1.png 2.png")
+      == CommandResult { stdout: "Frame count: kept 30 on @2, dropped 36 from @1\n" }
+  })
+}
+
 test "a drawing is kept while its panel is on the board or the shelf" with scenarios {
   with_board("ABC", () => {
     studio.run("note 2.png pan")
