@@ -1,6 +1,8 @@
 import server/scenarios {
-  CommandResult, check_all_or_nothing, check_concurrent, read_file, run_command, write_file,
+  CommandResult, check_all_or_nothing, check_concurrent, main_host, read_file, run_command,
+  start_command, write_file,
 }
+import json
 import ./studio { export, picture, saved, shown }
 
 fn with_board(letters: Str, scene: fn()) {
@@ -211,6 +213,56 @@ test "settle says which frame count it dropped" with scenarios {
     for command in ["frames @1 36", "frames @2 30"] { studio.run(command) }
     expect run_command("settle 1.png 2.png")
       == CommandResult { stdout: "Frame count: kept 30 on @2, dropped 36 from @1\n" }
+  })
+}
+
+// Leaves it asking if @1 is now @3, and if @2 is now @4, with these frame counts on the four.
+fn with_two_questions(counts: [Int?], scene: fn()) {
+  with_board("AB", () => {
+    for id in [1, 2] { studio.run("note @{id} pan") }
+    export("ab")
+    studio.run("scan out")
+    for at, count in counts {
+      if count is some(frames) { studio.run("frames @{at + 1} {frames}") }
+    }
+
+    scene()
+  })
+}
+
+test "each frame count that was set is still on the board, or the artist is told" with scenarios {
+  counts: List<Int?> = [each(none, 36), each(none, 24), each(none, 30, 36), each(none, 12)]
+  (command, settled, total) = each(("settle @1 @3", 1, ""), ("accept", 2, "2 settled, 0 left\n"))
+  with_two_questions(counts, () => {
+    outcome = run_command(command)
+    board = json.decode<Board>(read_file("storyboard/board.json") else panic("there's no board"))
+    var told = ""
+    for source in 1..=settled {
+      kept = board.known_panel(source + 2).length()
+      if counts[source - 1] is some(had) and had != kept {
+        told += "Frame count: kept {kept} on @{source + 2}, dropped {had} from @{source}\n"
+      }
+    }
+
+    expect outcome == CommandResult { stdout: told + total }
+  })
+}
+
+// Settling has fewer calls to the disk than this.
+const last_disk_call = 80
+
+test "whichever call to the disk fails, the artist is told just if a frame count was dropped"
+    with scenarios {
+  command = each("settle @1 @3", "accept")
+  call = each(0..=last_disk_call)
+  with_two_questions([36, none, 30], () => {
+    main_host().edit_disk(disk => { disk.failing_calls = [call] })
+    outcome = run_command(command)
+    was_reached = main_host().edit_disk(disk => replace(edit disk.failing_calls, []).is_empty())
+    if call == last_disk_call { expect not was_reached }
+
+    was_told = outcome.stdout.starts_with("Frame count: kept 30 on @3, dropped 36 from @1\n")
+    expect was_told == not shown().contains("@1 was 1.png  36 frames")
   })
 }
 
