@@ -1,7 +1,6 @@
 # Notes
 
 ## Open questions
-3. Whose frame count should win when both panels have one? Now `settle` and `accept` keep the second's, and drop the first's without saying so. They could say so, or refuse.
 4. Should pixels be compared? Now a format that stamps each export, other than in a PNG's or a JPEG's usual metadata, makes every panel look redrawn. And a picture that's turned only by its Exif orientation looks unchanged, so the page shows it the old way up.
 5. Should a link to outside the exports folder be followed, or skipped? Now it fails the export. Following it would mean letting `panels` read files anywhere.
 6. Should an edit by file name be refused while an export hasn't been taken in? Now `note 2.png` goes to the panel that was 2.png at the last export that the board saw.
@@ -18,6 +17,7 @@
 8. Emptying the folder before an export, for however long, never changes what that export does to my board.
 9. When a new drawing turns up in a shelved panel's place, I'm asked, unless I've dismissed it.
 10. `accept` never moves my notes to an unrelated drawing elsewhere in the story.
+11. No frame count that I set is dropped without my being told.
 
 ## Other rules
 - A panel is a file directly in the exports folder, with a picture's extension (src/names.stet lists them) and no dot at the start of its name.
@@ -42,6 +42,7 @@
 - A dismissed panel keeps its place, and is still asked about a new copy of a drawing that it has shown.
 - An export closes a question when all of its suggestions have been cut, or when its shelved panel returns. A panel that returns is still asked about any suggestion that it was redrawn from, and those are listed first.
 - When a panel is settled onto another, the second keeps its own notes, and its frame count if one was set. It also takes over the drawings that the first showed before a redraw, so it's asked about if one of those comes back.
+- A dropped frame count is reported even if the command then fails, as when the page can't be written. If the disk can't say whether the board was saved, it's reported too.
 - Settling takes the second panel out of the other questions. A shelved panel that's left with no suggestion gets the settled question's other ones. A question that still has none is closed.
 - A panel doesn't get the same note twice.
 - A thumbnail fails unless its command exits with 0 and leaves a file that isn't empty. The file's contents aren't checked.

@@ -4,6 +4,7 @@ import ./board { Board }
 import ./panel { Panel, PanelId }
 import ./places
 import ./questions { Question }
+import ./timeline { Frames }
 
 pub type Refusal =
   | no_such_panel(Text)
@@ -52,8 +53,11 @@ pub fn remove_note(edit panel: Panel, number: Int) {
   _ = panel.notes.remove(number - 1)
 }
 
+// A frame count that gave way to a different one. The artist has to be told of it.
+pub data DroppedCount { source: PanelId, dropped: Frames, target: PanelId, kept: Frames }
+
 // Says that one panel is now another, which takes over its notes and its frame count.
-pub fn settle(edit board: Board, source_id: PanelId, target_id: PanelId) {
+pub fn settle(edit board: Board, source_id: PanelId, target_id: PanelId) -> DroppedCount? {
   proved require board.has_distinct_ids()
   claim board.has_distinct_ids()
   claim fails == (source_id == target_id or old board.shelf.any(panel => panel.id == target_id))
@@ -97,10 +101,18 @@ pub fn settle(edit board: Board, source_id: PanelId, target_id: PanelId) {
   if board.shelf.any(panel => panel.id == target_id) { fail Refusal.shelved_target }
 
   source = copy board.known_panel(source_id)
+  dropped = dropped_count(source, board.known_panel(target_id))
   take_over(edit board.known_panel(target_id), source)
   board.known_panel(source_id) = Panel { ..source, notes: [], frames: none }
   board.shelf.retain(panel => panel.id != source_id)
   questions.answer(edit board.questions, board.shelf, source_id, target_id)
+  dropped
+}
+
+fn dropped_count(source: Panel, target: Panel) -> DroppedCount? {
+  (dropped, kept) = (try source.frames, try target.frames)
+  if dropped == kept { return none }
+  DroppedCount { source: source.id, dropped, target: target.id, kept }
 }
 
 spec fn has_taken_over(merged: Panel, target: Panel, source: Panel) -> Bool {
@@ -122,9 +134,11 @@ fn take_over(edit target: Panel, source: Panel) {
   }
 }
 
+pub data Accepted { settled: Size, dropped: List<DroppedCount> }
+
 // Settles each question that has one candidate, if that's related to its panel and no other
-// question involves it. Returns how many there were.
-pub fn accept_suggestions(edit board: Board) -> Size {
+// question involves it.
+pub fn accept_suggestions(edit board: Board) -> Accepted {
   proved require board.has_distinct_ids()
 
   // No note is discarded, anywhere on the board.
@@ -156,6 +170,7 @@ pub fn accept_suggestions(edit board: Board) -> Size {
       and is_related(board, story, question.panel, only)
   })
 
+  var dropped = List<DroppedCount>()
   for question in clear {
     invariant board.has_distinct_ids()
     invariant every note: Text {
@@ -170,10 +185,12 @@ pub fn accept_suggestions(edit board: Board) -> Size {
         }
     }
 
-    settle(edit board, question.panel, question.candidates[0])
+    if settle(edit board, question.panel, question.candidates[0]) is some(count) {
+      dropped.push(count)
+    }
   }
 
-  clear.size
+  Accepted { settled: clear.size, dropped }
 }
 
 // Whether a panel in the story is in the other's place, or the two have shown the same drawing.

@@ -2,7 +2,7 @@ import ./sketches { after_exports, asked, export, notes }
 
 fn settle_names(edit board: Board, source: Str, target: Str) {
   (source_id, target_id) = (find(board, source), find(board, target))
-  settle(edit board, source_id, target_id)
+  _ = settle(edit board, source_id, target_id)
 }
 
 test "settling moves a shelved panel's notes and frame count" {
@@ -19,7 +19,7 @@ test "settling corrects a wrong redraw" {
 
 test "a wrong redraw is still questioned after its notes have been settled onto another" {
   var board = after_exports("ABCD ANCD AncD")
-  expect accept_suggestions(edit board) == 2
+  expect accept_suggestions(edit board).settled == 2
   returned = board.after_export(export("AnBcD"))
   expect notes(returned) == "12-34/" and asked(returned) == "@5: 3.png"
 }
@@ -55,13 +55,13 @@ test "a panel can't be settled as itself, or as a shelved one" {
 
 test "accepting leaves the questions that need a choice" {
   var board = after_exports("ABCDEFGHI abCxFyzHI")
-  expect accept_suggestions(edit board) == 2
+  expect accept_suggestions(edit board).settled == 2
   expect notes(board) == "123-6--89/457"
 }
 
 test "accepting leaves a suggestion from another part of the story, which settle still takes" {
   var board = after_exports("ABCD NABC")
-  expect accept_suggestions(edit board) == 0
+  expect accept_suggestions(edit board).settled == 0
   expect notes(board) == "-123/4" and asked(board) == "@4: 1.png"
 
   settle_names(edit board, "@4", "1.png")
@@ -75,17 +75,17 @@ test "accepting settles a suggestion in the panel's place, or one that has shown
   )
 
   var board = after_exports(exports)
-  expect accept_suggestions(edit board) == 1 and notes(board) == expected
+  expect accept_suggestions(edit board).settled == 1 and notes(board) == expected
 }
 
 test "accepting goes by where the suggestion is now" {
   var board = after_exports("ABCD ACD AbCD ACbD")
-  expect accept_suggestions(edit board) == 0 and asked(board) == "@2: 3.png"
+  expect accept_suggestions(edit board).settled == 0 and asked(board) == "@2: 3.png"
 }
 
 test "accepting leaves a panel that an older board shelved, since it has no place" {
   var board = Board { ..after_exports("ABCD AbcD"), departures: [] }
-  expect accept_suggestions(edit board) == 0 and notes(board) == "1--4/23"
+  expect accept_suggestions(edit board).settled == 0 and notes(board) == "1--4/23"
 }
 
 test "accepting doesn't settle onto a panel that's itself in question" {
@@ -94,7 +94,7 @@ test "accepting doesn't settle onto a panel that's itself in question" {
   for letters in ["AxcD", "AxcDb"] { board = board.after_export(export(letters)) }
   expect asked(board) == "@5: 5.png, @2: 2.png, @3: 3.png"
 
-  expect accept_suggestions(edit board) == 2
+  expect accept_suggestions(edit board).settled == 2
   expect notes(board) == "1-34b/2" and asked(board) == "@2: 2.png"
 }
 
@@ -143,7 +143,7 @@ test "whatever the artist does, each note is in exactly one place" (actions: Lis
       }
       :settle(first, second) => {
         (some(source), some(target)) = (pick(board, first), pick(board, second)) else continue
-        settle(edit board, source, target) catch _ {}
+        _ = settle(edit board, source, target) catch _ {}
       }
       :dismiss(choice) => {
         id = pick(board, choice) else continue

@@ -17,7 +17,7 @@ pub type Mode = once | until_canceled
 pub data Options { exports: Path, quiet: Duration, thumbnails: thumbnails.Options? }
 
 pub fn run(folder: BoardFolder, options: Options, mode: Mode) {
-  claim never uses BoardFolder.change except [take_export]
+  claim never uses BoardFolder.change_and_tell except [take_export]
 
   _lock = folder.open_for_exports(options.exports)
   command = options.thumbnails else return take_exports(folder, options, mode, _ => {})

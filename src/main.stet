@@ -18,7 +18,7 @@ import ./timeline { FrameRate, Frames }
 claim before Board.after_export(_, files) { files.size > 0 }
 
 // A board is only saved by a change to the one that was loaded, or where there was none.
-claim never uses BoardFolder.save except [BoardFolder.change, BoardFolder.start_board]
+claim never uses BoardFolder.save except [BoardFolder.change_and_tell, BoardFolder.start_board]
 
 // No other code writes a file, so none can get around the claims about saving.
 claim never uses files except [
@@ -138,12 +138,23 @@ fn run(folder: BoardFolder, command: Command) {
     :unnote(name, number) =>
       change_panel(folder, name, (edit panel) => edits.remove_note(edit panel, number))
     :rate(rate) => _ = folder.change((edit board) => board.rate = rate)
-    :settle(source, target) => _ = folder.change((edit board) => {
-      edits.settle(edit board, edits.find(board, source), edits.find(board, target))
-    })
+    :settle(source, target) => _ = folder.change_and_tell(
+      (edit board) => edits.settle(
+        edit board,
+        edits.find(board, source),
+        edits.find(board, target),
+      ),
+      dropped => if dropped is some(count) { Console.print(report.dropped_line(count)) },
+    )
     :accept => {
       var settled = 0
-      changed = folder.change((edit board) => settled = edits.accept_suggestions(edit board))
+      changed = folder.change_and_tell(
+        (edit board) => edits.accept_suggestions(edit board),
+        accepted => {
+          for count in accepted.dropped { Console.print(report.dropped_line(count)) }
+          settled = accepted.settled
+        },
+      )
       Console.print("{settled} settled, {changed.questions.size} left")
     }
     :dismiss(name) =>

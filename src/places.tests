@@ -168,7 +168,7 @@ fn Watched.reply(edit self, reply: Reply) {
     }
     :settle(choice, at) => if not open.is_empty() {
       (source, target) = (open[choice % open.size], story[at % story.size])
-      if source != target { edits.settle(edit @board, source, target) }
+      if source != target { _ = edits.settle(edit @board, source, target) }
     }
     :note(at) => edits.add_note(edit @board.panels[at % story.size], "later")
   }

@@ -1,6 +1,7 @@
 // Describes a board as text, for the terminal.
 import printf
 import ./board { Board }
+import ./edits { DroppedCount }
 import ./panel { Panel }
 import ./timeline
 
@@ -14,6 +15,10 @@ pub fn summary(shown: Board) -> Text {
 }
 
 pub fn frame_count(frames: Int) -> Text { frames.with_noun("frame", "frames") }
+
+pub fn dropped_line(count: DroppedCount) -> Text {
+  "Frame count: kept {count.kept} on @{count.target}, dropped {count.dropped} from @{count.source}"
+}
 
 pub fn listing(shown: Board) -> Text {
   var lines: List<Text> = [summary(shown)]

@@ -61,18 +61,37 @@ pub fn BoardFolder.load(self) -> Board {
 
 // Applies a change to the latest saved board and rewrites the page, while other commands wait.
 pub fn BoardFolder.change<E>(self, apply: fn(edit Board) fails E) -> Board {
+  @change_and_tell(apply, _ => {})
+}
+
+// Calls `tell` with what the change returned as soon as it's saved, whatever fails after that.
+pub fn BoardFolder.change_and_tell<R, E>(
+  self,
+  apply: fn(edit Board) -> R fails E,
+  tell: fn(R),
+) -> Board {
   claim before BoardFolder.load(_) { io.lock returned _ }
   claim before BoardFolder.save(_, _) { BoardFolder.load returned _ }
 
   _lock = @take_turn()
   var current = @load()
-  apply(edit current)
-  @save(current)
+  outcome = apply(edit current)
+  @save(current) catch e {
+    if @may_hold(current) { tell(outcome) }
+    fail e
+  }
+
+  tell(outcome)
   @save_page(current) catch e {
     fail error.other("the board was saved, but not its page: {e}")
   }
 
   current
+}
+
+// A save can fail, or be interrupted, after the new board has replaced the old one.
+fn BoardFolder.may_hold(self, current: Board) -> Bool {
+  (as_cleanup(() => @load()) == current) catch _ { true }
 }
 
 pub fn BoardFolder.refresh_page(self) {
