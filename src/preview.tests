@@ -28,3 +28,45 @@ test "the page's timecodes go by the board's rate" {
   page = render(Board { ..after_exports("AB NAB"), rate: 10 }, Set()).into_text()
   expect page.contains("<b>00:00:02:05</b> 2 frames (26–27)")
 }
+
+data Window {
+  is_hidden: Bool = false,
+  is_playing: Bool = false,
+  has_selection: Bool,
+  has_focus: Bool,
+}
+
+// Works out a JavaScript expression of true, false, !, &&, || and parentheses.
+fn evaluate(expression: Str) -> Bool {
+  if expression.cut(')') is (opened, some(after)) {
+    (before, some(inner)) = opened.cut_last('(') else panic("a parenthesis isn't opened")
+    return evaluate("{before}{evaluate(inner)}{after}")
+  }
+
+  expression.split_text("||").any(clause => clause.split_text("&&").all(term => {
+    match term.trim() {
+      "true" | "!false" => true
+      "false" | "!true" => false
+      else => panic("the test doesn't know {term}")
+    }
+  }))
+}
+
+// The tests have no browser, so this fills in the condition that the page's script reloads on.
+fn reloads(window: Window) -> Bool {
+  page = render(after_exports("A"), Set()).into_text()
+  expect page.count("location.reload()") == 1
+  before_reload = page.cut_text("location.reload()").0
+  condition = before_reload.split_text("if ").last() else panic("there's no condition")
+  evaluate(
+    condition
+      .replace("document.hidden", "{window.is_hidden}")
+      .replace("stage.open", "{window.is_playing}")
+      .replace("getSelection().isCollapsed", "{not window.has_selection}")
+      .replace("document.hasFocus()", "{window.has_focus}")
+  )
+}
+
+test "the page reloads after the artist has copied a command and gone to another window" {
+  expect reloads(Window { has_selection: true, has_focus: false })
+}
