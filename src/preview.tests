@@ -70,3 +70,10 @@ fn reloads(window: Window) -> Bool {
 test "the page reloads after the artist has copied a command and gone to another window" {
   expect reloads(Window { has_selection: true, has_focus: false })
 }
+
+test "a page that's showing holds off reloading only to play, or for a selection that's in use" {
+  (is_playing, has_selection, has_focus) = (each(false, true), each(false, true), each(false, true))
+  is_in_use = is_playing or (has_selection and has_focus)
+  expect reloads(Window { is_playing, has_selection, has_focus }) == not is_in_use
+  expect not reloads(Window { is_hidden: true, is_playing, has_selection, has_focus })
+}
