@@ -4,7 +4,6 @@
 4. Should pixels be compared? Now a format that stamps each export, other than in a PNG's or a JPEG's usual metadata, makes every panel look redrawn. And a picture that's turned only by its Exif orientation looks unchanged, so the page shows it the old way up.
 5. Should a link to outside the exports folder be followed, or skipped? Now it fails the export. Following it would mean letting `panels` read files anywhere.
 6. Should an edit by file name be refused while an export hasn't been taken in? Now `note 2.png` goes to the panel that was 2.png at the last export that the board saw.
-7. Should the page keep reloading while text is selected, and work fully by keyboard? By its script, selecting a command to copy stops the reloads until you click elsewhere, and only a mouse can play from a later shot.
 
 ## Rules that always hold
 1. A drawing that I only renamed or moved, and that has no duplicate, keeps its notes and its frame count.

@@ -57,7 +57,7 @@ fn reloads(window: Window) -> Bool {
   page = render(after_exports("A"), Set()).into_text()
   expect page.count("location.reload()") == 1
   before_reload = page.cut_text("location.reload()").0
-  condition = before_reload.split_text("if ").last() else panic("there's no condition")
+  condition = before_reload.split_text("if ").last()?.cut('\{').0 else panic("there's no condition")
   evaluate(
     condition
       .replace("document.hidden", "{window.is_hidden}")

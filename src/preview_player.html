@@ -32,7 +32,10 @@
   stage.onclose = () => cancelAnimationFrame(animation);
 
   // A page that's opened from a file can't be told about a change, so it reloads while it's idle.
+  // Text stays selected after the artist has copied it and gone to another window.
   setInterval(() => {
-    if (!document.hidden && !stage.open && getSelection().isCollapsed) location.reload();
+    if (!document.hidden && !stage.open && (getSelection().isCollapsed || !document.hasFocus())) {
+      location.reload();
+    }
   }, 3000);
 </script>
