@@ -1,5 +1,7 @@
+import io
 import server/scenarios {
-  HostProcess, read_file, remove_file, run_command, set_disk_fault, start_command, wait, write_file,
+  HostProcess, main_host, read_file, remove_file, run_command, set_disk_fault, start_command, wait,
+  write_file,
 }
 import ./main as program
 import ./studio { export, saved, shown }
@@ -157,6 +159,25 @@ test "a board has one follower at a time" with scenarios {
   with_follower(_ => {
     outcome = run_command(each("follow out", "scan out"))
     expect outcome.exit_code == 1 and outcome.stderr.contains("already")
+  })
+}
+
+fn delete_board() { main_host().run_function(() => io.remove_tree("storyboard")) }
+
+test "a follower whose folder was deleted leaves the next follower's board alone" with scenarios {
+  with_follower(first => {
+    delete_board()
+    export("XY", "other")
+    _ = start_command("follow other")
+    wait(3s)
+    studio.run("note 1.png zoom")
+    before = saved()
+
+    export("NABC")
+    wait(5s)
+    expect saved() == before
+    expect first.exit_code() == 1
+    expect first.stderr() == "panels: storyboard is already being followed\n"
   })
 }
 
