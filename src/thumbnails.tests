@@ -5,7 +5,7 @@ import server/scenarios {
 }
 import ./board { Board }
 import ./main as program
-import ./studio { export, on_page }
+import ./studio { export, on_page, saved }
 
 // Stands in for a thumbnail command. It writes half of its output, and takes 10 s over the rest. It
 // fails on the drawing F, hangs on H, and writes nothing for E or if it's run as `idle`. As
@@ -216,6 +216,38 @@ test "whatever is deleted from the pictures, any export makes the page whole aga
     write_file("out/{changed}", "N")
     wait(5s)
     expect on_page() == expected and process.stderr() == ""
+  })
+}
+
+type Removal = deleted | moved | emptied
+
+fn Removal.clear_board(self) {
+  main_host().run_function(() => {
+    if self is :moved { io.rename("storyboard", "aside") } else { io.remove_tree("storyboard") }
+    if self is :emptied { io.make_folders("storyboard") }
+  })
+}
+
+// The twin board has the second follower's exports, and no first follower.
+test "whenever another follower takes over its folder, a follower writes nothing there and exits"
+    with scenarios {
+  removal = each(Removal.all)
+  command = each("follow out", "follow out --thumbnail shrink --jobs 1")
+  moment = each(0..=20)  // in the wait for an export, each of two runs, and the wait for the page
+  with_exports("A", () => {
+    export("XY", "other")
+    first = start_command(command)
+    wait(3s)
+    export("AB")
+    wait(1010ms * moment)
+
+    removal.clear_board()
+    for top in ["storyboard", "twin"] { _ = start_command("--board {top} follow other") }
+    wait(15s)
+    export("NAB")
+    wait(15s)
+    expect saved() == saved("twin")
+    expect first.exit_code() == 1 and first.stderr().ends_with("is already being followed\n")
   })
 }
 
