@@ -4,9 +4,10 @@ import error
 import queue
 import tasks
 import ./exports { Export, Exports }
+import ./hold { Lost }
 import ./pictures { Pictures }
 import ./report
-import ./storage { BoardFolder }
+import ./storage { BoardFolder, Held }
 import ./thumbnails
 import ./board { Board }
 
@@ -19,7 +20,36 @@ pub data Options { exports: Path, quiet: Duration, thumbnails: thumbnails.Option
 pub fn run(folder: BoardFolder, options: Options, mode: Mode) {
   claim never uses BoardFolder.change_and_tell except [take_export]
 
-  _lock = folder.open_for_exports(options.exports)
+  var held = folder.open_for_exports(options.exports)
+  if mode is :until_canceled and held.folder.start_board() { held.folder.refresh_page() }
+  loop {
+    return follow(held.folder, options, mode) catch Lost(_) {
+      _ = take held  // If the folder was only away for a moment, the old lock would be in the way.
+      held = hold_again(folder, mode) else fail folder.already_followed()
+      continue
+    }
+  }
+}
+
+// Waits until there's a board in the folder, or returns none if another command holds it.
+fn hold_again(folder: BoardFolder, mode: Mode) -> Held? {
+  var last_problem = ""
+  loop {
+    return folder.reopen_for_exports() catch e {
+      if mode is :once or tasks.is_canceled() { fail e }
+      wait_to_retry("{e}", edit last_problem)
+      continue
+    }
+  }
+}
+
+fn wait_to_retry(problem: LogLine, edit last_problem: Text) {
+  if "{problem}" != last_problem { Log.line("panels: {problem}; still trying") }
+  last_problem = "{problem}"
+  _ = tasks.sleep(retry_delay)
+}
+
+fn follow(folder: BoardFolder, options: Options, mode: Mode) {
   command = options.thumbnails else return take_exports(folder, options, mode, _ => {})
   queue.Queue<Export>.new(1).with_handle(taken => {
     _ = tasks.all(
@@ -40,7 +70,6 @@ fn take_exports(folder: BoardFolder, options: Options, mode: Mode, announce: fn(
     return take_export(folder, files, announce)
   }
 
-  if folder.start_board() { folder.refresh_page() }
   while not tasks.is_canceled() {
     {
       match incoming.next() {
@@ -49,12 +78,11 @@ fn take_exports(folder: BoardFolder, options: Options, mode: Mode, announce: fn(
       }
     } catch e {
       if tasks.is_canceled() { return }
+      if e is Lost(lost) { fail lost }
 
       // The folder may be away for a moment, or the disk full, so start over until it works.
-      if "{e}" != last_problem { Log.line("panels: {e}; still trying") }
-      last_problem = "{e}"
+      wait_to_retry("{e}", edit last_problem)
       incoming = Exports.new(options.exports, options.quiet, folder.pictures())
-      _ = tasks.sleep(retry_delay)
       continue
     }
 

@@ -177,7 +177,58 @@ test "a follower whose folder was deleted leaves the next follower's board alone
     wait(5s)
     expect saved() == before
     expect first.exit_code() == 1
-    expect first.stderr() == "panels: storyboard is already being followed\n"
+    expect first.stderr() == "panels: \"storyboard\" is already being followed\n"
+  })
+}
+
+test "a follower whose folder is away says so once, and holds the board that's put back"
+    with scenarios {
+  is_copy = each(false, true)
+  with_follower(process => {
+    main_host().run_function(() => io.rename("storyboard", "aside"))
+    export("NABC")
+    wait(20s)
+    expect process.stderr().count("still trying") == 1
+    expect not main_host().run_function(() => io.exists("storyboard"))
+
+    if is_copy {
+      write_file("storyboard/board.json", read_file("aside/board.json") else panic("it's gone"))
+    } else {
+      main_host().run_function(() => io.rename("aside", "storyboard"))
+    }
+
+    wait(6s)
+    expect noted_file() == "3.png" and studio.on_page() == "N, A, B, C"
+    expect run_command("scan out").stderr.contains("already being followed")
+  })
+}
+
+test "a follower whose lock file is deleted goes on, unless another has taken its place"
+    with scenarios {
+  has_rival = each(false, true)
+  with_follower(first => {
+    remove_file("storyboard/follower.lock")
+    export("ABC", "other")
+    if has_rival { _ = start_command("follow other") }
+    export("CAB")  // The board already has these drawings' copies.
+    wait(6s)
+    expect noted_file() == if has_rival { "2.png" } else { "3.png" }
+    expect first.exit_code() == if has_rival { 1 } else { none }
+  })
+}
+
+test "a scan whose folder is taken over while it waits leaves the new board alone" with scenarios {
+  scenarios.run(program.main, autostart: false, () => {
+    export("AB")
+    export("XY", "other")
+    scan = start_command("scan out --quiet 10s")
+    wait(1s)
+    delete_board()
+    _ = start_command("follow other")
+    wait(3s)
+    before = saved()
+    expect scan.wait_for_exit(1m) == 1 and scan.stderr().contains("already being followed")
+    expect saved() == before
   })
 }
 

@@ -3,9 +3,10 @@
 import io
 import ./board { Board }
 import ./fingerprint { Fingerprint }
+import ./hold { Hold }
 import ./names
 
-pub data Pictures { folder: Path }
+pub data Pictures { folder: Path, hold: Hold? }
 
 pub fn copy_name(drawing: Fingerprint, exported_name: Str) -> Text {
   "{drawing}.{names.extension(exported_name)}"
@@ -20,6 +21,7 @@ pub fn Pictures.path(self, name: Str) -> Path { "{@folder}/{name}" }
 
 pub fn Pictures.keep(self, name: Str, contents: [u8]) {
   if io.exists(@path(name)) { return }
+  hold.confirm(@hold)
   if not io.exists(@folder) { io.make_folders(@folder) }
   io.save(@path(name), contents)
 }
@@ -35,6 +37,8 @@ pub fn Pictures.sweep(self, current: Board) {
   in_use.extend(current.shelf.map(panel => panel.drawing))
   for name in @names() {
     drawing = Fingerprint.of(name.cut('.').0) else continue
-    if not in_use.has(drawing) { io.remove_tree(@path(name), durable: false) }
+    if in_use.has(drawing) { continue }
+    hold.confirm(@hold)
+    io.remove_tree(@path(name), durable: false)
   }
 }

@@ -3,29 +3,49 @@ import error
 import io
 import json
 import ./board { Board }
+import ./hold { Hold }
 import ./pictures { Pictures }
 import ./preview
 
-pub data BoardFolder { top: Path }
+pub data BoardFolder { top: Path, hold: Hold? = none }
 
 fn BoardFolder.board_file(self) -> Path { "{@top}/board.json" }
 
-pub fn BoardFolder.pictures(self) -> Pictures { Pictures { folder: "{@top}/pictures" } }
+pub fn BoardFolder.pictures(self) -> Pictures {
+  Pictures { folder: "{@top}/pictures", hold: @hold }
+}
 
-// Returns a lock that keeps out any other command that takes in exports.
-pub fn BoardFolder.open_for_exports(self, exports: Path) -> io.Lock {
+// While this lasts, it keeps out any other command that takes in exports.
+pub data Held { folder: BoardFolder, lock: io.Lock }
+
+pub fn BoardFolder.already_followed(self) -> error.Error {
+  error.other("{@top.display()} is already being followed")
+}
+
+pub fn BoardFolder.open_for_exports(self, exports: Path) -> Held {
   _ = io.list_names(exports)  // A mistyped folder shouldn't leave a new board behind.
   if io.is_within(exports, @pictures().folder) {
     fail error.other("the exports can't be in the board's own pictures folder")
   }
 
   io.make_folders(@top)
-  lock = io.lock("{@top}/follower.lock", 0s) catch io.Error { reason: :busy, .. } {
-    fail error.other("{@top.display()} is already being followed")
-  }
-
+  held = @take_hold() else fail @already_followed()
   if io.exists(@board_file()) { _ = @load() }  // A damaged board stops the command here.
-  lock
+  held
+}
+
+// Returns none if another command holds the board. It fails if there's no board, since the artist
+// may be about to put one back or to start another.
+pub fn BoardFolder.reopen_for_exports(self) -> Held? {
+  held = try @take_hold()
+  _ = @load()
+  held
+}
+
+fn BoardFolder.take_hold(self) -> Held? {
+  path: Path = "{@top}/follower.lock"
+  lock = io.lock(path, 0s) catch io.Error { reason: :busy, .. } { return none }
+  Held { folder: BoardFolder { top: @top, hold: Hold(path, lock) }, lock }
 }
 
 // Saves an empty board, unless there's one already. Returns whether it did.
@@ -82,7 +102,7 @@ pub fn BoardFolder.change_and_tell<R, E>(
   }
 
   tell(outcome)
-  @save_page(current) catch e {
+  @save_page(current) catch io.Error(e) {
     fail error.other("the board was saved, but not its page: {e}")
   }
 
@@ -100,7 +120,9 @@ pub fn BoardFolder.refresh_page(self) {
 }
 
 fn BoardFolder.save_page(self, current: Board) {
-  io.save("{@top}/preview.html", preview.render(current, @pictures().names()).text())
+  page = preview.render(current, @pictures().names())
+  hold.confirm(@hold)
+  io.save("{@top}/preview.html", page.text())
 }
 
 fn BoardFolder.take_turn(self) -> io.Lock { io.lock("{@top}/") }
@@ -113,5 +135,7 @@ fn BoardFolder.save(self, current: Board) {
     }
   }
 
-  io.save(@board_file(), "{json.pretty(json.encode(current))}\n")
+  contents = "{json.pretty(json.encode(current))}\n"
+  hold.confirm(@hold)
+  io.save(@board_file(), contents)
 }

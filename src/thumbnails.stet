@@ -8,6 +8,7 @@ import queue
 import tasks
 import ./exports { Export }
 import ./fingerprint { Fingerprint }
+import ./hold { Lost }
 import ./panel { ExportedFile }
 import ./pictures { copy_name, draft_name, thumbnail_name }
 import ./schedule { JobLimit, Schedule }
@@ -38,12 +39,13 @@ type Runner {
 }
 
 // Makes thumbnails for the latest export in the queue, until the queue is closed and they're done.
-// Any other failure would end the follower, so each is reported where it happens.
+// It also fails if the hold on the board is lost. Any other failure would end the follower, so each
+// is reported where it happens.
 pub fn run(
   folder: BoardFolder,
   options: Options,
   exports: concurrent fn(take queue.Request<Export>) -> queue.Response<Export>,
-) fails Incomplete {
+) fails Incomplete | Lost {
   claim never uses Runner.publish except [Runner.end]
 
   var runner = Runner {
@@ -71,16 +73,28 @@ pub fn run(
     if next is :done { is_open = false }
     if next is :ok(files) { runner.aim_at(files) }
     for files in queue.drain(exports) { runner.aim_at(files) }
-    while runner.commands.next() is some(event) {
-      if event is :exited(drawing, outcome) { runner.end(drawing, outcome.status) }
+    runner.advance() catch lost {
+      runner.commands.stop_all()
+      fail lost
     }
-
-    runner.start_commands()
-    runner.refresh_page_if_due()
   }
 
   runner.commands.stop_all()
   if runner.failures > 0 { fail Incomplete {} }
+}
+
+fn Runner.advance(edit self) fails Lost {
+  // A running command writes to the board's folder too. Each write of ours reports a failing disk.
+  if not @commands.is_empty() {
+    hold.confirm(@folder.hold) catch io.Error(_) {}
+  }
+
+  while @commands.next() is some(event) {
+    if event is :exited(drawing, outcome) { @end(drawing, outcome.status) }
+  }
+
+  @start_commands()
+  @refresh_page_if_due()
 }
 
 fn Runner.aim_at(edit self, files: Export) {
@@ -96,6 +110,7 @@ fn Runner.needs_thumbnail(self, drawing: Fingerprint) -> Bool {
 fn Runner.start_commands(edit self) {
   while not tasks.is_canceled() and @schedule.start_next() is some(file) {
     @start(file) catch e {
+      if e is Lost(lost) { fail lost }
       _ = @schedule.end(file.drawing)
       @report_failure(file.name, "{e}")
     }
@@ -105,6 +120,7 @@ fn Runner.start_commands(edit self) {
 fn Runner.start(edit self, file: ExportedFile) {
   input = @folder.pictures().path(copy_name(file.drawing, file.name))
   draft = @folder.pictures().path(draft_name(file.drawing))
+  hold.confirm(@folder.hold)
   io.remove_tree(draft, durable: false)  // An earlier run may have left half of one.
 
   started = exec.start(
@@ -127,7 +143,10 @@ fn Runner.end(edit self, drawing: Fingerprint, status: exec.ExitStatus) {
   name = @names.swap_remove(drawing) else panic("every run was given a name")
   if @schedule.end(drawing) is :abandoned { return }
   match status {
-    :exited(0) => @publish(drawing) catch e { @report_failure(name, "{e}") }
+    :exited(0) => @publish(drawing) catch e {
+      if e is Lost(lost) { fail lost }
+      @report_failure(name, "{e}")
+    }
     :exited(code) => @report_failure(name, "the command exited with {code}")
     :killed(signal) => @report_failure(name, "the command was killed by signal {signal}")
     :timed_out => @report_failure(name, "the command took too long")
@@ -139,6 +158,7 @@ fn Runner.end(edit self, drawing: Fingerprint, status: exec.ExitStatus) {
 
 fn Runner.publish(edit self, drawing: Fingerprint) {
   draft = @folder.pictures().path(draft_name(drawing))
+  hold.confirm(@folder.hold)
   has_picture = io.stat(draft) is some(written) and written.kind is :file and written.size > 0
   if not has_picture { fail error.other("the command wrote no picture") }
 
@@ -157,6 +177,7 @@ fn Runner.refresh_page_if_due(edit self) {
   if tasks.is_canceled() or (Clock.monotonic() < due and not @commands.is_empty()) { return }
   @page_due = none
   @folder.refresh_page() catch e {
+    if e is Lost(lost) { fail lost }
     Log.line("panels: the page doesn't have the latest thumbnails: {e}")
     @failures += 1
   }

@@ -86,3 +86,24 @@ code=0
 "$PROGRAM" scan out --quiet 1ms --thumbnail ./missing > log 2>&1 || code=$?
 [ "$code" = 1 ]
 grep -q "can't be run" log
+
+# A follower whose folder is deleted leaves the next follower's board alone.
+"$PROGRAM" follow out --quiet 1ms > log 2>&1 &
+first=$!
+trap 'kill "$first" "$follower" 2> /dev/null || true' EXIT
+eventually grep -q '4 panels' log
+rm -r storyboard
+mkdir other
+echo fish > other/1.png
+"$PROGRAM" follow other --quiet 1ms > other.log 2>&1 &
+follower=$!
+eventually grep -q '1 panel' other.log
+cp -r storyboard before
+echo hare > out/5.png
+eventually grep -q 'already being followed' log
+code=0
+wait "$first" || code=$?
+[ "$code" = 1 ]
+diff -r before storyboard
+kill "$follower"
+wait "$follower" || true
