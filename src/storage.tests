@@ -16,6 +16,7 @@ type Damage =
   | shelved_twice
   | also_shelved
   | reused_id
+  | no_id_left
   | unknown_panel
   | shelved_candidate
   | own_candidate
@@ -31,6 +32,7 @@ fn damaged_board(damage: Damage) -> Text {
     :shelved_twice => board.shelf.push(board.shelf[0])
     :also_shelved => board.shelf.push(board.panels[0])
     :reused_id => board.next_id = 6
+    :no_id_left => board.next_id = Int.max_value()
     :unknown_panel => board.questions[0].panel = 9
     :shelved_candidate => board.questions[0].candidates = [3]
     :own_candidate => board.questions.push(Question { panel: 1, candidates: [1] })
