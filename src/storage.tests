@@ -62,6 +62,39 @@ test "a damaged board stops every command from starting, and is left as it is" w
   })
 }
 
+// Returns where each number in some JSON starts and ends.
+fn numbers_in(text: Str) -> List<(Size, Size)> {
+  var found = List<(Size, Size)>()
+  for start in 1..text.size {
+    if text[start].is_digit() and text[start - 1] is ':' | '[' | ',' {
+      found.push((start, text.skip(start, ascii_set("0123456789"))))
+    }
+  }
+
+  found
+}
+
+test "whichever number is edited by hand, a command works or reports a damaged board"
+    with scenarios {
+  sound = json.encode(after_exports("ABDC AyzC"))
+  (start, end) = each(numbers_in(sound))
+  number = each(0, 1, 4, 9, 4294967295, Int.max_value() - 2, Int.max_value() - 1, Int.max_value())
+  scenarios.run(program.main, autostart: false, () => {
+    export("AMyzNC")
+    edited = "{sound[..start]}{number}{sound[end..]}"
+    for command in ["scan out --quiet 1ms", "accept"] {
+      write_file(board_path, edited)
+      outcome = run_command(command)
+      if outcome.exit_code == 0 {
+        studio.run("show")
+      } else {
+        expect outcome.exit_code == 1 and outcome.stderr.contains("is damaged")
+        expect read_file(board_path) == edited
+      }
+    }
+  })
+}
+
 test "a running follower reports a damaged board once, and goes on when it's mended"
     with scenarios {
   scenarios.run(program.main, autostart: false, () => {
