@@ -68,6 +68,9 @@ pub fn Board.is_consistent(self) -> Bool {
     })
 }
 
+// Whether this many panels could be added, with an id to spare. Only editing by hand uses them up.
+pub fn Board.has_ids_for(self, count: Size) -> Bool { @next_id < Int.max_value() - count }
+
 // Returns a shot for each panel.
 pub fn Board.shots(self) -> List<Shot> {
   claim result.size == @panels.size
@@ -82,6 +85,8 @@ pub spec fn Board.keeps(self, earlier: Panel) -> Bool {
 }
 
 pub fn Board.after_export(self, files: [ExportedFile]) -> Board {
+  proved require @has_ids_for(files.size)
+
   // There's one panel for each file, in the files' order.
   claim result.panels.size == files.size
   claim every at, file in files {
@@ -157,7 +162,7 @@ pub fn Board.after_export(self, files: [ExportedFile]) -> Board {
   }
 
   // A new panel never gets an id that has been used.
-  claim result.next_id >= @next_id
+  claim result.next_id >= @next_id and result.has_ids_for(0)
   claim every panel in result.panels { @has_id(panel.id) or @next_id <= panel.id < result.next_id }
 
   // Each question suggests up to six panels that are in the story.
@@ -188,6 +193,7 @@ fn panels_for(
   first_id: PanelId,
 ) -> (List<Panel>, PanelId) {
   require found.file_of.size == known.size and found.panel_of.size == files.size
+  proved require first_id < Int.max_value() - files.size
   claim result.0.size == files.size
   claim every at, panel in result.0 {
     panel.name == files[at].name
@@ -195,7 +201,7 @@ fn panels_for(
       and if found.panel_of[at] is some(was) { panel.continues(known[was]) }
   }
 
-  claim result.1 >= first_id
+  claim first_id <= result.1 <= first_id + files.size
   claim every at, panel in result.0 {
     if found.panel_of[at] is none { first_id <= panel.id < result.1 }
   }

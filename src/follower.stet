@@ -105,7 +105,10 @@ fn take_export(folder: BoardFolder, files: Export, announce: fn(Export)) {
   // Pictures are only swept by a board that has been saved.
   claim before Pictures.sweep(_, current) { BoardFolder.save(_, current) returned _ }
 
-  updated = folder.change((edit board) => board = board.after_export(files))
+  updated = folder.change((edit board) => {
+    if not board.has_ids_for(files.size) { fail folder.out_of_ids() }
+    board = board.after_export(files)
+  })
 
   // Obsolete runs have to be known before their files are swept away.
   announce(files)

@@ -69,15 +69,19 @@ pub fn BoardFolder.load(self) -> Board {
   }
 
   saved = json.decode_saved<Board>(io.read(@board_file())) catch json.Error(e) {
-    fail error.other("{@board_file().display()} is damaged: {e}")
+    fail @damaged("{e}")
   }
 
-  if not saved.is_consistent() {
-    fail error.other("{@board_file().display()} is damaged: an id is repeated or unknown")
-  }
-
+  if not saved.is_consistent() { fail @damaged("an id is repeated or unknown") }
+  if not saved.has_ids_for(0) { fail @out_of_ids() }
   saved
 }
+
+fn BoardFolder.damaged(self, problem: LogLine) -> error.Error {
+  error.other("{@board_file().display()} is damaged: {problem}")
+}
+
+pub fn BoardFolder.out_of_ids(self) -> error.Error { @damaged("next_id is too large") }
 
 // Applies a change to the latest saved board and rewrites the page, while other commands wait.
 pub fn BoardFolder.change<E>(self, apply: fn(edit Board) fails E) -> Board {
