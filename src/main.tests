@@ -208,6 +208,67 @@ test "the artist settles, accepts and dismisses questions" with scenarios {
   })
 }
 
+// This was saved before places were kept. Its drawings are A, B, C and D, each with a newline.
+const older_board = """
+  \{"rate": 24, "panels": [
+  \{"id": 1, "name": "1.png", "earlier_drawings": [], "frames": 12, "notes": [],
+    "drawing": "06f961b802bc46ee168555f066d28f4f0e9afdf3f88174c1ee6f9de004fc30a0"},
+  \{"id": 2, "name": "2.png", "earlier_drawings": [], "frames": 36, "notes": ["She turns"],
+    "drawing": "c0cde77fa8fef97d476c10aad3d2d54fcc2f336140d073651c2dcccf1e379fd6"},
+  \{"id": 3, "name": "3.png", "earlier_drawings": [], "notes": [],
+    "drawing": "12f37a8a84034d3e623d726fe10e5031f4df997ac13f4d5571b5a90c41fb84fe"},
+  \{"id": 4, "name": "4.png", "earlier_drawings": [], "notes": ["The end"],
+    "drawing": "7c447aa2524264a3e24df73a6fddd8db360840f895bcb5e54d643c18de26a8ae"}
+  ], "shelf": [], "questions": [], "next_id": 5}
+  """
+
+// Scans a new folder of drawings that each end with a newline, and returns what that prints.
+fn scan_lines(letters: Str, first_number: Int = 1) -> Text {
+  for at, letter in letters.bytes {
+    write_file("{letters}/{first_number + at}.png", [letter, '\n'])
+  }
+
+  outcome = run_command("scan {letters} --quiet 1ms")
+  expect outcome.exit_code == 0 and outcome.stderr == ""
+  copy outcome.stdout.trim_end()
+}
+
+test "on an older board, a late redraw is asked about and accepted, and a title isn't"
+    with scenarios {
+  scenarios.run(main, autostart: false, () => {
+    write_file("storyboard/board.json", older_board)
+    expect scan_lines("CD", 3) == "2 panels, 48 frames, 00:00:02:00 at 24 fps, 2 on the shelf"
+    expect scan_lines("AbCD")
+      == "4 panels, 84 frames, 00:00:03:12 at 24 fps, 1 on the shelf, 1 to settle"
+    expect scan_lines("NAbC")
+      == "4 panels, 84 frames, 00:00:03:12 at 24 fps, 2 on the shelf, 2 to settle"
+
+    studio.run("frames 3.png 30")
+    expect run_command("accept") == CommandResult {
+      stdout: "Frame count: kept 30 on @5, dropped 36 from @2\n1 settled, 1 left\n",
+    }
+
+    expect shown() == """
+      4 panels, 90 frames, 00:00:03:18 at 24 fps, 1 on the shelf, 1 to settle
+      00:00:00:00  @6 1.png  frames 1-24
+      00:00:01:00  @1 2.png  frames 25-36
+      00:00:01:12  @5 3.png  frames 37-66
+          1. She turns
+      00:00:02:18  @3 4.png  frames 67-90
+
+      On the shelf:
+      @4 was 4.png  24 frames
+          1. The end
+
+      To settle:
+      Is @4 now @6 1.png?
+      """
+
+    studio.run("dismiss @4")
+    expect scan_lines("NAbCM") == "5 panels, 114 frames, 00:00:04:18 at 24 fps, 1 on the shelf"
+  })
+}
+
 test "settle says which frame count it dropped" with scenarios {
   with_board("AB", () => {
     for command in ["frames @1 36", "frames @2 30"] { studio.run(command) }
