@@ -133,6 +133,19 @@ pub fn Board.after_export(self, files: [ExportedFile]) -> Board {
     }
   }
 
+  // So is one that stays on the shelf while a new panel turns up in its place, unless dismissed.
+  claim every panel in @shelf {
+    every at, added in result.panels {
+      if (panel.notes.size > 0 or panel.frames is not none)
+          and not result.panels.any(now => now.id == panel.id)
+          and not @has_id(added.id)
+          and places.is_in_place(at, result.panels.map(now => now.id), panel.id, @departures)
+          and not places.is_dismissed(panel.id, @departures) {
+        result.asks_about(panel.id)
+      }
+    }
+  }
+
   // A question stays open while its panel is on the shelf and a candidate is in the story.
   claim every question in @questions {
     every panel in @shelf {

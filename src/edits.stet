@@ -1,6 +1,7 @@
 // The changes that the artist makes by hand.
 import unicode
 import ./board { Board }
+import ./fingerprint { Fingerprint }
 import ./panel { Panel, PanelId }
 import ./places
 import ./questions { Question }
@@ -74,6 +75,19 @@ pub fn settle(edit board: Board, source_id: PanelId, target_id: PanelId) -> Drop
     every source in old (board.panels + board.shelf) {
       if succeeds and target.id == target_id and source.id == source_id {
         has_taken_over(board.panels[at], target, source)
+      }
+    }
+  }
+
+  // If that isn't the frame count that the source had, the result says so.
+  claim every at, target in old board.panels {
+    every source in old (board.panels + board.shelf) {
+      if succeeds and target.id == target_id and source.id == source_id {
+        if source.frames is some(had) and board.panels[at].frames is some(kept) and kept != had {
+          result == DroppedCount { source: source_id, dropped: had, target: target_id, kept }
+        } else {
+          result is none
+        }
       }
     }
   }
@@ -152,6 +166,28 @@ pub fn accept_suggestions(edit board: Board) -> Accepted {
       and every asked in (old board).questions {
         asked.panel != target and (asked.panel == source or not asked.candidates.has(target))
       }
+  }
+
+  // That candidate is in the panel's place, or the two have shown the same drawing.
+  claim before settle(_, source, target) {
+    any at, panel in (old board).panels {
+      panel.id == target
+        and places.is_in_place(
+          at,
+          (old board).panels.map(now => now.id),
+          source,
+          (old board).departures,
+        )
+    }
+      or any drawing: Fingerprint {
+        (old board).known_panel(source).has_shown(drawing)
+          and (old board).known_panel(target).has_shown(drawing)
+      }
+  }
+
+  // Each frame count that's dropped is in the result.
+  claim every settle(_, _, _) returned dropped {
+    if succeeds and dropped is some(count) { result.dropped.has(count) }
   }
 
   // A panel that wasn't in question keeps the frame count that was set for it.

@@ -35,8 +35,36 @@ pub fn dismiss(edit departures: List<Departure>, id: PanelId) {
   }
 }
 
+pub spec fn departure_of(id: PanelId, departures: [Departure]) -> Departure? {
+  departures.first_where(departure => departure.shelved.has(id))
+}
+
+// Whether the panel at this position in the story is in a shelved panel's place: it's newer, and so
+// is every panel between it and one of the neighbors.
+pub spec fn is_in_place(at: Int, story: [PanelId], id: PanelId, departures: [Departure]) -> Bool {
+  departure = departure_of(id, departures) else return false
+  was = departure.story.find(id) else return false
+  first = departure.story[..was].last_where(other => story.has(other))
+  second = departure.story[was + 1..].first_where(other => story.has(other))
+  start = if first is some(neighbor) and story.find(neighbor) is some(now) { now + 1 } else { 0 }
+  end = if second is some(neighbor) and story.find(neighbor) is some(now) {
+    now
+  } else {
+    story.size
+  }
+
+  0 <= at < story.size
+    and ((start <= at and every i in start..=at { story[i] >= departure.first_new_id })
+      or (at < end and every i in at..end { story[i] >= departure.first_new_id }))
+}
+
+pub spec fn is_dismissed(id: PanelId, departures: [Departure]) -> Bool {
+  departure_of(id, departures) is some(departure) and departure.dismissed.has(id)
+}
+
 // The panels that are in the story now.
 pub type Story { pub readonly ids: List<PanelId>, members: Set<PanelId> }
+  claim every id: PanelId { @members.has(id) == @ids.has(id) }
 
 pub fn Story.new(panels: [Panel]) -> Story {
   ids = panels.map(panel => panel.id)
@@ -59,6 +87,12 @@ pub fn Place.has(self, at: Int) -> Bool {
 
 // Returns none for a panel that's in the story, or that was shelved before places were kept.
 pub fn Story.place_of(self, id: PanelId, departures: [Departure]) -> Place? {
+  claim every at: Int {
+    (result is some(place) and place.has(at)) == is_in_place(at, @ids, id, departures)
+  }
+
+  claim if result is some(place) { place.is_dismissed == is_dismissed(id, departures) }
+
   departure = try departures.first_where(departure => departure.shelved.has(id))
   was = try departure.story.find(id)
   (before, after) = (departure.story[..was], departure.story[was + 1..])

@@ -50,6 +50,24 @@ pub spec fn stays_open(
     }
 }
 
+// Whether the known panel at this position stays on the shelf, with an added file in its place.
+pub spec fn has_newcomer(
+  earlier: Board,
+  panel: Panel,
+  at: Int,
+  found: Pairs,
+  panels: [Panel],
+) -> Bool {
+  panel.is_annotated()
+    and at >= earlier.panels.size
+    and found.file_of.get(at) is some(none)
+    and not places.is_dismissed(panel.id, earlier.departures)
+    and any file, partner in found.panel_of {
+      partner is none
+        and places.is_in_place(file, panels.map(now => now.id), panel.id, earlier.departures)
+    }
+}
+
 // Returns the questions that an export raises or leaves open. `panels` has each file's panel.
 pub fn after_export(earlier: Board, found: Pairs, panels: [Panel]) -> List<Question> {
   claim every at, panel in earlier.panels + earlier.shelf {
@@ -60,6 +78,12 @@ pub fn after_export(earlier: Board, found: Pairs, panels: [Panel]) -> List<Quest
 
   claim every at, panel in earlier.panels + earlier.shelf {
     if stays_open(earlier, panel, at, found, panels) {
+      result.any(question => question.panel == panel.id)
+    }
+  }
+
+  claim every at, panel in earlier.panels + earlier.shelf {
+    if has_newcomer(earlier, panel, at, found, panels) {
       result.any(question => question.panel == panel.id)
     }
   }
@@ -102,6 +126,12 @@ pub fn after_export(earlier: Board, found: Pairs, panels: [Panel]) -> List<Quest
       }
     }
 
+    invariant every done in 0..at {
+      if has_newcomer(earlier, known[done], done, found, panels) {
+        questions.any(question => question.panel == known[done].id)
+      }
+    }
+
     if not panel.is_annotated() { continue }
 
     var suggested = List<Size>()
@@ -119,6 +149,7 @@ pub fn after_export(earlier: Board, found: Pairs, panels: [Panel]) -> List<Quest
     }
 
     prove if stays_open(earlier, panel, at, found, panels) { files.size > 0 }
+    prove if has_newcomer(earlier, panel, at, found, panels) { files.size > 0 }
     candidates = Set.of(files).keys().first_items(max_candidates).map(file => panels[file].id)
     if not candidates.is_empty() { questions.push(Question { panel: panel.id, candidates }) }
   }
