@@ -20,6 +20,8 @@ pub fn draft_name(drawing: Fingerprint) -> Text { "{drawing}.draft.png" }
 pub fn Pictures.path(self, name: Str) -> Path { "{@folder}/{name}" }
 
 pub fn Pictures.keep(self, name: Str, contents: [u8]) {
+  claim before io.save(_, _) { hold.confirm(@hold) returned _ }
+
   if io.exists(@path(name)) { return }
   hold.confirm(@hold)
   if not io.exists(@folder) { io.make_folders(@folder) }
@@ -33,6 +35,8 @@ pub fn Pictures.names(self) -> Set<Text> {
 // Removes the pictures of drawings that have left the board. Files with other names aren't ours.
 // A draft may be a folder, if a thumbnail command took its path for one.
 pub fn Pictures.sweep(self, current: Board) {
+  claim before io.remove_tree(_, _) { hold.confirm(@hold) returned _ }
+
   var in_use = Set.of(current.panels.map(panel => panel.drawing))
   in_use.extend(current.shelf.map(panel => panel.drawing))
   for name in @names() {

@@ -16,20 +16,50 @@ pub data Departure {
 
 // Returns the departures of the panels that an export leaves on the shelf.
 pub fn after_export(earlier: Board, shelf: [Panel]) -> List<Departure> {
-  story = earlier.panels.map(panel => panel.id)
-  latest = Departure { story, first_new_id: earlier.next_id, shelved: story }
-  on_shelf = Set.of(shelf.map(panel => panel.id))
-  var departures = copy earlier.departures + [latest]
-  for edit departure in departures {
-    departure.shelved.retain(id => on_shelf.has(id))
-    departure.dismissed.retain(id => on_shelf.has(id))
+  // A panel that leaves has the story that it left, and isn't dismissed. The others keep theirs.
+  claim every panel in shelf {
+    if earlier.panels.any(was => was.id == panel.id) {
+      departure_of(panel.id, result) is some(now)
+        and now.story == earlier.panels.map(was => was.id)
+        and now.first_new_id == earlier.next_id
+        and not now.dismissed.has(panel.id)
+    } else {
+      has_same_record(panel.id, earlier.departures, result)
+    }
   }
 
-  departures.retain(departure => not departure.shelved.is_empty())
-  departures
+  story = earlier.panels.map(panel => panel.id)
+  latest = Departure { story, first_new_id: earlier.next_id, shelved: story }
+  only_for(Set.of(shelf.map(panel => panel.id)), [latest] + copy earlier.departures)
+}
+
+fn only_for(ids: Set<PanelId>, departures: [Departure]) -> List<Departure> {
+  claim every id: PanelId {
+    if ids.has(id) { has_same_record(id, departures, result) }
+  }
+
+  var kept = List<Departure>()
+  for at, departure in departures {
+    invariant every id: PanelId {
+      if ids.has(id) {
+        has_same_record(id, departures[..at], kept)
+          and (departure_of(id, departures[..at]) is none) == (departure_of(id, kept) is none)
+      }
+    }
+
+    shelved = departure.shelved.filter(id => ids.has(id))
+    dismissed = departure.dismissed.filter(id => ids.has(id))
+    if not shelved.is_empty() { kept.push(Departure { ..departure, shelved, dismissed }) }
+  }
+
+  kept
 }
 
 pub fn dismiss(edit departures: List<Departure>, id: PanelId) {
+  claim every other: PanelId {
+    other == id or has_same_record(other, old departures, departures)
+  }
+
   for edit departure in departures {
     if departure.shelved.has(id) { departure.dismissed.push_unique(id) }
   }
@@ -60,6 +90,15 @@ pub spec fn is_in_place(at: Int, story: [PanelId], id: PanelId, departures: [Dep
 
 pub spec fn is_dismissed(id: PanelId, departures: [Departure]) -> Bool {
   departure_of(id, departures) is some(departure) and departure.dismissed.has(id)
+}
+
+pub spec fn has_same_record(id: PanelId, before: [Departure], after: [Departure]) -> Bool {
+  if departure_of(id, before) is some(was) {
+    departure_of(id, after) is some(now)
+      and now.story == was.story
+      and now.first_new_id == was.first_new_id
+      and now.dismissed.has(id) == was.dismissed.has(id)
+  }
 }
 
 // The panels that are in the story now.

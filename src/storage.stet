@@ -124,6 +124,8 @@ pub fn BoardFolder.refresh_page(self) {
 }
 
 fn BoardFolder.save_page(self, current: Board) {
+  claim before io.save(_, _) { hold.confirm(@hold) returned _ }
+
   page = preview.render(current, @pictures().names())
   hold.confirm(@hold)
   io.save("{@top}/preview.html", page.text())
@@ -133,6 +135,7 @@ fn BoardFolder.take_turn(self) -> io.Lock { io.lock("{@top}/") }
 
 fn BoardFolder.save(self, current: Board) {
   require current.is_consistent()  // Otherwise a bug would leave a board that no command can load.
+  claim before io.save(_, _) { hold.confirm(@hold) returned _ }
   claim if succeeds {
     any io.save(path, text, _) returned _ {
       path == @board_file() and json.means_as_saved(text, current)

@@ -118,6 +118,8 @@ fn Runner.start_commands(edit self) {
 }
 
 fn Runner.start(edit self, file: ExportedFile) {
+  claim before io.remove_tree(_, _) { hold.confirm(old @folder.hold) returned _ }
+
   input = @folder.pictures().path(copy_name(file.drawing, file.name))
   draft = @folder.pictures().path(draft_name(file.drawing))
   hold.confirm(@folder.hold)
@@ -157,6 +159,8 @@ fn Runner.end(edit self, drawing: Fingerprint, status: exec.ExitStatus) {
 }
 
 fn Runner.publish(edit self, drawing: Fingerprint) {
+  claim before io.rename(_, _) { hold.confirm(old @folder.hold) returned _ }
+
   draft = @folder.pictures().path(draft_name(drawing))
   hold.confirm(@folder.hold)
   has_picture = io.stat(draft) is some(written) and written.kind is :file and written.size > 0
