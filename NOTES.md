@@ -36,7 +36,7 @@
 - A panel with no notes and no frame count is never shelved or asked about. One whose last note is removed keeps its place on the shelf and its question until the next export. Ids aren't reused.
 - A question suggests up to six panels, and any panel can be the answer.
 - A stand-in for a shelved panel's neighbor is the next one outward in the story as it was when that panel left. A panel counts as newer by when it was first added, even if it has been on the shelf since.
-- Panels that are added in a shelved panel's place go after the suggestions that its question has. If more than six are added at once, the six nearest to where it was come into it. A redraw that's matched, or a panel that returns from the shelf, isn't an added panel.
+- Panels that are added in a shelved panel's place go after the suggestions that its question has. If it's full, one of them replaces the last suggestion that hasn't shown one of the panel's drawings. Of a long run, those nearest to where the panel was are picked. A redraw that's matched, or a panel that returns from the shelf, isn't an added panel.
 - `accept` goes by where the suggestion is now, and not where it was when the question was raised. A panel that's in the story has no place.
 - A dismissed panel keeps its place, and is still asked about a new copy of a drawing that it has shown.
 - An export closes a question when all of its suggestions have been cut, or when its shelved panel returns. A panel that returns is still asked about any suggestion that it was redrawn from, and those are listed first.

@@ -26,6 +26,11 @@ test "new panels in its place join a panel's open question, which has six at mos
   expect asked(after_exports("ABC NAC NAstuvwxyC")) == "@2: 1.png 3.png 4.png 5.png 6.png 7.png"
 }
 
+test "a full question makes room for a new panel in its place, but not at a copy's expense" {
+  expect asked(after_exports("ABC stuvwxAC stuvwxAbC")) == "@2: 1.png 2.png 3.png 4.png 5.png 8.png"
+  expect asked(after_exports("AXC AXXXXXXC AXXXXXXnC")) == "@2: 2.png 3.png 4.png 5.png 6.png 7.png"
+}
+
 test "in a long run of new panels, those nearest to where the panel was are suggested" {
   var board = Board {}.after_export(export("ABCDEFGHIJKLMN"))
   board.panels[9].frames = 36
@@ -120,6 +125,9 @@ fn Watched.take_in(edit self, letters: Str) {
     due = added.filter(now => place.has(now.id) and not @absences[panel.id].is_dismissed)
     suggested = suggestions(@board, panel.id)
     expect suggested.size == 6 or due.all(now => suggested.has(now.id))
+    expect due.is_empty()
+      or due.any(now => suggested.has(now.id))
+      or suggested.all(id => have_shared_a_drawing(panel, @board.known_panel(id)))
 
     // With no question before, only its place or its drawings give a reason for one.
     if suggestions(earlier, panel.id).is_empty() {

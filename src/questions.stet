@@ -144,13 +144,17 @@ pub fn after_export(earlier: Board, found: Pairs, panels: [Panel]) -> List<Quest
     var files = suggested.filter(file => panel.was_redrawn_from(panels[file]))
     files.extend(guesses[at])
     if not was_restored { files.extend(suggested) }
+
+    var newcomers = List<Size>()
     if at >= earlier.panels.size and not was_restored {
-      files.extend(by_kept_place(story.place_of(panel.id, earlier.departures), added))
+      newcomers = by_kept_place(story.place_of(panel.id, earlier.departures), added)
     }
+
+    files.extend(newcomers)
 
     prove if stays_open(earlier, panel, at, found, panels) { files.size > 0 }
     prove if has_newcomer(earlier, panel, at, found, panels) { files.size > 0 }
-    candidates = Set.of(files).keys().first_items(max_candidates).map(file => panels[file].id)
+    candidates = shortlist(files, newcomers, panel, panels).map(file => panels[file].id)
     if not candidates.is_empty() { questions.push(Question { panel: panel.id, candidates }) }
   }
 
@@ -162,6 +166,21 @@ fn by_kept_place(kept: Place?, added: [Size]) -> List<Size> {
   place = kept else return []
   if place.is_dismissed { return [] }
   nearest(added.filter(file => place.has(file)), place.likeliest)
+}
+
+// Returns the first few files. If those leave out every newcomer to the panel's place, one of them
+// replaces the last file that has no drawing in common with the panel.
+fn shortlist(files: [Size], newcomers: [Size], panel: Panel, panels: [Panel]) -> List<Size> {
+  claim result.size <= max_candidates and (result.size > 0) == (files.size > 0)
+
+  var listed = copy Set.of(files).keys().first_items(max_candidates)
+  if newcomers.first() is some(newcomer)
+      and not listed.any(file => newcomers.has(file))
+      and listed.find_last_where(file => not panel.shares_a_drawing(panels[file])) is some(last) {
+    listed[last] = newcomer
+  }
+
+  listed
 }
 
 // Closes the source's question. Now that the target is identified, it's no longer a likely answer
