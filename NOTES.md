@@ -1,9 +1,7 @@
 # Notes
 
 ## Open questions
-4. Should pixels be compared? Now a format that stamps each export, other than in a PNG's or a JPEG's usual metadata, makes every panel look redrawn. And a picture that's turned only by its Exif orientation looks unchanged, so the page shows it the old way up.
-5. Should a link to outside the exports folder be followed, or skipped? Now it fails the export. Following it would mean letting `panels` read files anywhere.
-6. Should an edit by file name be refused while an export hasn't been taken in? Now `note 2.png` goes to the panel that was 2.png at the last export that the board saw.
+1. Should a shelved panel be asked about when a newer panel in its place is redrawn, or is moved there? Now only an added panel raises the question, so rule 9 doesn't cover those. Asking would let `accept` put a cut panel's notes on the redraw of a panel that you've already settled as another.
 
 ## Rules that always hold
 1. A drawing that I only renamed or moved, and that has no duplicate, keeps its notes and its frame count.
@@ -20,9 +18,9 @@
 
 ## Other rules
 - A panel is a file directly in the exports folder, with a picture's extension (src/names.stet lists them) and no dot at the start of its name.
-- A link to a file within the exports folder counts as a file, and a link to a missing file there is skipped. A link whose path leaves the folder makes the export fail with "access is denied", even if it's broken. A loop of links fails it too.
+- A link to a file within the exports folder counts as a file, and a link to a missing file there is skipped. A loop of links fails the export.
 - Names are ordered with numbers by value, ignoring ASCII case: p9, p10, p10a, p11.
-- Two files are the same drawing if their bytes are the same, apart from a PNG's or a JPEG's text, time and Exif data. Pixels aren't compared.
+- Two files are the same drawing if their bytes are the same, apart from a PNG's or a JPEG's text, time and Exif data.
 - An export has ended when no panel file has changed for `--quiet` (2 s), and none that changed is still open for writing, where the system can tell.
 - A folder counts as left empty when it has had no panel files for `--quiet`. So `scan` waits that long before it says "no panels", and takes in an export that begins by then.
 - An export that's deleted before it has been taken in doesn't change the board.
@@ -38,6 +36,7 @@
 - A stand-in for a shelved panel's neighbor is the next one outward in the story as it was when that panel left. A panel counts as newer by when it was first added, even if it has been on the shelf since.
 - Panels that are added in a shelved panel's place go after the suggestions that its question has. If it's full, one of them replaces the last suggestion that hasn't shown one of the panel's drawings. Of a long run, those nearest to where the panel was are picked. A redraw that's matched, or a panel that returns from the shelf, isn't an added panel.
 - `accept` goes by where the suggestion is now, and not where it was when the question was raised. A panel that's in the story has no place.
+- If neighbors that wait on the shelf are all redrawn again, each new drawing is in each one's place, so they need `settle` and not `accept`.
 - A dismissed panel keeps its place, and is still asked about a new copy of a drawing that it has shown.
 - An export closes a question when all of its suggestions have been cut, or when its shelved panel returns. A panel that returns is still asked about any suggestion that it was redrawn from, and those are listed first.
 - When a panel is settled onto another, the second keeps its own notes, and its frame count if one was set. It also takes over the drawings that the first showed before a redraw, so it's asked about if one of those comes back.

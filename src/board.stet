@@ -146,6 +146,8 @@ pub fn Board.after_export(self, files: [ExportedFile]) -> Board {
     }
   }
 
+  claim places.are_recorded(self, result.shelf, result.departures)
+
   // A question stays open while its panel is on the shelf and a candidate is in the story.
   claim every question in @questions {
     every panel in @shelf {

@@ -16,17 +16,7 @@ pub data Departure {
 
 // Returns the departures of the panels that an export leaves on the shelf.
 pub fn after_export(earlier: Board, shelf: [Panel]) -> List<Departure> {
-  // A panel that leaves has the story that it left, and isn't dismissed. The others keep theirs.
-  claim every panel in shelf {
-    if earlier.panels.any(was => was.id == panel.id) {
-      departure_of(panel.id, result) is some(now)
-        and now.story == earlier.panels.map(was => was.id)
-        and now.first_new_id == earlier.next_id
-        and not now.dismissed.has(panel.id)
-    } else {
-      has_same_record(panel.id, earlier.departures, result)
-    }
-  }
+  claim are_recorded(earlier, shelf, result)
 
   story = earlier.panels.map(panel => panel.id)
   latest = Departure { story, first_new_id: earlier.next_id, shelved: story }
@@ -65,7 +55,7 @@ pub fn dismiss(edit departures: List<Departure>, id: PanelId) {
   }
 }
 
-pub spec fn departure_of(id: PanelId, departures: [Departure]) -> Departure? {
+spec fn departure_of(id: PanelId, departures: [Departure]) -> Departure? {
   departures.first_where(departure => departure.shelved.has(id))
 }
 
@@ -92,12 +82,26 @@ pub spec fn is_dismissed(id: PanelId, departures: [Departure]) -> Bool {
   departure_of(id, departures) is some(departure) and departure.dismissed.has(id)
 }
 
-pub spec fn has_same_record(id: PanelId, before: [Departure], after: [Departure]) -> Bool {
+spec fn has_same_record(id: PanelId, before: [Departure], after: [Departure]) -> Bool {
   if departure_of(id, before) is some(was) {
     departure_of(id, after) is some(now)
       and now.story == was.story
       and now.first_new_id == was.first_new_id
       and now.dismissed.has(id) == was.dismissed.has(id)
+  }
+}
+
+// A panel that leaves has the story that it left, and isn't dismissed. The others keep theirs.
+pub spec fn are_recorded(earlier: Board, shelf: [Panel], departures: [Departure]) -> Bool {
+  every panel in shelf {
+    if earlier.panels.any(was => was.id == panel.id) {
+      departure_of(panel.id, departures) is some(now)
+        and now.story == earlier.panels.map(was => was.id)
+        and now.first_new_id == earlier.next_id
+        and not now.dismissed.has(panel.id)
+    } else {
+      has_same_record(panel.id, earlier.departures, departures)
+    }
   }
 }
 

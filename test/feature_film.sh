@@ -30,3 +30,11 @@ export_from 0
 "$PROGRAM" show > shown
 printf '%s\n' '00:50:00:00  @3000 p3001.png  frames 72001-72048' '    1. The end' > expected
 tail -n 2 shown | diff expected -
+
+# A slow export shelves the ending, whose redraw then comes with the rest of the film.
+mkdir slow
+cp out/p1.png slow
+"$PROGRAM" scan slow --quiet 1ms
+echo redrawn > out/p3001.png
+"$PROGRAM" scan out --quiet 1ms
+"$PROGRAM" show | tail -n 1 | grep '^Is @3000 now .* p3001.png?$'
