@@ -5,7 +5,7 @@ import ./pairs { Pairs }
 import ./panel { ExportedFile, Panel, PanelId }
 import ./places { Departure }
 import ./questions { Question }
-import ./timeline { FrameRate, Shot }
+import ./timeline { FrameRate, Span }
 
 pub data Board {
   rate: FrameRate = 24,
@@ -71,11 +71,11 @@ pub fn Board.is_consistent(self) -> Bool {
 // Whether this many panels could be added, with an id to spare. Only editing by hand uses them up.
 pub fn Board.has_ids_for(self, count: Size) -> Bool { @next_id < Int.max_value() - count }
 
-// Returns a shot for each panel.
-pub fn Board.shots(self) -> List<Shot> {
+// Returns a span for each panel.
+pub fn Board.spans(self) -> List<Span> {
   claim result.size == @panels.size
   claim every i in 1..result.size { result[i].first == result[i - 1].last + 1 }
-  claim every i, shot in result { shot.last - shot.first + 1 == (@panels[i].frames else 24) }
+  claim every i, span in result { span.last - span.first + 1 == (@panels[i].frames else 24) }
 
   timeline.lay_out(@panels.map(panel => panel.length()))
 }

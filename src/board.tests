@@ -5,7 +5,7 @@ test "notes and frame counts follow their drawings when an insert renumbers the 
   expect notes(inserted) == "1-23/"
   expect inserted.panels.map(panel => "{panel.id} {panel.name}")
     == ["1 1.png", "4 2.png", "2 3.png", "3 4.png"]
-  expect inserted.shots().map(shot => (shot.first, shot.last))
+  expect inserted.spans().map(span => (span.first, span.last))
     == [(1, 1), (2, 25), (26, 27), (28, 30)]
 }
 

@@ -5,7 +5,7 @@ import ./panel { Panel }
 import ./pictures
 import ./questions { Question }
 import ./report
-import ./timeline { Shot }
+import ./timeline { Span }
 
 const style: Html = embed "preview_style.html"
 const player: Html = embed "preview_player.html"
@@ -28,7 +28,7 @@ pub fn render(board: Board, picture_names: Set<Text>) -> Html {
     <h1>Storyboard</h1>
     <p>{report.summary(board)}</p>
     {page.questions()}
-    {page.shots()}
+    {page.story()}
     {page.shelf()}
     {player}
     </body>
@@ -36,9 +36,9 @@ pub fn render(board: Board, picture_names: Set<Text>) -> Html {
     """
 }
 
-fn Page.shots(self) -> Html {
-  shots = @board.shots()
-  cards = List.filled_by(shots.size, at => @shot(@board.panels[at], shots[at]))
+fn Page.story(self) -> Html {
+  spans = @board.spans()
+  cards = List.filled_by(spans.size, at => @timed_card(@board.panels[at], spans[at]))
   """
     <h2>Shots</h2>
     <p><button id="play">Play</button> or click a drawing to play from there.</p>
@@ -46,10 +46,10 @@ fn Page.shots(self) -> Html {
     """
 }
 
-fn Page.shot(self, panel: Panel, shot: Shot) -> Html {
-  start = shot.start_time(@board.rate)
-  timing: Html = "<b>{start}</b> {report.frame_count(panel.length())} ({shot.first}–{shot.last})"
-  "<div data-first='{shot.first}' data-last='{shot.last}'>{@card(panel, timing)}</div>\n"
+fn Page.timed_card(self, panel: Panel, span: Span) -> Html {
+  start = span.start_time(@board.rate)
+  timing: Html = "<b>{start}</b> {report.frame_count(panel.length())} ({span.first}–{span.last})"
+  "<div data-first='{span.first}' data-last='{span.last}'>{@card(panel, timing)}</div>\n"
 }
 
 fn Page.questions(self) -> Html {

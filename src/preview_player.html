@@ -2,22 +2,22 @@
 <script>
   const list = document.getElementById("shots");
   const stage = document.getElementById("screen");
-  const shots = [...list.children];
+  const panels = [...list.children];
   const rate = Number(list.dataset.rate);
   let animation;
 
-  // The frame is worked out from the clock, so a slow redraw never makes later shots late.
+  // The frame is worked out from the clock, so a slow redraw never makes later panels late.
   function play(start) {
     const firstFrame = Number(start.dataset.first);
     let startTime, showing;
     function draw(time) {
       startTime ??= time;
       const frame = firstFrame + Math.floor((time - startTime) * rate / 1000);
-      const at = shots.findIndex(shot => frame <= Number(shot.dataset.last));
+      const at = panels.findIndex(panel => frame <= Number(panel.dataset.last));
       if (at < 0) return stage.close();
       if (at !== showing) {
-        stage.replaceChildren(shots[at].cloneNode(true));
-        for (const next of shots.slice(at + 1, at + 9)) next.querySelector("img").loading = "eager";
+        stage.replaceChildren(panels[at].cloneNode(true));
+        for (const next of panels.slice(at + 1, at + 9)) next.querySelector("img").loading = "eager";
         showing = at;
       }
       animation = requestAnimationFrame(draw);
@@ -26,8 +26,8 @@
     animation = requestAnimationFrame(draw);
   }
 
-  document.getElementById("play").onclick = () => { if (shots.length > 0) play(shots[0]); };
-  for (const shot of shots) shot.querySelector("img").onclick = () => play(shot);
+  document.getElementById("play").onclick = () => { if (panels.length > 0) play(panels[0]); };
+  for (const panel of panels) panel.querySelector("img").onclick = () => play(panel);
   stage.onclick = () => stage.close();
   stage.onclose = () => cancelAnimationFrame(animation);
 

@@ -6,7 +6,7 @@ import ./panel { Panel }
 import ./timeline
 
 pub fn summary(shown: Board) -> Text {
-  frames = shown.shots().last()?.last else 0
+  frames = shown.spans().last()?.last else 0
   counts = "{shown.panels.size.with_noun("panel", "panels")}, {frame_count(frames)}"
   var line = "{counts}, {timeline.timecode(frames, shown.rate)} at {shown.rate} fps"
   if not shown.shelf.is_empty() { line += ", {shown.shelf.size} on the shelf" }
@@ -22,9 +22,9 @@ pub fn dropped_line(count: DroppedCount) -> Text {
 
 pub fn listing(shown: Board) -> Text {
   var lines: List<Text> = [summary(shown)]
-  for at, shot in shown.shots() {
+  for at, span in shown.spans() {
     panel = shown.panels[at]
-    lines.push("{shot.start_time(shown.rate)}  {panel.label()}  frames {shot.first}-{shot.last}")
+    lines.push("{span.start_time(shown.rate)}  {panel.label()}  frames {span.first}-{span.last}")
     lines.append(note_lines(panel))
   }
 

@@ -4,27 +4,27 @@ pub type Frames = u32 where it >= 1
 pub type FrameRate = u16 where it >= 1
 
 // The frames that one panel is on screen for, including both ends. A film begins at frame 1.
-pub data Shot { first: Int, last: Int }
+pub data Span { first: Int, last: Int }
 
-pub fn lay_out(lengths: [Frames]) -> List<Shot> {
+pub fn lay_out(lengths: [Frames]) -> List<Span> {
   claim result.size == lengths.size
   claim if result.size > 0 { result[0].first == 1 }
   claim every i in 1..result.size { result[i].first == result[i - 1].last + 1 }
-  claim every i, shot in result { shot.last - shot.first + 1 == lengths[i] }
+  claim every i, span in result { span.last - span.first + 1 == lengths[i] }
 
   // No panel is skipped, and no two are on screen together.
-  claim every shot in result { shot.first <= shot.last }
+  claim every span in result { span.first <= span.last }
   claim every later in 0..result.size {
     every earlier in 0..later { result[earlier].last < result[later].first }
   }
 
-  var shots = List<Shot>(), elapsed = 0
+  var spans = List<Span>(), elapsed = 0
   for length in lengths {
-    shots.push(Shot { first: elapsed + 1, last: elapsed + length })
+    spans.push(Span { first: elapsed + 1, last: elapsed + length })
     elapsed += length
   }
 
-  shots
+  spans
 }
 
 // Returns the time that this many frames take, as hours:minutes:seconds:frames.
@@ -33,4 +33,4 @@ pub fn timecode(frames: Int, rate: FrameRate) -> Text {
   [seconds / 3600, seconds / 60 % 60, seconds % 60, frames % rate].map(n => n.zero_pad(2)).join(":")
 }
 
-pub fn Shot.start_time(self, rate: FrameRate) -> Text { timecode(@first - 1, rate) }
+pub fn Span.start_time(self, rate: FrameRate) -> Text { timecode(@first - 1, rate) }
