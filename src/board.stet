@@ -10,7 +10,7 @@ import ./timeline { FrameRate, Span }
 pub data Board {
   rate: FrameRate = 24,
   panels: List<Panel> = [],  // These are in story order.
-  // The panels that have notes or a frame count, and that no file is known to be.
+  // The panels that have notes, a frame count or a shot, and that no file is known to be.
   shelf: List<Panel> = [],
   departures: List<Departure> = [],  // These give the shelved panels their places.
   questions: List<Question> = [],

@@ -1,4 +1,4 @@
-import ./sketches { after_exports, notes }
+import ./sketches { after_exports, asked, notes, shot_names, with_shots }
 
 test "notes and frame counts follow their drawings when an insert renumbers the files" {
   inserted = after_exports("ABC ANBC")
@@ -20,4 +20,16 @@ test "a drawing isn't restored if it's unclear which copy is which" {
   expect notes(after_exports("AB A BAB")) == "-1-/2"
   expect notes(after_exports("AXX A AX")) == "1-/23"
   expect notes(after_exports("AXBXCXD ABXCXD XABCD")) == "-1357/462"
+}
+
+test "a panel keeps its shot when it's renumbered, redrawn or moved" {
+  expect shot_names(with_shots("aab-", "ABCD NAbCD")) == "-aab-/"
+  expect shot_names(with_shots("aab-", "ABCD ADBC")) == "a-ab/"
+  expect shot_names(with_shots("aab-", "ABCD ACBD")) == "aba-/"
+}
+
+test "a shot alone shelves a panel, brings it back and raises questions, as a note does" {
+  exports = each("ABC AC", "ABC AC CBA", "ABC AxyC", "ABC AC ANC", "ABC NBC NABC", "XAX xA xAX")
+  (noted, grouped) = (after_exports(exports), with_shots("123", exports))
+  expect shot_names(grouped) == notes(noted) and asked(grouped) == asked(noted)
 }

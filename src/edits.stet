@@ -2,7 +2,7 @@
 import unicode
 import ./board { Board }
 import ./fingerprint { Fingerprint }
-import ./panel { Panel, PanelId }
+import ./panel { Panel, PanelId, ShotName }
 import ./places
 import ./questions { Question }
 import ./timeline { Frames }
@@ -14,6 +14,8 @@ pub type Refusal =
   | same_panel
   | shelved_target
   | no_question
+  | on_the_shelf(PanelId)
+  | backward_range
 
 pub Refusal is Shown {
   fn text(self) -> LogLine {
@@ -24,6 +26,8 @@ pub Refusal is Shown {
       :same_panel => "those are the same panel; to leave its notes where they are, use dismiss"
       :shelved_target => "the second panel can't be one that's on the shelf"
       :no_question => "there's no question about that panel"
+      :on_the_shelf(id) => "@{id} is on the shelf"
+      :backward_range => "the range is backward: its first panel comes after its last"
     }
   }
 }
@@ -52,6 +56,22 @@ pub fn remove_note(edit panel: Panel, number: Int) {
 
   if number < 1 or number > panel.notes.size { fail Refusal.no_such_note(number) }
   _ = panel.notes.remove(number - 1)
+}
+
+// Puts one panel, or a range of the story, in a shot or in none.
+pub fn set_shot(edit board: Board, shot: ShotName?, first: PanelId, last: PanelId?) {
+  if shot is none and last is none {
+    board.known_panel(first).shot = none  // This one may be on the shelf.
+    return
+  }
+
+  (start, end) = (story_position(board, first), story_position(board, last else first))
+  if start > end { fail Refusal.backward_range }
+  for at in start..end + 1 { board.panels[at].shot = shot }
+}
+
+fn story_position(board: Board, id: PanelId) -> Size {
+  board.panels.find_where(panel => panel.id == id) else fail Refusal.on_the_shelf(id)
 }
 
 // A frame count that gave way to a different one. The artist has to be told of it.

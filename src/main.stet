@@ -6,7 +6,7 @@ import tasks
 import ./board { Board }
 import ./edits
 import ./follower
-import ./panel { Panel, PanelId }
+import ./panel { Panel, PanelId, ShotName }
 import ./pictures { Pictures }
 import ./report
 import ./schedule { JobLimit }
@@ -41,15 +41,17 @@ data Options {
 
 type Command =
   | follow(exports: cli.File, Following)  // keep the board current with a folder of panels
-  | scan(exports: cli.File, Following)    // take in a folder of exported panels once
-  | show                                  // list the panels, with their timings and notes
-  | frames(panel: Text, count: Frames)    // set how long a panel lasts
-  | note(panel: Text, text: Text)         // add a note to a panel
-  | unnote(panel: Text, number: Int)      // remove one of a panel's notes
-  | rate(fps: FrameRate)                  // set the number of frames in a second
-  | settle(panel: Text, now: Text)        // move a panel's notes and frames to another
-  | accept                                // settle the questions with one clear answer
-  | dismiss(panel: Text)                  // close a question, and move nothing
+  | scan(exports: cli.File, Following)  // take in a folder of exported panels once
+  | show  // list the panels, with their timings and notes
+  | frames(panel: Text, count: Frames)  // set how long a panel lasts
+  | note(panel: Text, text: Text)  // add a note to a panel
+  | unnote(panel: Text, number: Int)  // remove one of a panel's notes
+  | rate(fps: FrameRate)  // set the number of frames in a second
+  | shot(name: ShotName, first: Text, last: Text?)  // put panels in a shot
+  | unshot(first: Text, last: Text?)  // put panels in no shot
+  | settle(panel: Text, now: Text)  // move a panel's notes and frames to another
+  | accept  // settle the questions with one clear answer
+  | dismiss(panel: Text)  // close a question, and move nothing
 
 data Following {
   quiet: Wait = 2s,         // how long a pause ends an export
@@ -138,6 +140,8 @@ fn run(folder: BoardFolder, command: Command) {
     :unnote(name, number) =>
       change_panel(folder, name, (edit panel) => edits.remove_note(edit panel, number))
     :rate(rate) => _ = folder.change((edit board) => board.rate = rate)
+    :shot(name, first, last) => change_shot(folder, name, first, last)
+    :unshot(first, last) => change_shot(folder, none, first, last)
     :settle(source, target) => _ = folder.change_and_tell(
       (edit board) => edits.settle(
         edit board,
@@ -166,6 +170,14 @@ fn change_panel<E>(folder: BoardFolder, name: Str, apply: fn(edit Panel) fails E
   _ = folder.change((edit board) => {
     id = edits.find(board, name)
     apply(edit board.known_panel(id))
+  })
+}
+
+fn change_shot(folder: BoardFolder, shot: ShotName?, first: Str, last: Text?) {
+  _ = folder.change((edit board) => {
+    first_id = edits.find(board, first)
+    last_id = last.map(name => edits.find(board, name))
+    edits.set_shot(edit board, shot, first_id, last_id)
   })
 }
 

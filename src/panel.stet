@@ -4,6 +4,16 @@ import ./timeline { Frames }
 
 pub type PanelId = Int where it >= 1
 
+pub type ShotName = Text
+  where is_shot_name(it),
+    "must be 1 to 32 ASCII letters, digits, _, - or ., starting with a letter or digit"
+
+fn is_shot_name(name: Str) -> Bool {
+  1 <= name.size <= 32
+    and (name[0].is_letter() or name[0].is_digit())
+    and name.bytes.all(byte => byte.is_letter() or byte.is_digit() or byte is '_' | '-' | '.')
+}
+
 const default_frames: Frames = 24
 
 pub data ExportedFile { name: Text, drawing: Fingerprint }
@@ -15,14 +25,17 @@ pub data Panel {
   earlier_drawings: List<Fingerprint> = [],  // These show when a redraw was a wrong guess.
   frames: Frames? = none,                    // This is none until the artist sets it.
   notes: List<Text> = [],
+  shot: ShotName? = none,
 }
 
 pub fn Panel.label(self) -> Text { "@{@id} {@name}" }
 
 pub fn Panel.length(self) -> Frames { @frames else default_frames }
 
-// Whether the artist has entered anything that would be lost with this panel.
-pub fn Panel.is_annotated(self) -> Bool { @frames is not none or not @notes.is_empty() }
+// Whether anything of the artist's would be lost with this panel.
+pub fn Panel.is_annotated(self) -> Bool {
+  @frames is not none or not @notes.is_empty() or @shot is not none
+}
 
 pub fn Panel.has_shown(self, drawing: Fingerprint) -> Bool {
   @drawing == drawing or @earlier_drawings.has(drawing)
@@ -46,6 +59,7 @@ pub spec fn Panel.continues(self, earlier: Panel) -> Bool {
   @id == earlier.id
     and @notes == earlier.notes
     and @frames == earlier.frames
+    and @shot == earlier.shot
     and @remembers_redraws(earlier)
     and (@drawing == earlier.drawing or @earlier_drawings.has(earlier.drawing))
 }

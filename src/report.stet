@@ -24,13 +24,14 @@ pub fn listing(shown: Board) -> Text {
   var lines: List<Text> = [summary(shown)]
   for at, span in shown.spans() {
     panel = shown.panels[at]
-    lines.push("{span.start_time(shown.rate)}  {panel.label()}  frames {span.first}-{span.last}")
+    timing = "{span.start_time(shown.rate)}  {panel.label()}  frames {span.first}-{span.last}"
+    lines.push(timing + shot_suffix(panel))
     lines.append(note_lines(panel))
   }
 
   if not shown.shelf.is_empty() { lines.extend(["", "On the shelf:"]) }
   for panel in shown.shelf {
-    lines.push("@{panel.id} was {panel.name}  {frame_count(panel.length())}")
+    lines.push("@{panel.id} was {panel.name}  {frame_count(panel.length())}{shot_suffix(panel)}")
     lines.append(note_lines(panel))
   }
 
@@ -41,6 +42,10 @@ pub fn listing(shown: Board) -> Text {
   }
 
   lines.map(line => printf.replace_control_chars(line)).join("\n")
+}
+
+fn shot_suffix(panel: Panel) -> Text {
+  if panel.shot is some(name) { "  shot {name}" } else { "" }
 }
 
 fn note_lines(panel: Panel) -> List<Text> {

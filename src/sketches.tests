@@ -1,7 +1,7 @@
 // Helpers for tests, in which a letter stands for a drawing, so that "ABC" is three panels.
 import ./board { Board }
 import ./fingerprint { Fingerprint }
-import ./panel { ExportedFile, Panel }
+import ./panel { ExportedFile, Panel, ShotName }
 
 pub fn drawings(letters: Str) -> List<Fingerprint> {
   letters.bytes.map(letter => fingerprint.of([letter]))
@@ -47,3 +47,18 @@ pub fn asked(shown: Board) -> Text {
     })
     .join(", ")
 }
+
+// Plays exports such as "ABC NABC". The first has no notes, and has shots such as "aa-", which puts
+// two panels in shot a and one in none.
+pub fn with_shots(names: Str, exports: Str) -> Board {
+  words = exports.split(' ').list()
+  var current = Board {}.after_export(export(words[0]))
+  for at, name in names.bytes { current.panels[at].shot = ShotName.of("{Char(name)}") }
+  for letters in words[1..] { current = current.after_export(export(letters)) }
+  current
+}
+
+fn shots_of(panels: [Panel]) -> Text { panels.map(panel => "{panel.shot else "-"}").join("") }
+
+// Shows each panel's shot, and after a slash, each shelved panel's.
+pub fn shot_names(shown: Board) -> Text { "{shots_of(shown.panels)}/{shots_of(shown.shelf)}" }

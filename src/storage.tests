@@ -12,6 +12,7 @@ type Damage =
   | empty
   | cut_off
   | misspelled_field
+  | bad_shot_name
   | repeated_id
   | shelved_twice
   | also_shelved
@@ -28,6 +29,7 @@ fn damaged_board(damage: Damage) -> Text {
     :empty => return ""
     :cut_off => return json.encode(board).first_bytes(100)
     :misspelled_field => return json.encode(board).replace("notes", "note")
+    :bad_shot_name => return json.encode(board).replace(`"notes"`, `"shot":"a,b","notes"`)
     :repeated_id => board.panels[3].id = 1
     :shelved_twice => board.shelf.push(board.shelf[0])
     :also_shelved => board.shelf.push(board.panels[0])
@@ -52,7 +54,7 @@ test "a damaged board stops every command from starting, and is left as it is" w
     before = saved()
     for command in [
       "follow out", "scan out", "show", "frames @1 6", "note @1 pan", "unnote @1 1", "rate 12",
-      "settle @2 @5", "accept", "dismiss @2",
+      "settle @2 @5", "accept", "dismiss @2", "shot a @1", "unshot @1",
     ] {
       process = start_command(command)
       expect process.wait_for_exit(1s) == 1 and process.stderr().contains("is damaged")
