@@ -1,5 +1,6 @@
 // The storyboard, and how an export changes it.
 import json { Json }
+import ./joining
 import ./matching { has_no_duplicate }
 import ./pairs { Pairs }
 import ./panel { ExportedFile, Panel, PanelId }
@@ -188,13 +189,15 @@ pub fn Board.after_export(self, files: [ExportedFile]) -> Board {
 
   known = copy @panels + copy @shelf
   found = matching.match_export(@panels, @shelf, files)
-  (panels, next_id) = panels_for(files, known, found, @next_id)
+  var (panels, next_id) = panels_for(files, known, found, @next_id)
   shelf = left_over(known, found)
+  departures = places.after_export(self, shelf)
+  joining.join_shots(edit panels, found.panel_of, shelf, departures)
   Board {
     rate: @rate,
     panels,
     shelf,
-    departures: places.after_export(self, shelf),
+    departures,
     questions: questions.after_export(self, found, panels),
     next_id,
   }

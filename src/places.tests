@@ -1,6 +1,6 @@
 import ./board { Board }
 import ./edits
-import ./panel { Panel, PanelId }
+import ./panel { Panel, PanelId, ShotName }
 import ./sketches { after_exports, annotated, asked, export, notes }
 
 test "a panel that's added in a shelved panel's place is suggested, and never matched" {
@@ -135,6 +135,24 @@ fn Watched.take_in(edit self, letters: Str) {
       expect suggested.all(id => reasons.any(now => now.id == id))
     }
   }
+
+  for panel in earlier.panels + earlier.shelf { expect @board.panel(panel.id)?.shot == panel.shot }
+  for at, panel in @board.panels {
+    if not older.has(panel.id) { expect panel.shot == @shot_to_join(at, older) }
+  }
+}
+
+fn Watched.shot_to_join(self, at: Size, older: Set<PanelId>) -> ShotName? {
+  left = try @board.panels[..at].last_where(panel => older.has(panel.id))
+  right = try @board.panels[at..].first_where(panel => older.has(panel.id))
+  is_kept_out = @board.shelf.any(shelved => {
+    shelved.shot is not none
+      and shelved.shot != left.shot
+      and not @absences[shelved.id].is_dismissed
+      and @place_of(shelved.id).has(@board.panels[at].id)
+  })
+
+  if left.shot == right.shot and not is_kept_out { left.shot } else { none }
 }
 
 type Position = Int where 0 <= it <= 7
@@ -182,10 +200,11 @@ fn Watched.reply(edit self, reply: Reply) {
   }
 }
 
-fn play(rounds: Rounds, after_each: fn(Watched)) {
+fn play(rounds: Rounds, shots: Str, after_each: fn(Watched)) {
   var watched = Watched { board: annotated("abcde") }
-  watched.board.panels[2].notes = []  // This one is never shelved, so it can't return.
+  watched.board.panels[2].notes = []  // With no shot, this one is never shelved, so can't return.
   watched.board.panels[2].frames = none
+  for at, name in shots.bytes { watched.board.panels[at].shot = ShotName.of("{Char(name)}") }
 
   var story = copy "abcde".bytes, unused = copy "ABCDEFGHIJKLMNOPQRSTUVWXYZ".bytes
   for (changes, reply) in rounds {
@@ -199,7 +218,13 @@ fn play(rounds: Rounds, after_each: fn(Watched)) {
 test "a shelved panel is asked about just the panels that are added in its place, until dismissed" (
   rounds: Rounds,
 ) {
-  play(rounds, _ => {})
+  play(rounds, "-----", _ => {})
+}
+
+test "an export changes no panel's shot, and added panels join just those that they should" (
+  rounds: Rounds,
+) {
+  play(rounds, each("aaaaa", "ababa", "aabaa", "a-aba", "aa-bb"), _ => {})
 }
 
 fn have_shared_a_drawing(first: Panel, second: Panel) -> Bool {
@@ -210,7 +235,7 @@ fn have_shared_a_drawing(first: Panel, second: Panel) -> Bool {
 test "accept moves notes just to a sole suggestion that's in their place or shared their drawing" (
   rounds: Rounds,
 ) {
-  play(rounds, watched => {
+  play(rounds, each("-----", "aabaa"), watched => {
     before = watched.board
     var after = copy before
     _ = edits.accept_suggestions(edit after)
