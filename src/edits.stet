@@ -77,8 +77,14 @@ fn story_position(board: Board, id: PanelId) -> Size {
 // A frame count that gave way to a different one. The artist has to be told of it.
 pub data DroppedCount { source: PanelId, dropped: Frames, target: PanelId, kept: Frames }
 
-// Says that one panel is now another, which takes over its notes and its frame count.
-pub fn settle(edit board: Board, source_id: PanelId, target_id: PanelId) -> DroppedCount? {
+// Likewise, a shelved panel's shot.
+pub data DroppedShot { source: PanelId, dropped: ShotName, target: PanelId, kept: ShotName }
+
+// What was dropped when one panel was settled.
+pub data Dropped { count: DroppedCount?, shot: DroppedShot? }
+
+// Says that one panel is now another, which takes over its notes, its frame count and its shot.
+pub fn settle(edit board: Board, source_id: PanelId, target_id: PanelId) -> Dropped {
   proved require board.has_distinct_ids()
   claim board.has_distinct_ids()
   claim fails == (source_id == target_id or old board.shelf.any(panel => panel.id == target_id))
@@ -104,9 +110,9 @@ pub fn settle(edit board: Board, source_id: PanelId, target_id: PanelId) -> Drop
     every source in old (board.panels + board.shelf) {
       if succeeds and target.id == target_id and source.id == source_id {
         if source.frames is some(had) and board.panels[at].frames is some(kept) and kept != had {
-          result == DroppedCount { source: source_id, dropped: had, target: target_id, kept }
+          result.count == DroppedCount { source: source_id, dropped: had, target: target_id, kept }
         } else {
-          result is none
+          result.count is none
         }
       }
     }
@@ -135,7 +141,13 @@ pub fn settle(edit board: Board, source_id: PanelId, target_id: PanelId) -> Drop
   if board.shelf.any(panel => panel.id == target_id) { fail Refusal.shelved_target }
 
   source = copy board.known_panel(source_id)
-  dropped = dropped_count(source, board.known_panel(target_id))
+  target = board.known_panel(target_id)
+  is_shelved = board.shelf.any(panel => panel.id == source_id)
+  dropped = Dropped {
+    count: dropped_count(source, target),
+    shot: if is_shelved { dropped_shot(source, target) } else { none },
+  }
+
   take_over(edit board.known_panel(target_id), source)
   board.known_panel(source_id) = Panel { ..source, notes: [], frames: none }
   board.shelf.retain(panel => panel.id != source_id)
@@ -149,9 +161,16 @@ fn dropped_count(source: Panel, target: Panel) -> DroppedCount? {
   DroppedCount { source: source.id, dropped, target: target.id, kept }
 }
 
+fn dropped_shot(source: Panel, target: Panel) -> DroppedShot? {
+  (dropped, kept) = (try source.shot, try target.shot)
+  if dropped == kept { return none }
+  DroppedShot { source: source.id, dropped, target: target.id, kept }
+}
+
 spec fn has_taken_over(merged: Panel, target: Panel, source: Panel) -> Bool {
   (merged.id, merged.name, merged.drawing) == (target.id, target.name, target.drawing)
     and merged.frames == if target.frames is none { source.frames } else { target.frames }
+    and merged.shot == if target.shot is none { source.shot } else { target.shot }
     and target.notes.all(note => merged.notes.has(note))
     and source.notes.all(note => merged.notes.has(note))
     and merged.remembers_redraws(target)
@@ -163,12 +182,13 @@ fn take_over(edit target: Panel, source: Panel) {
 
   for note in source.notes { target.notes.push_unique(note) }
   target.frames = target.frames else source.frames
+  target.shot = target.shot else source.shot
   for drawing in source.earlier_drawings {
     if not target.has_shown(drawing) { target.earlier_drawings.push(drawing) }
   }
 }
 
-pub data Accepted { settled: Size, dropped: List<DroppedCount> }
+pub data Accepted { settled: Size, dropped: List<Dropped> }
 
 // Settles each question that has one candidate, if that's related to its panel and no other
 // question involves it.
@@ -205,9 +225,9 @@ pub fn accept_suggestions(edit board: Board) -> Accepted {
       }
   }
 
-  // Each frame count that's dropped is in the result.
+  // Each frame count or shot that's dropped is in the result.
   claim every settle(_, _, _) returned dropped {
-    if succeeds and dropped is some(count) { result.dropped.has(count) }
+    if succeeds { result.dropped.has(dropped) }
   }
 
   // A panel that wasn't in question keeps the frame count that was set for it.
@@ -226,7 +246,7 @@ pub fn accept_suggestions(edit board: Board) -> Accepted {
       and is_related(board, story, question.panel, only)
   })
 
-  var dropped = List<DroppedCount>()
+  var dropped = List<Dropped>()
   for question in clear {
     invariant board.has_distinct_ids()
     invariant every note: Text {
@@ -241,9 +261,7 @@ pub fn accept_suggestions(edit board: Board) -> Accepted {
         }
     }
 
-    if settle(edit board, question.panel, question.candidates[0]) is some(count) {
-      dropped.push(count)
-    }
+    dropped.push(settle(edit board, question.panel, question.candidates[0]))
   }
 
   Accepted { settled: clear.size, dropped }

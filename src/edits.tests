@@ -1,4 +1,4 @@
-import ./sketches { after_exports, asked, export, notes }
+import ./sketches { after_exports, asked, export, notes, shot_names, with_shots }
 
 fn settle_names(edit board: Board, source: Str, target: Str) {
   (source_id, target_id) = (find(board, source), find(board, target))
@@ -119,6 +119,26 @@ test "a shelved panel whose last note is removed stays until the next export" {
 
   board = board.after_export(export("ANbC"))
   expect notes(board) == "1--3/" and asked(board) == ""
+}
+
+test "settling passes on a shot unless the target has its own, and one in the story keeps it too" {
+  (names, exports, expected, is_reported) = each(
+    ("a-", "AB B", "a/", false),
+    ("aa", "AB B", "a/", false),
+    ("ab", "AB B", "b/", true),
+    ("a-", "AB", "aa/", false),
+    ("ab", "AB", "ab/", false),
+    ("-b", "AB", "-b/", false),
+  )
+
+  var board = with_shots(names, exports)
+  dropped = settle(edit board, 1, 2)
+  expect shot_names(board) == expected and (dropped.shot is not none) == is_reported
+}
+
+test "accepting puts a shot's redraws in that shot" {
+  var board = with_shots("aabb", "ABCD ABcd")
+  expect accept_suggestions(edit board).settled == 2 and shot_names(board) == "aabb/"
 }
 
 type Letter = a | b | c | d | e

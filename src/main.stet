@@ -148,14 +148,14 @@ fn run(folder: BoardFolder, command: Command) {
         edits.find(board, source),
         edits.find(board, target),
       ),
-      dropped => if dropped is some(count) { Console.print(report.dropped_line(count)) },
+      dropped => print_lines(report.dropped_lines(dropped)),
     )
     :accept => {
       var settled = 0
       changed = folder.change_and_tell(
         (edit board) => edits.accept_suggestions(edit board),
         accepted => {
-          for count in accepted.dropped { Console.print(report.dropped_line(count)) }
+          print_lines(accepted.dropped.flat_map(report.dropped_lines))
           settled = accepted.settled
         },
       )
@@ -164,6 +164,10 @@ fn run(folder: BoardFolder, command: Command) {
     :dismiss(name) =>
       _ = folder.change((edit board) => edits.dismiss(edit board, edits.find(board, name)))
   }
+}
+
+fn print_lines(lines: [Text]) {
+  for line in lines { Console.print(line) }
 }
 
 fn change_panel<E>(folder: BoardFolder, name: Str, apply: fn(edit Panel) fails E) {

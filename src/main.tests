@@ -1,6 +1,6 @@
 import server/scenarios {
-  CommandResult, check_all_or_nothing, check_concurrent, main_host, read_file, run_command,
-  start_command, write_file,
+  CommandResult, check_all_or_nothing, check_concurrent, main_host, read_file, remove_file,
+  run_command, start_command, write_file,
 }
 import json
 import ./studio { export, picture, saved, shown }
@@ -413,5 +413,37 @@ test "a name that a shot can't have is a wrong command line" with scenarios {
       studio.run("shot {name} @1")
       expect shown().ends_with("  shot {name}")
     }
+  })
+}
+
+// Leaves a folder where the page should be written.
+fn block_page() {
+  remove_file("storyboard/preview.html")
+  write_file("storyboard/preview.html/in_the_way", "")
+}
+
+test "a dropped shot is reported after its panel's frame count, even if the page then fails"
+    with scenarios {
+  lines = [
+    "Frame count: kept 30 on @3, dropped 36 from @1",
+    "Shot: kept sh020 on @3, dropped sh010 from @1",
+    "Frame count: kept 12 on @4, dropped 6 from @2",
+    "Shot: kept sh020 on @4, dropped sh010 from @2",
+  ]
+
+  (command, line_count) = each(("settle @1 @3", 2), ("accept", 4))
+  is_blocked = each(false, true)
+  with_board("AB", () => {
+    studio.run("shot sh010 @1 @2")
+    export("ab")
+    studio.run("scan out")
+    studio.run("shot sh020 @3 @4")
+    for at, count in [36, 6, 30, 12] { studio.run("frames @{at + 1} {count}") }
+    if is_blocked { block_page() }
+
+    outcome = run_command(command)
+    total = if command == "accept" and not is_blocked { "2 settled, 0 left\n" } else { "" }
+    expect outcome.stdout == "{lines[..line_count].join("\n")}\n{total}"
+    expect outcome.exit_code == if is_blocked { 1 } else { 0 }
   })
 }

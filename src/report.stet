@@ -1,7 +1,7 @@
 // Describes a board as text, for the terminal.
 import printf
 import ./board { Board }
-import ./edits { DroppedCount }
+import ./edits { Dropped }
 import ./panel { Panel }
 import ./timeline
 
@@ -16,8 +16,21 @@ pub fn summary(shown: Board) -> Text {
 
 pub fn frame_count(frames: Int) -> Text { frames.with_noun("frame", "frames") }
 
-pub fn dropped_line(count: DroppedCount) -> Text {
-  "Frame count: kept {count.kept} on @{count.target}, dropped {count.dropped} from @{count.source}"
+pub fn dropped_lines(dropped: Dropped) -> List<Text> {
+  var lines = List<Text>()
+  if dropped.count is some(count) {
+    lines.push(
+      "Frame count: kept {count.kept} on @{count.target}, dropped {count.dropped} from @{count.source}"
+    )
+  }
+
+  if dropped.shot is some(shot) {
+    lines.push(
+      "Shot: kept {shot.kept} on @{shot.target}, dropped {shot.dropped} from @{shot.source}"
+    )
+  }
+
+  lines
 }
 
 pub fn listing(shown: Board) -> Text {
