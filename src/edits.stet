@@ -5,6 +5,7 @@ import ./fingerprint { Fingerprint }
 import ./panel { Panel, PanelId, ShotName }
 import ./places
 import ./questions { Question }
+import ./shares
 import ./timeline { Frames }
 
 pub type Refusal =
@@ -16,6 +17,9 @@ pub type Refusal =
   | no_question
   | on_the_shelf(PanelId)
   | backward_range
+  | empty_shot(ShotName)
+  | too_few_frames(shot: ShotName, panel_count: Size)
+  | open_question(shot: ShotName, about: PanelId)
 
 pub Refusal is Shown {
   fn text(self) -> LogLine {
@@ -28,6 +32,11 @@ pub Refusal is Shown {
       :no_question => "there's no question about that panel"
       :on_the_shelf(id) => "@{id} is on the shelf"
       :backward_range => "the range is backward: its first panel comes after its last"
+      :empty_shot(shot) => "shot {shot} has no panel in the story"
+      :too_few_frames(shot, panel_count) =>
+        "too few frames: shot {shot} has {panel_count} panels, and each needs at least one"
+      :open_question(shot, about) =>
+        "the question about @{about} involves shot {shot}; settle or dismiss it first"
     }
   }
 }
@@ -72,6 +81,38 @@ pub fn set_shot(edit board: Board, shot: ShotName?, first: PanelId, last: PanelI
 
 fn story_position(board: Board, id: PanelId) -> Size {
   board.panels.find_where(panel => panel.id == id) else fail Refusal.on_the_shelf(id)
+}
+
+// A panel that has been fitted, with the length that it had before.
+pub data Fitted { panel: Panel, was: Frames }
+
+// Makes a shot's panels in the story last `count` frames in all, and returns them in order.
+pub fn fit(edit board: Board, shot: ShotName, count: Frames) -> List<Fitted> {
+  members = board.panels.filter(panel => panel.shot == shot)
+  if members.is_empty() { fail Refusal.empty_shot(shot) }
+  if count < members.size { fail Refusal.too_few_frames(shot, members.size) }
+  if question_on(board, shot) is some(about) { fail Refusal.open_question(shot, about) }
+
+  lengths = shares.share_out(count, members.map(panel => panel.length()))
+  var fitted = List<Fitted>()
+  for edit panel in board.panels {
+    if panel.shot != shot { continue }
+    was = panel.length()
+    panel.frames = lengths[fitted.size]
+    fitted.push(Fitted { panel, was })
+  }
+
+  fitted
+}
+
+// Finds a question that's about one of a shot's panels or suggests one, and returns its panel.
+fn question_on(board: Board, shot: ShotName) -> PanelId? {
+  ids = Set.of(
+    (board.panels + board.shelf).filter(panel => panel.shot == shot).map(panel => panel.id)
+  )
+  board.questions.first_where(question => {
+    ids.has(question.panel) or question.candidates.any(id => ids.has(id))
+  })?.panel
 }
 
 // A frame count that gave way to a different one. The artist has to be told of it.

@@ -49,6 +49,7 @@ type Command =
   | rate(fps: FrameRate)  // set the number of frames in a second
   | shot(name: ShotName, first: Text, last: Text?)  // put panels in a shot
   | unshot(first: Text, last: Text?)  // put panels in no shot
+  | fit(name: ShotName, count: Frames)  // set how long a shot lasts
   | settle(panel: Text, now: Text)  // move a panel's notes and frames to another
   | accept  // settle the questions with one clear answer
   | dismiss(panel: Text)  // close a question, and move nothing
@@ -142,6 +143,10 @@ fn run(folder: BoardFolder, command: Command) {
     :rate(rate) => _ = folder.change((edit board) => board.rate = rate)
     :shot(name, first, last) => change_shot(folder, name, first, last)
     :unshot(first, last) => change_shot(folder, none, first, last)
+    :fit(name, count) => _ = folder.change_and_tell(
+      (edit board) => edits.fit(edit board, name, count),
+      fitted => print_lines(fitted.map(report.fitted_line)),
+    )
     :settle(source, target) => _ = folder.change_and_tell(
       (edit board) => edits.settle(
         edit board,

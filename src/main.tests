@@ -168,6 +168,9 @@ table Mistake     | command: Str           | exit_code: Int {
   note_zero       | "unnote @1 0"          | 1
   no_frames       | "frames @1 0"          | 2
   too_many_frames | "frames @1 4294967296" | 2
+  fit_to_nothing  | "fit a 0"              | 2
+  fit_too_long    | "fit a 4294967296"     | 2
+  fit_bad_name    | "fit _a 24"            | 2
   no_rate         | "rate 0"               | 2
 }
 
@@ -445,5 +448,65 @@ test "a dropped shot is reported after its panel's frame count, even if the page
     total = if command == "accept" and not is_blocked { "2 settled, 0 left\n" } else { "" }
     expect outcome.stdout == "{lines[..line_count].join("\n")}\n{total}"
     expect outcome.exit_code == if is_blocked { 1 } else { 0 }
+  })
+}
+
+test "fit times each part of a shot, and leaves the shelf and the other panels" with scenarios {
+  with_board("ABCD", () => {
+    for command in ["shot a @1 @4", "shot A @2", "frames @3 2400"] { studio.run(command) }
+    export("CBA")
+    studio.run("scan out")
+    expect run_command("fit a 2425")
+      == CommandResult { stdout: "@3 1.png  2400 -> 2401\n@1 3.png  24 -> 24\n" }
+
+    board = json.decode<Board>(read_file("storyboard/board.json") else panic("there's no board"))
+    expect (board.panels + board.shelf).map(panel => panel.frames) == [2401, none, 24, none]
+  })
+}
+
+test "fit says why it refuses" with scenarios {
+  with_board("ABCDE", () => {
+    for command in ["shot a @1 @3", "shot c @4", "shot d @5"] { studio.run(command) }
+    export("ABCD")
+    studio.run("scan out")
+    expect_refusal("fit A 24", "shot A has no panel in the story")
+    expect_refusal("fit d 24", "shot d has no panel in the story")
+    expect_refusal("fit a 2", "too few frames: shot a has 3 panels, and each needs at least one")
+
+    export("AxyCD")  // It asks if @2, from the shelf, is now @6 or @7, which both join a.
+    for command in ["scan out", "shot b @7"] { studio.run(command) }
+    for shot in ["a", "b"] {
+      expect_refusal(
+        "fit {shot} 24",
+        "the question about @2 involves shot {shot}; settle or dismiss it first",
+      )
+    }
+
+    for command in ["fit c 4294967295", "dismiss @2", "fit a 3", "fit b 1"] { studio.run(command) }
+  })
+}
+
+test "whichever call to the disk fails, fit prints the old lengths just if it replaced them"
+    with scenarios {
+  call = each(0..=last_disk_call)
+  with_board("AB", () => {
+    for command in ["shot a @1 @2", "frames @1 72"] { studio.run(command) }
+    before = shown()
+    main_host().edit_disk(disk => { disk.failing_calls = [call] })
+    outcome = run_command("fit a 8")
+    was_reached = main_host().edit_disk(disk => replace(edit disk.failing_calls, []).is_empty())
+    if call == last_disk_call { expect not was_reached }
+
+    expect outcome.stdout
+      == if shown() == before { "" } else { "@1 1.png  72 -> 6\n@2 2.png  24 -> 2\n" }
+  })
+}
+
+test "fit takes its turn with a scan or another edit" with scenarios {
+  other = each("scan out", "frames @2 6", "unshot @1")
+  with_board("AB", () => {
+    studio.run("shot a @1 @2")
+    export("ANB")
+    check_concurrent("fit a 30", other, reads: ["show"])
   })
 }

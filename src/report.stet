@@ -1,7 +1,7 @@
 // Describes a board as text, for the terminal.
 import printf
 import ./board { Board }
-import ./edits { Dropped }
+import ./edits { Dropped, Fitted }
 import ./panel { Panel }
 import ./timeline
 
@@ -31,6 +31,10 @@ pub fn dropped_lines(dropped: Dropped) -> List<Text> {
   }
 
   lines
+}
+
+pub fn fitted_line(fitted: Fitted) -> Text {
+  printf.replace_control_chars("{fitted.panel.label()}  {fitted.was} -> {fitted.panel.length()}")
 }
 
 pub fn listing(shown: Board) -> Text {
