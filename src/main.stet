@@ -43,6 +43,7 @@ type Command =
   | follow(exports: cli.File, Following)  // keep the board current with a folder of panels
   | scan(exports: cli.File, Following)  // take in a folder of exported panels once
   | show  // list the panels, with their timings and notes
+  | shots  // list the shots, as CSV
   | frames(panel: Text, count: Frames)  // set how long a panel lasts
   | note(panel: Text, text: Text)  // add a note to a panel
   | unnote(panel: Text, number: Int)  // remove one of a panel's notes
@@ -135,6 +136,7 @@ fn run(folder: BoardFolder, command: Command) {
       follower.run(folder, options.for_follower(exports), :until_canceled)
     :scan(exports, options) => follower.run(folder, options.for_follower(exports), :once)
     :show => Console.print(report.listing(folder.load()))
+    :shots => print_lines(report.shots_csv(folder.load()))
     :frames(name, count) => change_panel(folder, name, (edit panel) => panel.frames = count)
     :note(name, text) =>
       change_panel(folder, name, (edit panel) => edits.add_note(edit panel, text))

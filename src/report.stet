@@ -3,6 +3,7 @@ import printf
 import ./board { Board }
 import ./edits { Dropped, Fitted }
 import ./panel { Panel }
+import ./shot_list
 import ./timeline
 
 pub fn summary(shown: Board) -> Text {
@@ -67,4 +68,16 @@ fn shot_suffix(panel: Panel) -> Text {
 
 fn note_lines(panel: Panel) -> List<Text> {
   List.filled_by(panel.notes.size, at => "    {at + 1}. {panel.notes[at]}")
+}
+
+// No cell needs quoting, since a shot's name can't have a comma, a quote or a line break.
+pub fn shots_csv(shown: Board) -> List<Text> {
+  var lines: List<Text> = ["shot,part,panels,frames,in,out"]
+  for row in shot_list.rows(shown) {
+    name = if row.part is some(part) { "{part.shot},{part.number}" } else { "," }
+    times = "{row.span.start_time(shown.rate)},{timeline.timecode(row.span.last, shown.rate)}"
+    lines.push("{name},{row.end - row.start},{row.span.length()},{times}")
+  }
+
+  lines
 }

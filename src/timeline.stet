@@ -34,3 +34,5 @@ pub fn timecode(frames: Int, rate: FrameRate) -> Text {
 }
 
 pub fn Span.start_time(self, rate: FrameRate) -> Text { timecode(@first - 1, rate) }
+
+pub fn Span.length(self) -> Int { @last - @first + 1 }
