@@ -1,10 +1,11 @@
 // Builds the preview page.
 import markup
 import ./board { Board }
-import ./panel { Panel }
+import ./panel { Panel, ShotName }
 import ./pictures
 import ./questions { Question }
 import ./report
+import ./shot_list { Row }
 import ./timeline { Span }
 
 const style: Html = embed "preview_style.html"
@@ -39,11 +40,37 @@ pub fn render(board: Board, picture_names: Set<Text>) -> Html {
 fn Page.story(self) -> Html {
   spans = @board.spans()
   cards = List.filled_by(spans.size, at => @timed_card(@board.panels[at], spans[at]))
+  has_shots = @board.panels.any(panel => panel.shot is not none)
+    or @board.shelf.any(panel => panel.shot is not none)
+  contents = if has_shots { @groups(cards) } else { cards }
   """
     <h2>Shots</h2>
     <p><button id="play">Play</button> or click a drawing to play from there.</p>
-    <div id="shots" class="cards" data-rate="{Int(@board.rate)}">{cards}</div>
+    <div id="shots" class="cards" data-rate="{Int(@board.rate)}">{contents}</div>
     """
+}
+
+// Groups the story's cards as the shot list does.
+fn Page.groups(self, cards: [Html]) -> List<Html> {
+  rows = shot_list.rows(@board)
+  intercut = Set.of(rows.filter_map(row => {
+    part = try row.part
+    if part.number > 1 { copy part.shot } else { none }
+  }))
+
+  rows.map(row => {
+    timing = "{row.span.start_time(@board.rate)}, {report.frame_count(row.span.length())}"
+    group: Html = """
+      <section class="cards"><h3>{title(row, intercut)} <small>{timing}</small></h3>
+      {cards[row.start..row.end]}</section>
+      """
+    group
+  })
+}
+
+fn title(row: Row, intercut: Set<ShotName>) -> Text {
+  part = row.part else return "No shot"
+  if intercut.has(part.shot) { "{part.shot}, part {part.number}" } else { part.shot }
 }
 
 fn Page.timed_card(self, panel: Panel, span: Span) -> Html {
@@ -89,9 +116,10 @@ fn Page.card(self, panel: Panel, detail: Html) -> Html {
     pictures.copy_name(panel.drawing, panel.name)
   }
 
+  shot: Html = if panel.shot is some(name) { "<p class='shot'>shot {name}</p>" } else { "" }
   """
     <figure><img src="./pictures/{picture}" alt="{panel.name}" loading="lazy">
-    <figcaption><p class="name">{panel.label()}</p><p>{detail}</p><ol>{panel.notes.map(note_item)}</ol></figcaption></figure>
+    <figcaption><p class="name">{panel.label()}</p><p>{detail}</p>{shot}<ol>{panel.notes.map(note_item)}</ol></figcaption></figure>
     """
 }
 

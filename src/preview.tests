@@ -1,4 +1,4 @@
-import ./sketches { after_exports }
+import ./sketches { after_exports, with_shots }
 
 test "the page has each shot's timing and notes" {
   page = render(after_exports("AB ANB"), Set()).into_text()
@@ -27,6 +27,49 @@ test "the player is given the frame rate and each shot's frames" {
 test "the page's timecodes go by the board's rate" {
   page = render(Board { ..after_exports("AB NAB"), rate: 10 }, Set()).into_text()
   expect page.contains("<b>00:00:02:05</b> 2 frames (26–27)")
+}
+
+// Returns each piece of the page that's between these two marks.
+fn between(page: Str, opening: Str, closing: Str) -> List<Text> {
+  page.split_text(opening).list()[1..].map(rest => copy rest.cut_text(closing).0)
+}
+
+// Returns each group's heading, and the panels in it.
+fn groups_on_page(board: Board) -> List<Text> {
+  between(render(board, Set()).text(), "<section", "</section>").map(group => {
+    "{between(group, "<h3>", "</h3>").join("")} {between(group, `"name">`, " ").join(" ")}"
+  })
+}
+
+test "the page groups its panels as the shot list does" {
+  expect groups_on_page(Board { ..with_shots("aa-ba-", "ABCDEF"), rate: 12 }) == [
+    "a, part 1 <small>00:00:00:00, 48 frames</small> @1 @2",
+    "No shot <small>00:00:04:00, 24 frames</small> @3",
+    "b <small>00:00:06:00, 24 frames</small> @4",
+    "a, part 2 <small>00:00:08:00, 24 frames</small> @5",
+    "No shot <small>00:00:10:00, 24 frames</small> @6",
+  ]
+}
+
+test "the page has groups only if a panel has a shot" {
+  expect groups_on_page(after_exports("ABC AB")).is_empty()
+  expect groups_on_page(with_shots("--a", "ABC AB"))
+    == ["No shot <small>00:00:00:00, 48 frames</small> @1 @2"]
+}
+
+test "a panel's shot shows in a question, on the shelf and in the card that the player copies" {
+  var board = with_shots("ab-", "ABC AxyC")
+  board.panels[1].shot = "x"
+  page = render(board, Set()).into_text()
+  (opening, expected) = each(
+    ("<div class='cards question'>", "b+x"),
+    (`<div class="cards shelf">`, "b"),
+    ("<div data-first=", "a,x,,"),
+  )
+
+  shots = between(page, opening, "</div>").map(cards => between(cards, ">shot ", "<").join("+"))
+  expect shots.join(",") == expected
+  expect page.contains(`list.querySelectorAll("[data-first]")`)
 }
 
 data Window {

@@ -2,7 +2,7 @@
 <script>
   const list = document.getElementById("shots");
   const stage = document.getElementById("screen");
-  const panels = [...list.children];
+  const panels = [...list.querySelectorAll("[data-first]")];
   const rate = Number(list.dataset.rate);
   let animation;
 

@@ -10,8 +10,12 @@
   figcaption p { margin: 0; }
   ol { margin: .25rem 0 0; padding-left: 1.4rem; white-space: pre-wrap; }
   .name { color: #a9aeb8; }
+  .shot { color: #8fd0ff; }
   .question figure:first-child { outline: 2px solid #ffd27f; }
   .shelf img { opacity: .6; }
+  #shots section, #shots h3 { grid-column: 1 / -1; }
+  #shots h3 { margin: .5rem 0 0; overflow-wrap: anywhere; }
+  #shots small { margin-left: .5rem; color: #a9aeb8; font-weight: normal; }
   #shots figure { height: 100%; }
   #shots img { cursor: pointer; }
   dialog { width: min(90vw, 120vh); margin-top: 5vh; padding: 0; border: 0; background: none; color: inherit; }
