@@ -510,3 +510,56 @@ test "fit takes its turn with a scan or another edit" with scenarios {
     check_concurrent("fit a 30", other, reads: ["show"])
   })
 }
+
+// This was saved before there were shots. Its drawings are A to E, each with a newline.
+const board_without_shots = """
+  \{"rate": 24, "panels": [
+  \{"id": 1, "name": "1.png", "earlier_drawings": [], "frames": 12, "notes": [],
+    "drawing": "06f961b802bc46ee168555f066d28f4f0e9afdf3f88174c1ee6f9de004fc30a0"},
+  \{"id": 2, "name": "2.png", "earlier_drawings": [], "frames": 36, "notes": ["She turns"],
+    "drawing": "c0cde77fa8fef97d476c10aad3d2d54fcc2f336140d073651c2dcccf1e379fd6"},
+  \{"id": 3, "name": "3.png", "earlier_drawings": [], "notes": [],
+    "drawing": "12f37a8a84034d3e623d726fe10e5031f4df997ac13f4d5571b5a90c41fb84fe"},
+  \{"id": 4, "name": "4.png", "earlier_drawings": [], "notes": [],
+    "drawing": "7c447aa2524264a3e24df73a6fddd8db360840f895bcb5e54d643c18de26a8ae"},
+  \{"id": 5, "name": "5.png", "earlier_drawings": [], "notes": [],
+    "drawing": "20514397d70d8fb99e021a5f28fbeba3fc29814ec452ef1a3a3fcf42b08bb752"}
+  ], "shelf": [], "departures": [], "questions": [], "next_id": 6}
+  """
+
+test "on an older board, shots are named, fitted, redrawn and intercut" with scenarios {
+  scenarios.run(main, autostart: false, () => {
+    write_file("storyboard/board.json", board_without_shots)
+    expect run_command("shot sh010 1.png 3.png") == CommandResult {}
+    expect run_command("shot sh020 @4 5.png") == CommandResult {}
+    expect scan_lines("TANBCde")
+      == "7 panels, 168 frames, 00:00:07:00 at 24 fps, 2 on the shelf, 2 to settle"
+    expect run_command("fit sh010 50") == CommandResult {
+      stdout: "@1 2.png  12 -> 6\n@7 3.png  24 -> 13\n@2 4.png  36 -> 19\n@3 5.png  24 -> 12\n",
+    }
+
+    expect run_command("accept") == CommandResult { stdout: "2 settled, 0 left\n" }
+    expect scan_lines("TANBMdeC") == "8 panels, 146 frames, 00:00:06:02 at 24 fps"
+    listed = """
+      shot,part,panels,frames,in,out
+      ,,1,24,00:00:00:00,00:00:01:00
+      sh010,1,3,38,00:00:01:00,00:00:02:14
+      ,,1,24,00:00:02:14,00:00:03:14
+      sh020,1,2,48,00:00:03:14,00:00:05:14
+      sh010,2,1,12,00:00:05:14,00:00:06:02
+      """
+    expect run_command("shots") == CommandResult { stdout: "{listed}\n" }
+    expect shown() == """
+      8 panels, 146 frames, 00:00:06:02 at 24 fps
+      00:00:00:00  @6 1.png  frames 1-24
+      00:00:01:00  @1 2.png  frames 25-30  shot sh010
+      00:00:01:06  @7 3.png  frames 31-43  shot sh010
+      00:00:01:19  @2 4.png  frames 44-62  shot sh010
+          1. She turns
+      00:00:02:14  @10 5.png  frames 63-86
+      00:00:03:14  @8 6.png  frames 87-110  shot sh020
+      00:00:04:14  @9 7.png  frames 111-134  shot sh020
+      00:00:05:14  @3 8.png  frames 135-146  shot sh010
+      """
+  })
+}

@@ -38,3 +38,20 @@ cp out/p1.png slow
 echo redrawn > out/p3001.png
 "$PROGRAM" scan out --quiet 1ms
 "$PROGRAM" show | tail -n 1 | grep '^Is @3000 now .* p3001.png?$'
+
+# The whole film is one shot, which can't be fitted until that question is closed.
+"$PROGRAM" shot film p1.png p3001.png
+code=0
+"$PROGRAM" fit film 4294967295 2> errors || code=$?
+[ "$code" = 1 ]
+grep -q 'question about @3000' errors
+"$PROGRAM" settle @3000 p3001.png
+"$PROGRAM" fit film 4294967295 > fitted
+[ "$(wc -l < fitted)" -eq 3001 ]
+"$PROGRAM" shots | grep -x 'film,1,3001,4294967295,00:00:00:00,49710:16:10:15'
+
+# Every other panel's share rounds down to nothing, so each takes a frame from this one.
+"$PROGRAM" fit film 3001 > fitted
+"$PROGRAM" frames p1.png 4294967295
+"$PROGRAM" fit film 3001 > fitted
+[ "$(grep -c -e '-> 1$' fitted)" -eq 3001 ]
