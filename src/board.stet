@@ -72,17 +72,29 @@ pub fn Board.is_consistent(self) -> Bool {
 // Whether this many panels could be added, with an id to spare. Only editing by hand uses them up.
 pub fn Board.has_ids_for(self, count: Size) -> Bool { @next_id < Int.max_value() - count }
 
+// How long the story's first `count` panels last.
+pub spec fn Board.frames_before(self, count: Int) -> Int {
+  if 0 <= count <= @panels.size { @panels[..count].sum(panel => panel.frames else 24) } else { 0 }
+}
+
 // Returns a span for each panel.
 pub fn Board.spans(self) -> List<Span> {
   claim result.size == @panels.size
   claim every i in 1..result.size { result[i].first == result[i - 1].last + 1 }
   claim every i, span in result { span.last - span.first + 1 == (@panels[i].frames else 24) }
+  claim every i, span in result {
+    span.first == @frames_before(i) + 1 and span.last == @frames_before(i + 1)
+  }
 
   timeline.lay_out(@panels.map(panel => panel.length()))
 }
 
 pub spec fn Board.keeps(self, earlier: Panel) -> Bool {
   @panels.any(panel => panel.continues(earlier)) or @shelf.any(panel => panel.continues(earlier))
+}
+
+spec fn has_something_to_lose(panel: Panel) -> Bool {
+  panel.notes.size > 0 or panel.frames is not none or panel.shot is not none
 }
 
 pub fn Board.after_export(self, files: [ExportedFile]) -> Board {
@@ -96,7 +108,7 @@ pub fn Board.after_export(self, files: [ExportedFile]) -> Board {
 
   claim result.rate == @rate
 
-  // An unchanged drawing with no duplicate keeps its notes and frame count, whatever its name.
+  // An unchanged drawing with no duplicate keeps its notes, frame count and shot, under any name.
   claim every now in 0..files.size {
     every was in 0..@panels.size {
       if files[now].drawing == @panels[was].drawing
@@ -107,14 +119,14 @@ pub fn Board.after_export(self, files: [ExportedFile]) -> Board {
     }
   }
 
-  // No note or frame count is discarded, whether by this export or after an earlier one.
+  // No note, frame count or shot is discarded, whether by this export or after an earlier one.
   claim every panel in @panels + @shelf {
-    if panel.notes.size > 0 or panel.frames is not none { result.keeps(panel) }
+    if has_something_to_lose(panel) { result.keeps(panel) }
   }
 
   // If a panel with something to lose leaves the story while any file is new, it's asked about.
   claim every panel in @panels {
-    if (panel.notes.size > 0 or panel.frames is not none)
+    if has_something_to_lose(panel)
         and not result.panels.any(now => now.id == panel.id)
         and result.panels.any(now => not @has_id(now.id)) {
       result.asks_about(panel.id)
@@ -124,7 +136,7 @@ pub fn Board.after_export(self, files: [ExportedFile]) -> Board {
   // So is one that showed a new file's drawing before a redraw, or is left on the shelf with it.
   claim every panel in @panels + @shelf {
     every added in result.panels {
-      if (panel.notes.size > 0 or panel.frames is not none)
+      if has_something_to_lose(panel)
           and not @has_id(added.id)
           and (panel.earlier_drawings.has(added.drawing)
             or (panel.drawing == added.drawing
@@ -137,7 +149,7 @@ pub fn Board.after_export(self, files: [ExportedFile]) -> Board {
   // So is one that stays on the shelf while a new panel turns up in its place, unless dismissed.
   claim every panel in @shelf {
     every at, added in result.panels {
-      if (panel.notes.size > 0 or panel.frames is not none)
+      if has_something_to_lose(panel)
           and not result.panels.any(now => now.id == panel.id)
           and not @has_id(added.id)
           and places.is_in_place(at, result.panels.map(now => now.id), panel.id, @departures)
@@ -154,7 +166,7 @@ pub fn Board.after_export(self, files: [ExportedFile]) -> Board {
     every panel in @shelf {
       if @is_consistent()
           and panel.id == question.panel
-          and (panel.notes.size > 0 or panel.frames is not none)
+          and has_something_to_lose(panel)
           and not result.panels.any(now => now.id == panel.id)
           and result.panels.any(now => question.candidates.has(now.id)) {
         result.asks_about(panel.id)
@@ -168,7 +180,7 @@ pub fn Board.after_export(self, files: [ExportedFile]) -> Board {
       every now in result.panels {
         if @is_consistent()
             and panel.id == question.panel
-            and (panel.notes.size > 0 or panel.frames is not none)
+            and has_something_to_lose(panel)
             and question.candidates.has(now.id)
             and panel.earlier_drawings.has(now.drawing) {
           result.asks_about(panel.id)

@@ -69,6 +69,30 @@ pub fn remove_note(edit panel: Panel, number: Int) {
 
 // Puts one panel, or a range of the story, in a shot or in none.
 pub fn set_shot(edit board: Board, shot: ShotName?, first: PanelId, last: PanelId?) {
+  proved require board.has_distinct_ids()
+  claim if fails { board == old board }
+
+  // It refuses just a backward range, or a shelved panel that isn't being taken out by itself.
+  claim succeeds
+    == ((shot is none and last is none)
+      or any at in 0..board.panels.size { is_in_range(old board, at, first, last else first) })
+
+  // The named panels are in that shot, and nothing else changes.
+  claim board == Board { ..old board, panels: board.panels, shelf: board.shelf }
+  claim board.panels.size == old board.panels.size and board.shelf.size == old board.shelf.size
+  claim every at, was in old board.panels {
+    board.panels[at]
+      == if is_in_range(old board, at, first, last else first) {
+        Panel { ..was, shot }
+      } else {
+        was
+      }
+  }
+
+  claim every at, was in old board.shelf {
+    board.shelf[at] == if succeeds and was.id == first { Panel { ..was, shot: none } } else { was }
+  }
+
   if shot is none and last is none {
     board.known_panel(first).shot = none  // This one may be on the shelf.
     return
@@ -77,6 +101,12 @@ pub fn set_shot(edit board: Board, shot: ShotName?, first: PanelId, last: PanelI
   (start, end) = (story_position(board, first), story_position(board, last else first))
   if start > end { fail Refusal.backward_range }
   for at in start..end + 1 { board.panels[at].shot = shot }
+}
+
+spec fn is_in_range(board: Board, at: Int, first: PanelId, last: PanelId) -> Bool {
+  board.panels.find_where(panel => panel.id == first) is some(start)
+    and board.panels.find_where(panel => panel.id == last) is some(end)
+    and start <= at <= end
 }
 
 fn story_position(board: Board, id: PanelId) -> Size {
@@ -88,6 +118,25 @@ pub data Fitted { panel: Panel, was: Frames }
 
 // Makes a shot's panels in the story last `count` frames in all, and returns them in order.
 pub fn fit(edit board: Board, shot: ShotName, count: Frames) -> List<Fitted> {
+  // The shot lasts exactly that long. Each of its panels has a frame count, which can't be 0.
+  claim if succeeds {
+    frames_set(board.panels, shot) == count
+      and board.panels.all(panel => panel.shot != shot or panel.frames is not none)
+  }
+
+  // Nothing changes but those frame counts.
+  claim board == Board { ..old board, panels: board.panels }
+  claim board.panels.size == old board.panels.size
+  claim every at, was in old board.panels {
+    board.panels[at] == Panel { ..was, frames: board.panels[at].frames }
+      and (was.shot == shot or board.panels[at].frames == was.frames)
+  }
+
+  claim if fails { board == old board }
+  claim succeeds
+    == (1 <= old board.panels.count(panel => panel.shot == shot) <= count
+      and not is_in_question(old board, shot))
+
   members = board.panels.filter(panel => panel.shot == shot)
   if members.is_empty() { fail Refusal.empty_shot(shot) }
   if count < members.size { fail Refusal.too_few_frames(shot, members.size) }
@@ -95,7 +144,12 @@ pub fn fit(edit board: Board, shot: ShotName, count: Frames) -> List<Fitted> {
 
   lengths = shares.share_out(count, members.map(panel => panel.length()))
   var fitted = List<Fitted>()
-  for edit panel in board.panels {
+  for at, edit panel in board.panels {
+    invariant fitted.size == (old board.panels)[..at].count(done => done.shot == shot)
+    invariant fitted.size <= lengths.size
+    invariant board.panels[..at].all(done => done.shot != shot or done.frames is not none)
+    invariant frames_set(board.panels[..at], shot) == lengths[..fitted.size].sum()
+
     if panel.shot != shot { continue }
     was = panel.length()
     panel.frames = lengths[fitted.size]
@@ -105,8 +159,25 @@ pub fn fit(edit board: Board, shot: ShotName, count: Frames) -> List<Fitted> {
   fitted
 }
 
+spec fn frames_set(panels: [Panel], shot: ShotName) -> Int {
+  panels.sum(panel => if panel.shot == shot and panel.frames is some(frames) {
+    Int(frames)
+  } else {
+    0
+  })
+}
+
+spec fn is_in_question(board: Board, shot: ShotName) -> Bool {
+  any panel in board.panels + board.shelf {
+    panel.shot == shot
+      and board.questions.any(asked => asked.panel == panel.id or asked.candidates.has(panel.id))
+  }
+}
+
 // Finds a question that's about one of a shot's panels or suggests one, and returns its panel.
 fn question_on(board: Board, shot: ShotName) -> PanelId? {
+  claim (result is not none) == is_in_question(board, shot)
+
   ids = Set.of(
     (board.panels + board.shelf).filter(panel => panel.shot == shot).map(panel => panel.id)
   )
@@ -136,7 +207,7 @@ pub fn settle(edit board: Board, source_id: PanelId, target_id: PanelId) -> Drop
     if (old board).has_note(note) { board.has_note(note) }
   }
 
-  // The target has both panels' notes and redraws, and the source's frame count if it had none.
+  // The target has both panels' notes and redraws, and any frame count or shot that it lacked.
   claim board.panels.size == old board.panels.size
   claim every at, target in old board.panels {
     every source in old (board.panels + board.shelf) {
@@ -159,7 +230,26 @@ pub fn settle(edit board: Board, source_id: PanelId, target_id: PanelId) -> Drop
     }
   }
 
-  // They're moved, so the source is left with neither notes nor a frame count.
+  // A source that's in the story stays in its shot. If a shelved one's is lost, the result says so.
+  claim every at, source in old board.panels {
+    if succeeds and source.id == source_id {
+      board.panels[at].shot == source.shot and result.shot is none
+    }
+  }
+
+  claim every at, target in old board.panels {
+    every source in old board.shelf {
+      if succeeds and target.id == target_id and source.id == source_id {
+        if source.shot is some(had) and board.panels[at].shot is some(kept) and kept != had {
+          result.shot == DroppedShot { source: source_id, dropped: had, target: target_id, kept }
+        } else {
+          result.shot is none
+        }
+      }
+    }
+  }
+
+  // The source is left with neither notes nor a frame count.
   claim every panel in board.panels + board.shelf {
     if succeeds and panel.id == source_id { panel.notes.size == 0 and panel.frames is none }
   }
@@ -271,8 +361,13 @@ pub fn accept_suggestions(edit board: Board) -> Accepted {
     if succeeds { result.dropped.has(dropped) }
   }
 
-  // A panel that wasn't in question keeps the frame count that was set for it.
+  // No panel in the story leaves its shot.
   claim board.panels.size == old board.panels.size
+  claim every at, panel in old board.panels {
+    panel.shot is none or board.panels[at].shot == panel.shot
+  }
+
+  // A panel that wasn't in question keeps the frame count that was set for it.
   claim every at, panel in old board.panels {
     if panel.frames is not none and not (old board).asks_about(panel.id) {
       board.panels[at].frames == panel.frames
@@ -297,6 +392,7 @@ pub fn accept_suggestions(edit board: Board) -> Accepted {
     invariant board.panels.size == old board.panels.size
     invariant every at, panel in old board.panels {
       board.panels[at].id == panel.id
+        and (panel.shot is none or board.panels[at].shot == panel.shot)
         and if panel.frames is not none and not (old board).asks_about(panel.id) {
           board.panels[at].frames == panel.frames
         }

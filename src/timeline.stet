@@ -11,6 +11,7 @@ pub fn lay_out(lengths: [Frames]) -> List<Span> {
   claim if result.size > 0 { result[0].first == 1 }
   claim every i in 1..result.size { result[i].first == result[i - 1].last + 1 }
   claim every i, span in result { span.last - span.first + 1 == lengths[i] }
+  claim every i, span in result { span.last == lengths[..i + 1].sum() }
 
   // No panel is skipped, and no two are on screen together.
   claim every span in result { span.first <= span.last }
