@@ -58,6 +58,10 @@ pub fn Board.is_consistent(self) -> Bool {
     every question in @questions { question.candidates.all(id => id < @next_id) }
   }
 
+  claim if result {
+    @panels.all(panel => panel.id < @next_id) and @shelf.all(panel => panel.id < @next_id)
+  }
+
   placed = Set.of(@panels.map(panel => panel.id))
   all = placed.union(Set.of(@shelf.map(panel => panel.id)))
   all.size == @panels.size + @shelf.size
@@ -122,6 +126,13 @@ pub fn Board.after_export(self, files: [ExportedFile]) -> Board {
   // No note, frame count or shot is discarded, whether by this export or after an earlier one.
   claim every panel in @panels + @shelf {
     if has_something_to_lose(panel) { result.keeps(panel) }
+  }
+
+  // No panel's shot changes, and one that's in none stays in none.
+  claim every was in @panels + @shelf {
+    every now in result.panels + result.shelf {
+      if @is_consistent() and now.id == was.id { now.shot == was.shot }
+    }
   }
 
   // If a panel with something to lose leaves the story while any file is new, it's asked about.
@@ -254,6 +265,8 @@ fn left_over(known: [Panel], found: Pairs) -> List<Panel> {
   claim every at, panel in known {
     if found.file_of[at] is none and panel.is_annotated() { result.has(panel) }
   }
+
+  claim every panel in result { known.has(panel) }
 
   var shelf = List<Panel>()
   for at, panel in known {

@@ -72,6 +72,11 @@ pub fn set_shot(edit board: Board, shot: ShotName?, first: PanelId, last: PanelI
   proved require board.has_distinct_ids()
   claim if fails { board == old board }
 
+  // No note is discarded, anywhere on the board.
+  claim every note: Text {
+    if (old board).has_note(note) { board.has_note(note) }
+  }
+
   // It refuses just a backward range, or a shelved panel that isn't being taken out by itself.
   claim succeeds
     == ((shot is none and last is none)
@@ -118,24 +123,18 @@ pub data Fitted { panel: Panel, was: Frames }
 
 // Makes a shot's panels in the story last `count` frames in all, and returns them in order.
 pub fn fit(edit board: Board, shot: ShotName, count: Frames) -> List<Fitted> {
-  // The shot lasts exactly that long. Each of its panels has a frame count, which can't be 0.
-  claim if succeeds {
-    frames_set(board.panels, shot) == count
-      and board.panels.all(panel => panel.shot != shot or panel.frames is not none)
-  }
-
-  // Nothing changes but those frame counts.
-  claim board == Board { ..old board, panels: board.panels }
-  claim board.panels.size == old board.panels.size
-  claim every at, was in old board.panels {
-    board.panels[at] == Panel { ..was, frames: board.panels[at].frames }
-      and (was.shot == shot or board.panels[at].frames == was.frames)
-  }
-
+  claim if succeeds { is_fitted(old board, board, shot, count) }
   claim if fails { board == old board }
   claim succeeds
     == (1 <= old board.panels.count(panel => panel.shot == shot) <= count
       and not is_in_question(old board, shot))
+
+  // Each length that's replaced is in the result.
+  claim every at, panel in old board.panels {
+    if succeeds and panel.shot == shot {
+      result.has(Fitted { panel: board.panels[at], was: panel.frames else 24 })
+    }
+  }
 
   members = board.panels.filter(panel => panel.shot == shot)
   if members.is_empty() { fail Refusal.empty_shot(shot) }
@@ -157,6 +156,22 @@ pub fn fit(edit board: Board, shot: ShotName, count: Frames) -> List<Fitted> {
   }
 
   fitted
+}
+
+// The shot lasts exactly `count` frames, each of its panels at least one, and nothing else changes.
+pub spec fn is_fitted(before: Board, after: Board, shot: ShotName, count: Frames) -> Bool {
+  frames_set(after.panels, shot) == count
+    and after == Board { ..before, panels: after.panels }
+    and after.panels.size == before.panels.size
+    and every at, was in before.panels {
+      if was.shot == shot {
+        after.panels[at].frames is some(frames)
+          and frames >= 1
+          and after.panels[at] == Panel { ..was, frames }
+      } else {
+        after.panels[at] == was
+      }
+    }
 }
 
 spec fn frames_set(panels: [Panel], shot: ShotName) -> Int {

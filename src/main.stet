@@ -143,12 +143,11 @@ fn run(folder: BoardFolder, command: Command) {
     :unnote(name, number) =>
       change_panel(folder, name, (edit panel) => edits.remove_note(edit panel, number))
     :rate(rate) => _ = folder.change((edit board) => board.rate = rate)
-    :shot(name, first, last) => change_shot(folder, name, first, last)
-    :unshot(first, last) => change_shot(folder, none, first, last)
-    :fit(name, count) => _ = folder.change_and_tell(
-      (edit board) => edits.fit(edit board, name, count),
-      fitted => print_lines(fitted.map(report.fitted_line)),
-    )
+    :shot(name, first, last) =>
+      _ = folder.change((edit board) => change_shot(edit board, name, first, last))
+    :unshot(first, last) =>
+      _ = folder.change((edit board) => change_shot(edit board, none, first, last))
+    :fit(name, count) => fit_shot(folder, name, count)
     :settle(source, target) => _ = folder.change_and_tell(
       (edit board) => edits.settle(
         edit board,
@@ -184,12 +183,24 @@ fn change_panel<E>(folder: BoardFolder, name: Str, apply: fn(edit Panel) fails E
   })
 }
 
-fn change_shot(folder: BoardFolder, shot: ShotName?, first: Str, last: Text?) {
-  _ = folder.change((edit board) => {
-    first_id = edits.find(board, first)
-    last_id = last.map(name => edits.find(board, name))
-    edits.set_shot(edit board, shot, first_id, last_id)
-  })
+fn change_shot(edit board: Board, shot: ShotName?, first: Str, last: Text?) {
+  proved require board.has_distinct_ids()
+  claim keeps_notes(old board, board)
+
+  first_id = edits.find(board, first)
+  last_id = last.map(name => edits.find(board, name))
+  edits.set_shot(edit board, shot, first_id, last_id)
+}
+
+fn fit_shot(folder: BoardFolder, shot: ShotName, count: Frames) {
+  claim before BoardFolder.save(_, saved) {
+    any BoardFolder.load(_) returned loaded { edits.is_fitted(loaded, saved, shot, count) }
+  }
+
+  _ = folder.change_and_tell(
+    (edit board) => edits.fit(edit board, shot, count),
+    fitted => print_lines(fitted.map(report.fitted_line)),
+  )
 }
 
 pub fn main() -> u8 {
