@@ -78,7 +78,6 @@ pub fn join_shots(
   }
 
   for done, join in joins {
-    invariant panels.size == old panels.size
     invariant every at, was in old panels {
       panels[at] == Panel { ..was, shot: panels[at].shot }
         and (panels[at].shot == was.shot
@@ -109,22 +108,9 @@ fn enclosed(panels: [Panel], origins: [Size?]) -> List<Join> {
     }
 
     if origin is none { continue }
-    prove every join: Join {
-      if start <= join.at < end {
-        is_enclosed(join.at, join.shot, panels, origins)
-          == (start > 0 and panels[start - 1].shot == join.shot and panels[end].shot == join.shot)
-      }
-    }
 
     if start > 0 and panels[end].shot is some(shot) and panels[start - 1].shot == shot {
-      spec earlier = joins
-      for at in start..end {
-        invariant every join: Join {
-          joins.has(join) == (earlier.has(join) or (start <= join.at < at and join.shot == shot))
-        }
-
-        joins.push(Join { at, shot })
-      }
+      for at in start..end { joins.push(Join { at, shot }) }
     }
 
     start = end + 1

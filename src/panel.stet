@@ -47,6 +47,8 @@ pub fn Panel.was_redrawn_from(self, other: Panel) -> Bool {
 }
 
 pub fn Panel.shares_a_drawing(self, other: Panel) -> Bool {
+  claim result == any drawing: Fingerprint { @has_shown(drawing) and other.has_shown(drawing) }
+
   other.has_shown(@drawing) or @was_redrawn_from(other)
 }
 
