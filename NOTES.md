@@ -1,11 +1,11 @@
 # Notes
 
 ## Open questions
-None.
+- Should `clear` take a cut panel that has notes? Its ticket clears every shelved panel that no question is about, but doesn't mention notes, and SPEC.md says that a vanished panel's notes are never discarded. So for now that panel stays, and counts as left, until its notes have been settled or removed by `unnote`.
 
 ## Rules that always hold
 1. A drawing that I only renamed or moved, and that has no duplicate, keeps its notes and its frame count.
-2. No export ever discards a note, even if its panel vanished or can't be told from another.
+2. No export or `clear` ever discards a note, even if its panel vanished or can't be told from another.
 3. Each panel starts on exactly the frame after the previous one ends.
 4. The board has one panel for each exported file, in the files' order.
 5. When it isn't clear where my notes belong, I'm asked.
@@ -18,6 +18,8 @@ None.
 12. No export changes or discards the shot that a panel is in.
 13. After `fit`, the shot lasts exactly COUNT frames, each of its panels at least one, and no other panel's length has changed.
 14. The shot list covers every frame of the story exactly once, in order.
+15. `clear` changes no panel in the story, and no question.
+16. Each panel that's cleared is listed for me.
 
 ## Other rules
 - A panel is a file directly in the exports folder, with a picture's extension (src/names.stet lists them) and no dot at the start of its name.
@@ -33,7 +35,7 @@ None.
 - Neighbors that are redrawn at once count as uncertain, so their notes and frame counts wait for `accept`.
 - Duplicates are matched if their neighbors tell them apart, or if just one is left over on each side. Duplicating a panel right beside itself raises a question.
 - A shelved panel returns by itself when its drawing does, if there's one copy and no other panel claims it. A panel with notes, a frame count or a shot also claims the drawings that it showed before a redraw, so the artist is then asked about both.
-- A panel with no notes, no frame count and no shot is never shelved or asked about. One that `unnote` or `unshot` leaves with none of them keeps its place on the shelf and its question until the next export. Ids aren't reused.
+- A panel with no notes, no frame count and no shot is never shelved or asked about. One that `unnote` or `unshot` leaves with none of them keeps its place on the shelf and its question until the next export, unless it's cleared first. Ids aren't reused.
 - A question suggests up to six panels, and any panel can be the answer.
 - A stand-in for a shelved panel's neighbor is the next one outward in the story as it was when that panel left. A panel counts as newer by when it was first added, even if it has been on the shelf since.
 - Panels that are added in a shelved panel's place go after the suggestions that its question has. If it's full, one of them replaces the last suggestion that hasn't shown one of the panel's drawings. Of a long run, those nearest to where the panel was are picked. A redraw that's matched, a panel that's moved, or one that returns from the shelf, isn't an added panel. So it raises no question by its place, and joins no shot.
@@ -42,7 +44,7 @@ None.
 - A dismissed panel keeps its place, and is still asked about a new copy of a drawing that it has shown.
 - An export closes a question when all of its suggestions have been cut, or when its shelved panel returns. A panel that returns is still asked about any suggestion that it was redrawn from, and those are listed first.
 - When a panel is settled onto another, the second keeps its own notes, and its frame count if one was set. It also takes over the drawings that the first showed before a redraw, so it's asked about if one of those comes back.
-- A dropped frame count or shot, and each line of `fit`, is printed even if the command then fails, as when the page can't be written. If the disk can't say whether the board was saved, it's printed too.
+- A dropped frame count or shot, each line of `fit`, and each cleared panel is printed even if the command then fails, as when the page can't be written. If the disk can't say whether the board was saved, it's printed too. The totals that end `accept` and `clear` are printed only if the command succeeds.
 - Settling takes the second panel out of the other questions. A shelved panel that's left with no suggestion gets the settled question's other ones. A question that still has none is closed.
 - A panel doesn't get the same note twice.
 - A shelved panel is alone in `unshot` only if there's no LAST, so `unshot @2 @2` is refused.
@@ -55,4 +57,4 @@ None.
 - A missing exports folder or a damaged board stops a command from starting. A follower that's already running reports it and keeps trying. A damaged board is never overwritten.
 - A board is damaged if it can't be parsed, or has an unknown field, a repeated or unknown id, two questions about one panel, a shot's name that `shot` wouldn't take, or a `next_id` of 2^63-1. An export also reports it as damaged if an id for each file would take `next_id` that far.
 - Only one `follow` or `scan` works on a board at a time. If the board's folder is deleted or replaced under one, it finds out when it next has something to write there, or within a second while a thumbnail command is running. If another holds the board by then, it changes nothing, says "already being followed" and exits with 1. If nobody does, it holds that board and takes in its export. If there's no board, `follow` reports it and keeps trying, and `scan` exits with 1.
-- The board's pictures/ folder has a copy of each drawing in the story or on the shelf. Other drawings' copies and thumbnails are removed. If an exported drawing's copy or thumbnail is deleted, the next export or run makes it again.
+- The board's pictures/ folder has a copy of each drawing in the story or on the shelf. Other drawings' copies and thumbnails are removed by the next export. If an exported drawing's copy or thumbnail is deleted, the next export or run makes it again.
