@@ -467,3 +467,16 @@ pub fn dismiss(edit board: Board, id: PanelId) {
   _ = board.questions.remove(at)
   places.dismiss(edit board.departures, id)
 }
+
+// Takes the cut panels off the shelf, and returns them in order. One that has notes stays, since
+// a vanished panel's notes are never discarded.
+pub fn clear_shelf(edit board: Board) -> List<Panel> {
+  in_question = Set.of(board.questions.map(question => question.panel))
+  cleared = board.shelf.filter(panel => can_clear(panel, in_question))
+  board.shelf.retain(panel => not can_clear(panel, in_question))
+  cleared
+}
+
+fn can_clear(shelved: Panel, in_question: Set<PanelId>) -> Bool {
+  shelved.notes.is_empty() and not in_question.has(shelved.id)
+}

@@ -54,6 +54,7 @@ type Command =
   | settle(panel: Text, now: Text)  // move a panel's notes and frames to another
   | accept  // settle the questions with one clear answer
   | dismiss(panel: Text)  // close a question, and move nothing
+  | clear  // take cut panels off the shelf, unless they have notes
 
 data Following {
   quiet: Wait = 2s,         // how long a pause ends an export
@@ -169,6 +170,7 @@ fn run(folder: BoardFolder, command: Command) {
     }
     :dismiss(name) =>
       _ = folder.change((edit board) => edits.dismiss(edit board, edits.find(board, name)))
+    :clear => clear_shelf(folder)
   }
 }
 
@@ -201,6 +203,18 @@ fn fit_shot(folder: BoardFolder, shot: ShotName, count: Frames) {
     (edit board) => edits.fit(edit board, shot, count),
     fitted => print_lines(fitted.map(report.fitted_line)),
   )
+}
+
+fn clear_shelf(folder: BoardFolder) {
+  var count = 0
+  changed = folder.change_and_tell(
+    (edit board) => edits.clear_shelf(edit board),
+    cleared => {
+      print_lines(cleared.map(report.shelved_line))
+      count = cleared.size
+    },
+  )
+  Console.print("{count} cleared, {changed.shelf.size} left")
 }
 
 pub fn main() -> u8 {

@@ -172,6 +172,7 @@ table Mistake     | command: Str           | exit_code: Int {
   fit_too_long    | "fit a 4294967296"     | 2
   fit_bad_name    | "fit _a 24"            | 2
   no_rate         | "rate 0"               | 2
+  clear_one_panel | "clear @1"             | 2
 }
 
 test "a mistaken edit is refused" with scenarios {
@@ -561,5 +562,69 @@ test "on an older board, shots are named, fitted, redrawn and intercut" with sce
       00:00:04:14  @9 7.png  frames 111-134  shot sh020
       00:00:05:14  @3 8.png  frames 135-146  shot sh010
       """
+  })
+}
+
+// Leaves @2, @4 and @3 on the shelf, in that order, with no question. Only @4 has a note.
+fn with_cut_panels(scene: fn()) {
+  with_board("ABCD", () => {
+    for command in ["frames @2 1", "frames @3 1200", "shot a @3", "note @4 Slam"] {
+      studio.run(command)
+    }
+
+    for letters in ["ABD", "AB", "A"] {
+      export(letters)
+      studio.run("scan out")
+    }
+
+    scene()
+  })
+}
+
+const cut_lines = "@2 was 2.png  1 frame\n@3 was 3.png  1,200 frames  shot a\n"
+
+test "clear lists the cut panels as show did, leaves one that has a note, and rewrites the page"
+    with scenarios {
+  with_cut_panels(() => {
+    expect shown().ends_with("""
+      On the shelf:
+      @2 was 2.png  1 frame
+      @4 was 3.png  24 frames
+          1. Slam
+      @3 was 3.png  1,200 frames  shot a
+      """)
+    expect studio.on_page() == "A, B, D, C"
+
+    expect run_command("clear") == CommandResult { stdout: "{cut_lines}2 cleared, 1 left\n" }
+    expect shown().ends_with("On the shelf:\n@4 was 3.png  24 frames\n    1. Slam")
+    expect studio.on_page() == "A, D"
+
+    before = saved()
+    expect run_command("clear") == CommandResult { stdout: "0 cleared, 1 left\n" }
+    expect saved() == before
+  })
+}
+
+test "whichever call to the disk fails, clear lists the panels just if it cleared them"
+    with scenarios {
+  call = each(0..=last_disk_call)
+  with_cut_panels(() => {
+    before = shown()
+    main_host().edit_disk(disk => { disk.failing_calls = [call] })
+    outcome = run_command("clear")
+    was_reached = main_host().edit_disk(disk => replace(edit disk.failing_calls, []).is_empty())
+    if call == last_disk_call { expect not was_reached }
+
+    listed = if shown() == before { "" } else { cut_lines }
+    total = if outcome.exit_code == 0 { "2 cleared, 1 left\n" } else { "" }
+    expect outcome.stdout == listed + total
+  })
+}
+
+test "clear takes its turn with a scan or another edit" with scenarios {
+  other = each("scan out", "note @2 pan", "settle @3 @1", "clear")
+  with_cut_panels(() => {
+    export("AB")
+    check_concurrent("clear", other, reads: ["show"])
   })
 }

@@ -38,6 +38,12 @@ pub fn fitted_line(fitted: Fitted) -> Text {
   printf.replace_control_chars("{fitted.panel.label()}  {fitted.was} -> {fitted.panel.length()}")
 }
 
+pub fn shelved_line(panel: Panel) -> Text {
+  printf.replace_control_chars(
+    "@{panel.id} was {panel.name}  {frame_count(panel.length())}{shot_suffix(panel)}"
+  )
+}
+
 pub fn listing(shown: Board) -> Text {
   var lines: List<Text> = [summary(shown)]
   for at, span in shown.spans() {
@@ -49,7 +55,7 @@ pub fn listing(shown: Board) -> Text {
 
   if not shown.shelf.is_empty() { lines.extend(["", "On the shelf:"]) }
   for panel in shown.shelf {
-    lines.push("@{panel.id} was {panel.name}  {frame_count(panel.length())}{shot_suffix(panel)}")
+    lines.push(shelved_line(panel))
     lines.append(note_lines(panel))
   }
 

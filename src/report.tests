@@ -6,6 +6,13 @@ test "names and notes can't add lines or control the terminal" {
   board.panels[0].notes = ["pan\nTo settle:"]
   expect listing(board).lines().size == 3 and not listing(board).contains("\u{1b}")
   expect not fitted_line(Fitted { panel: board.panels[0], was: 6 }).contains("\u{1b}")
+  expect not shelved_line(board.panels[0]).contains("\u{1b}")
+}
+
+test "a shelved panel's line is the same by itself as in the listing, whatever its name" {
+  var board = with_shots("-a", "AB A")
+  board.shelf[0].name = each("2.png", "é.png", "a\nb\t\\.png", "\u{1b}[2J.png")
+  expect listing(board).lines().last() == shelved_line(board.shelf[0])
 }
 
 test "the shot list has its header, even for an empty board" {

@@ -55,6 +55,7 @@ test "a damaged board stops every command from starting, and is left as it is" w
     for command in [
       "follow out", "scan out", "show", "frames @1 6", "note @1 pan", "unnote @1 1", "rate 12",
       "settle @2 @5", "accept", "dismiss @2", "shot a @1", "unshot @1", "fit a 9", "shots",
+      "clear",
     ] {
       process = start_command(command)
       expect process.wait_for_exit(1s) == 1 and process.stderr().contains("is damaged")
