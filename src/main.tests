@@ -628,3 +628,78 @@ test "clear takes its turn with a scan or another edit" with scenarios {
     check_concurrent("clear", other, reads: ["show"])
   })
 }
+
+// Its drawings are A to G, each with a newline.
+const board_to_cut = """
+  \{"rate": 24, "panels": [
+  \{"id": 1, "name": "1.png", "earlier_drawings": [], "frames": 12, "notes": ["Wide"],
+    "shot": "sh010", "drawing": "06f961b802bc46ee168555f066d28f4f0e9afdf3f88174c1ee6f9de004fc30a0"},
+  \{"id": 2, "name": "2.png", "earlier_drawings": [], "frames": 36, "notes": [],
+    "shot": "sh010", "drawing": "c0cde77fa8fef97d476c10aad3d2d54fcc2f336140d073651c2dcccf1e379fd6"},
+  \{"id": 3, "name": "3.png", "earlier_drawings": [], "frames": 10, "notes": [],
+    "shot": "sh010", "drawing": "12f37a8a84034d3e623d726fe10e5031f4df997ac13f4d5571b5a90c41fb84fe"},
+  \{"id": 4, "name": "4.png", "earlier_drawings": [], "notes": [],
+    "shot": "sh020", "drawing": "7c447aa2524264a3e24df73a6fddd8db360840f895bcb5e54d643c18de26a8ae"},
+  \{"id": 5, "name": "5.png", "earlier_drawings": [], "frames": 30, "notes": [],
+    "drawing": "20514397d70d8fb99e021a5f28fbeba3fc29814ec452ef1a3a3fcf42b08bb752"},
+  \{"id": 6, "name": "6.png", "earlier_drawings": [], "notes": [],
+    "drawing": "e2ca2771fc7c542bcdeeb6065a6e872ff2f2d263a19005b55f63311c0a8f1fa9"},
+  \{"id": 7, "name": "7.png", "earlier_drawings": [], "frames": 18, "notes": [],
+    "drawing": "a536732cfc6d708c2a7cf7827f7837d97f24ecef862582eb9d7da2746861150f"}
+  ], "shelf": [], "departures": [], "questions": [], "next_id": 8}
+  """
+
+test "a cleared panel doesn't return and isn't asked about, and a dismissed one can be cleared"
+    with scenarios {
+  scenarios.run(main, autostart: false, () => {
+    write_file("storyboard/board.json", board_to_cut)
+    expect run_command("clear") == CommandResult { stdout: "0 cleared, 0 left\n" }
+    expect scan_lines("ACFG") == "4 panels, 64 frames, 00:00:02:16 at 24 fps, 3 on the shelf"
+    expect scan_lines("ACFgh")
+      == "5 panels, 94 frames, 00:00:03:22 at 24 fps, 4 on the shelf, 1 to settle"
+    listed = """
+      @2 was 2.png  36 frames  shot sh010
+      @4 was 4.png  24 frames  shot sh020
+      @5 was 5.png  30 frames
+      3 cleared, 1 left
+      """
+    expect run_command("clear") == CommandResult { stdout: "{listed}\n" }
+
+    expect scan_lines("ABCNFgh")
+      == "7 panels, 142 frames, 00:00:05:22 at 24 fps, 1 on the shelf, 1 to settle"
+    expect shown() == """
+      7 panels, 142 frames, 00:00:05:22 at 24 fps, 1 on the shelf, 1 to settle
+      00:00:00:00  @1 1.png  frames 1-12  shot sh010
+          1. Wide
+      00:00:00:12  @10 2.png  frames 13-36  shot sh010
+      00:00:01:12  @3 3.png  frames 37-46  shot sh010
+      00:00:01:22  @11 4.png  frames 47-70
+      00:00:02:22  @6 5.png  frames 71-94
+      00:00:03:22  @8 6.png  frames 95-118
+      00:00:04:22  @9 7.png  frames 119-142
+
+      On the shelf:
+      @7 was 4.png  18 frames
+
+      To settle:
+      Is @7 now @8 6.png or @9 7.png?
+      """
+
+    expect run_command("dismiss @7") == CommandResult {}
+    expect run_command("clear")
+      == CommandResult { stdout: "@7 was 4.png  18 frames\n1 cleared, 0 left\n" }
+  })
+}
+
+test "a cleared panel keeps no added panel out of a shot" with scenarios {
+  (command, shot) = each(("show", ""), ("clear", "  shot a"))
+  with_board("ABC", () => {
+    for setup in ["shot a @1 @3", "shot b @2"] { studio.run(setup) }
+    export("AC")
+    studio.run("scan out")
+    studio.run(command)
+    export("ANC")
+    studio.run("scan out")
+    expect shown().contains("@4 2.png  frames 25-48{shot}\n")
+  })
+}

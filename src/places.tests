@@ -1,7 +1,7 @@
 import ./board { Board }
 import ./edits
 import ./panel { Panel, PanelId, ShotName }
-import ./sketches { after_exports, annotated, asked, export, notes }
+import ./sketches { after_exports, annotated, asked, export, notes, with_shots }
 
 test "a panel that's added in a shelved panel's place is suggested, and never matched" {
   later = after_exports("ABC AC ANC")
@@ -65,6 +65,12 @@ test "an earlier story is only kept while a panel that left it is on the shelf" 
   expect after_exports("ABCD AD ABD ABCD").departures.is_empty()
 }
 
+test "a cleared panel's earlier story isn't kept past the next export" {
+  var board = with_shots("-a-", "ABC AC")
+  _ = edits.clear_shelf(edit board)
+  expect board.after_export(export("AC")).departures.is_empty()
+}
+
 // What the artist knows of a panel on the shelf. The board's own record of it isn't used here.
 data Absence {
   before: List<PanelId>,  // the panels that were before it when it left, the nearest first
@@ -74,7 +80,11 @@ data Absence {
 }
 
 // A board, and a plain model of its shelf's places.
-data Watched { board: Board, absences: Map<PanelId, Absence> = Map() }
+data Watched {
+  board: Board,
+  absences: Map<PanelId, Absence> = Map(),
+  cleared: Set<PanelId> = Set(),
+}
 
 fn story_of(board: Board) -> List<PanelId> { board.panels.map(panel => panel.id) }
 
@@ -136,6 +146,7 @@ fn Watched.take_in(edit self, letters: Str) {
     }
   }
 
+  for id in @cleared { expect @board.panel(id) is none }
   for panel in earlier.panels + earlier.shelf { expect @board.panel(panel.id)?.shot == panel.shot }
   for at, panel in @board.panels {
     if not older.has(panel.id) { expect panel.shot == @shot_to_join(at, older) }
@@ -165,7 +176,13 @@ type Change =
   | insert_new(Position)
   | move(Position, Position)
 
-type Reply = nothing | dismiss(Position) | settle(Position, Position) | note(Position)
+type Reply =
+  | nothing
+  | dismiss(Position)
+  | settle(Position, Position)
+  | note(Position)
+  | unnote_and_clear(Position)
+
 type Changes = List<Change> where it.size <= 3
 type Rounds = List<(Changes, Reply)> where it.size <= 8
 
@@ -197,6 +214,12 @@ fn Watched.reply(edit self, reply: Reply) {
       if source != target { _ = edits.settle(edit @board, source, target) }
     }
     :note(at) => edits.add_note(edit @board.panels[at % story.size], "later")
+    :unnote_and_clear(choice) => if not @board.shelf.is_empty() {
+      @board.shelf[choice % @board.shelf.size].notes = []
+      cut = @board.shelf.filter(panel => not open.has(panel.id) and panel.notes.is_empty())
+      expect edits.clear_shelf(edit @board) == cut
+      @cleared.extend(cut.map(panel => panel.id))
+    }
   }
 }
 

@@ -49,6 +49,27 @@ test "only new and changed drawings are run" with scenarios {
   })
 }
 
+test "under a follower, a cleared panel leaves the page at once, and its pictures at the next export"
+    with scenarios {
+  with_exports("ABCC", () => {
+    _ = start_command("follow out --thumbnail quick")
+    wait(5s)
+    studio.run("shot a @2 @4")
+    export("AC")
+    wait(5s)
+    for id in 2..=4 { studio.run("dismiss @{id}") }
+    expect on_page() == "small A, small C, small B, small C, small C"
+
+    expect run_command("clear").stdout.ends_with("3 cleared, 0 left\n")
+    expect on_page() == "small A, small C"
+
+    export("AC")
+    wait(5s)
+    expect saved()[2..].map(((_, contents)) => copy contents).sorted()
+      == ["A", "C", "small A", "small C"]
+  })
+}
+
 test "the page and edits don't wait for thumbnails, which are made a few at a time" with scenarios {
   with_exports("ABC", () => {
     _ = start_command("follow out --thumbnail shrink --jobs 2")

@@ -55,3 +55,13 @@ grep -q 'question about @3000' errors
 "$PROGRAM" frames p1.png 4294967295
 "$PROGRAM" fit film 3001 > fitted
 [ "$(grep -c -e '-> 1$' fitted)" -eq 3001 ]
+
+# All but the first panel are cut and cleared, apart from the ending, which has a note.
+"$PROGRAM" scan slow --quiet 1ms
+"$PROGRAM" show | grep '^@' | grep -v ' was p3001.png ' > expected
+echo '2999 cleared, 1 left' >> expected
+"$PROGRAM" clear > cleared
+diff expected cleared
+"$PROGRAM" show | tail -n 1 | grep -x '    1. The end'
+"$PROGRAM" scan slow --quiet 1ms
+[ "$(ls storyboard/pictures | wc -l)" -eq 2 ]
