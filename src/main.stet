@@ -206,6 +206,16 @@ fn fit_shot(folder: BoardFolder, shot: ShotName, count: Frames) {
 }
 
 fn clear_shelf(folder: BoardFolder) {
+  claim before BoardFolder.save(_, saved) {
+    any BoardFolder.load(_) returned loaded { edits.is_cleared(loaded, saved) }
+  }
+
+  // Once the board is saved, each panel that's gone has its line printed, even if the page fails.
+  claim after BoardFolder.save(_, _) returned _ { print_lines returned _ }
+  claim before print_lines(lines) {
+    any edits.clear_shelf(_) returned cleared { lines == cleared.map(report.shelved_line) }
+  }
+
   var count = 0
   changed = folder.change_and_tell(
     (edit board) => edits.clear_shelf(edit board),
