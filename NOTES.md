@@ -1,7 +1,7 @@
 # Notes
 
 ## Open questions
-- Should `clear` take a cut panel that has notes? Its ticket clears every shelved panel that no question is about, but doesn't mention notes, and SPEC.md says that a vanished panel's notes are never discarded. So for now that panel stays, and counts as left, until its notes have been settled or removed by `unnote`.
+None.
 
 ## Rules that always hold
 1. A drawing that I only renamed or moved, and that has no duplicate, keeps its notes and its frame count.
