@@ -703,3 +703,69 @@ test "a cleared panel keeps no added panel out of a shot" with scenarios {
     expect shown().contains("@4 2.png  frames 25-48{shot}\n")
   })
 }
+
+test "accept leaves a panel in the story alone when a drawing that it once showed turns up"
+    with scenarios {
+  (first, annotated, later) = each(("ABCD", "AXCD", "AXCDB"), ("A_CD", "A_CD", "ABCD ABCD_ ABCDE"))
+  with_board(first, () => {
+    export(annotated)
+    for command in ["scan out", "note 2.png 'She turns'", "frames 2.png 36", "shot a 2.png"] {
+      studio.run(command)
+    }
+
+    for letters in later.split(' ') {
+      export(letters)
+      studio.run("scan out")
+    }
+
+    before = shown()
+    expect before.contains("@2 2.png  frames 25-60  shot a\n    1. She turns\n")
+    expect before.ends_with("Is @2 now @5 5.png?")
+    expect run_command("accept") == CommandResult { stdout: "0 settled, 1 left\n" }
+    expect shown() == before
+  })
+}
+
+// Its story is AXCEFGHI, in which X replaced B. On its shelf are D, which was once blank, and a
+// second C. Each drawing ends with a newline.
+const board_with_redraws = """
+  \{"rate": 24, "panels": [
+  \{"id": 1, "name": "1.png", "earlier_drawings": [], "notes": [],
+    "drawing": "06f961b802bc46ee168555f066d28f4f0e9afdf3f88174c1ee6f9de004fc30a0"},
+  \{"id": 2, "name": "2.png", "frames": 36, "notes": ["She turns"],
+    "earlier_drawings": ["c0cde77fa8fef97d476c10aad3d2d54fcc2f336140d073651c2dcccf1e379fd6"],
+    "drawing": "7058299627365fc7a3dd7840fd3d56f29306cd30c0f2c13cb500fe79617290ff"},
+  \{"id": 3, "name": "3.png", "earlier_drawings": [], "notes": [],
+    "drawing": "12f37a8a84034d3e623d726fe10e5031f4df997ac13f4d5571b5a90c41fb84fe"},
+  \{"id": 5, "name": "4.png", "earlier_drawings": [], "notes": [],
+    "drawing": "20514397d70d8fb99e021a5f28fbeba3fc29814ec452ef1a3a3fcf42b08bb752"},
+  \{"id": 6, "name": "5.png", "earlier_drawings": [], "frames": 12, "notes": [],
+    "drawing": "e2ca2771fc7c542bcdeeb6065a6e872ff2f2d263a19005b55f63311c0a8f1fa9"},
+  \{"id": 7, "name": "6.png", "earlier_drawings": [], "notes": [],
+    "drawing": "a536732cfc6d708c2a7cf7827f7837d97f24ecef862582eb9d7da2746861150f"},
+  \{"id": 8, "name": "7.png", "earlier_drawings": [], "notes": [],
+    "drawing": "d98c786cff70da9d10a2c49cf9d849025d3669b95dd56cc7c27c1ebf4cbabc2c"},
+  \{"id": 10, "name": "8.png", "earlier_drawings": [], "notes": [],
+    "drawing": "7fdca686b46a12886513de3f6166c815efcb501bbe0f6ecda4acd20c6d48fed7"}
+  ], "shelf": [
+  \{"id": 4, "name": "4.png", "notes": ["The door\\nopens"],
+    "earlier_drawings": ["4415b7e361fc6f6ba2492adef1f27cfb00d0105e4588177470cecc4214b35284"],
+    "drawing": "d08c5f95ebb8581ee4e5c0a2ee534d5a10d3c8e7f3a18d961adf902602bbd8a3"},
+  \{"id": 9, "name": "9.png", "earlier_drawings": [], "frames": 6, "notes": [],
+    "drawing": "12f37a8a84034d3e623d726fe10e5031f4df997ac13f4d5571b5a90c41fb84fe"}
+  ], "departures": [
+  \{"story": [1, 2, 3, 4, 5, 6, 7, 8, 9, 10], "first_new_id": 11, "shelved": [4, 9],
+    "dismissed": []}
+  ], "questions": [], "next_id": 11}
+  """
+
+test "accept goes by a shelved panel's place and its last drawing, and not by an earlier one"
+    with scenarios {
+  scenarios.run(main, autostart: false, () => {
+    write_file("storyboard/board.json", board_with_redraws)
+    expect scan_lines("_CAXCEfgHIB")
+      == "11 panels, 276 frames, 00:00:11:12 at 24 fps, 3 on the shelf, 4 to settle"
+    expect run_command("accept") == CommandResult { stdout: "2 settled, 2 left\n" }
+    expect shown().ends_with("To settle:\nIs @2 now @15 11.png?\nIs @4 now @11 1.png?")
+  })
+}
