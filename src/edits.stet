@@ -1,7 +1,6 @@
 // The changes that the artist makes by hand.
 import unicode
 import ./board { Board }
-import ./fingerprint { Fingerprint }
 import ./panel { Panel, PanelId, ShotName }
 import ./places
 import ./questions { Question }
@@ -354,21 +353,20 @@ pub fn accept_suggestions(edit board: Board) -> Accepted {
       }
   }
 
-  // That candidate is in the panel's place, or the two have shown the same drawing.
+  // The panel is on the shelf. Its candidate is in its place, or shows the drawing that it left with.
   claim before settle(_, source, target) {
-    any at, panel in (old board).panels {
-      panel.id == target
-        and places.is_in_place(
-          at,
-          (old board).panels.map(now => now.id),
-          source,
-          (old board).departures,
-        )
-    }
-      or any drawing: Fingerprint {
-        (old board).known_panel(source).has_shown(drawing)
-          and (old board).known_panel(target).has_shown(drawing)
+    any shelved in (old board).shelf {
+      shelved.id == source and any at, panel in (old board).panels {
+        panel.id == target
+          and (panel.drawing == shelved.drawing
+            or places.is_in_place(
+              at,
+              (old board).panels.map(now => now.id),
+              source,
+              (old board).departures,
+            ))
       }
+    }
   }
 
   // Each frame count or shot that's dropped is in the result.
@@ -376,18 +374,9 @@ pub fn accept_suggestions(edit board: Board) -> Accepted {
     if succeeds { result.dropped.has(dropped) }
   }
 
-  // No panel in the story leaves its shot.
+  // No note, frame count or shot is taken off a panel that's in the story.
   claim board.panels.size == old board.panels.size
-  claim every at, panel in old board.panels {
-    panel.shot is none or board.panels[at].shot == panel.shot
-  }
-
-  // A panel that wasn't in question keeps the frame count that was set for it.
-  claim every at, panel in old board.panels {
-    if panel.frames is not none and not (old board).asks_about(panel.id) {
-      board.panels[at].frames == panel.frames
-    }
-  }
+  claim every at, panel in old board.panels { has_lost_nothing(board.panels[at], panel) }
 
   mentions = count_mentions(board.questions)
   story = places.Story.new(board.panels)
@@ -405,18 +394,19 @@ pub fn accept_suggestions(edit board: Board) -> Accepted {
     }
 
     invariant board.panels.size == old board.panels.size
-    invariant every at, panel in old board.panels {
-      board.panels[at].id == panel.id
-        and (panel.shot is none or board.panels[at].shot == panel.shot)
-        and if panel.frames is not none and not (old board).asks_about(panel.id) {
-          board.panels[at].frames == panel.frames
-        }
-    }
+    invariant every at, panel in old board.panels { has_lost_nothing(board.panels[at], panel) }
 
     dropped.push(settle(edit board, question.panel, question.candidates[0]))
   }
 
   Accepted { settled: clear.size, dropped }
+}
+
+spec fn has_lost_nothing(now: Panel, was: Panel) -> Bool {
+  (now.id, now.drawing) == (was.id, was.drawing)
+    and was.notes.all(note => now.notes.has(note))
+    and (was.frames is none or now.frames == was.frames)
+    and (was.shot is none or now.shot == was.shot)
 }
 
 // Whether a panel in the story is in the other's place, or the two have shown the same drawing.

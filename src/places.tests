@@ -255,9 +255,7 @@ fn have_shared_a_drawing(first: Panel, second: Panel) -> Bool {
     .has_any(Set.of(second.earlier_drawings + [second.drawing]))
 }
 
-test "accept moves notes just to a sole suggestion that's in their place or shared their drawing" (
-  rounds: Rounds,
-) {
+fn check_accept(rounds: Rounds) {
   play(rounds, each("-----", "aabaa"), watched => {
     before = watched.board
     var after = copy before
@@ -268,9 +266,9 @@ test "accept moves notes just to a sole suggestion that's in their place or shar
       (source, target) = (question.panel, question.candidates[0])
       is_sole = question.candidates.size == 1 and mentions.count(id => id == target) == 1
       is_related = watched.place_of(source).has(target)
-        or have_shared_a_drawing(before.known_panel(source), before.known_panel(target))
+        or before.known_panel(source).drawing == before.known_panel(target).drawing
       notes_written = before.known_panel(source).notes
-      if is_sole and is_related {
+      if is_sole and is_related and not story_of(before).has(source) {
         expect notes_written.all(note => after.known_panel(target).notes.has(note))
         expect suggestions(after, source).is_empty()
       } else {
@@ -279,4 +277,20 @@ test "accept moves notes just to a sole suggestion that's in their place or shar
       }
     }
   })
+}
+
+test "accept settles just a shelved panel, onto a sole suggestion with its place or its drawing" (
+  rounds: Rounds,
+) {
+  check_accept(rounds)
+}
+
+// Generated rounds seldom get as far as this.
+test "accept keeps to that wherever a replaced drawing comes back, and whatever is cut" {
+  at = Position(each(0..5))
+  check_accept([
+    ([:cut(at), :insert_new(at)], :nothing),
+    ([:cut(each(0..5))], :nothing),
+    ([:insert(each(0..5), Letter.all[at])], :nothing),
+  ])
 }
