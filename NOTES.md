@@ -20,6 +20,7 @@ None.
 14. The shot list covers every frame of the story exactly once, in order.
 15. `clear` changes no panel in the story, and no question.
 16. Each panel that's cleared is listed for me.
+17. `accept` never takes a note, a frame count or a shot off a panel that's in the story.
 
 ## Other rules
 - A panel is a file directly in the exports folder, with a picture's extension (src/names.stet lists them) and no dot at the start of its name.
@@ -39,7 +40,7 @@ None.
 - A question suggests up to six panels, and any panel can be the answer.
 - A stand-in for a shelved panel's neighbor is the next one outward in the story as it was when that panel left. A panel counts as newer by when it was first added, even if it has been on the shelf since.
 - Panels that are added in a shelved panel's place go after the suggestions that its question has. If it's full, one of them replaces the last suggestion that hasn't shown one of the panel's drawings. Of a long run, those nearest to where the panel was are picked. A redraw that's matched, a panel that's moved, or one that returns from the shelf, isn't an added panel. So it raises no question by its place, and joins no shot.
-- `accept` goes by where the suggestion is now, and not where it was when the question was raised. A panel that's in the story has no place.
+- `accept` goes by where the suggestion is now, and not where it was when the question was raised.
 - If neighbors that wait on the shelf are all redrawn again, each new drawing is in each one's place, so they need `settle` and not `accept`.
 - A dismissed panel keeps its place, and is still asked about a new copy of a drawing that it has shown.
 - An export closes a question when all of its suggestions have been cut, or when its shelved panel returns. A panel that returns is still asked about any suggestion that it was redrawn from, and those are listed first.

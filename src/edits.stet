@@ -335,8 +335,8 @@ fn take_over(edit target: Panel, source: Panel) {
 
 pub data Accepted { settled: Size, dropped: List<Dropped> }
 
-// Settles each question that has one candidate, if that's related to its panel and no other
-// question involves it.
+// Settles each shelved panel that has one candidate, if that's its successor and no other question
+// involves it.
 pub fn accept_suggestions(edit board: Board) -> Accepted {
   proved require board.has_distinct_ids()
 
@@ -353,7 +353,7 @@ pub fn accept_suggestions(edit board: Board) -> Accepted {
       }
   }
 
-  // The panel is on the shelf. Its candidate is in its place, or shows the drawing that it left with.
+  // The panel is on the shelf, and its candidate is in its place or shows its drawing.
   claim before settle(_, source, target) {
     any shelved in (old board).shelf {
       shelved.id == source and any at, panel in (old board).panels {
@@ -383,7 +383,7 @@ pub fn accept_suggestions(edit board: Board) -> Accepted {
   clear = board.questions.filter(question => {
     question.candidates is [only]
       and mentions[only] == 1
-      and is_related(board, story, question.panel, only)
+      and is_successor(board, story, question.panel, only)
   })
 
   var dropped = List<Dropped>()
@@ -409,11 +409,13 @@ spec fn has_lost_nothing(now: Panel, was: Panel) -> Bool {
     and (was.shot is none or now.shot == was.shot)
 }
 
-// Whether a panel in the story is in the other's place, or the two have shown the same drawing.
-fn is_related(board: Board, story: places.Story, source: PanelId, target: PanelId) -> Bool {
-  board.known_panel(source).shares_a_drawing(board.known_panel(target))
-    or (story.place_of(source, board.departures) is some(place)
-      and place.has(story.position_of(target)))
+// Whether the source is on the shelf, and the target has its drawing or is in its place. Their
+// earlier drawings don't count, since unrelated panels can both have been blank.
+fn is_successor(board: Board, story: places.Story, source: PanelId, target: PanelId) -> Bool {
+  shelved = board.shelf.first_where(panel => panel.id == source) else return false
+  at = story.position_of(target)
+  board.panels[at].drawing == shelved.drawing
+    or (story.place_of(source, board.departures) is some(place) and place.has(at))
 }
 
 spec fn times_mentioned(question: Question, id: PanelId) -> Int {

@@ -68,14 +68,29 @@ test "accepting leaves a suggestion from another part of the story, which settle
   expect notes(board) == "4123/"
 }
 
-test "accepting settles a suggestion in the panel's place, or one that has shown its drawing" {
-  (exports, expected) = each(
-    ("ABCD CD AbCD", "1234/"),
-    ("ABC NBC NBCA", "-231/"),  // A was taken as redrawn, and has come back at the far end.
-  )
+test "accepting settles a suggestion in the panel's place" {
+  var board = after_exports("ABCD CD AbCD")
+  expect accept_suggestions(edit board).settled == 1 and notes(board) == "1234/"
+}
 
-  var board = after_exports(exports)
-  expect accept_suggestions(edit board).settled == 1 and notes(board) == expected
+test "accepting settles a suggestion elsewhere only while it shows the shelved panel's drawing" {
+  // The two Xs are both cut, so neither returns by itself.
+  (later, expected) = each(("ABCX", "1352/4"), ("ABCx", "135-/24"))
+  var board = after_exports("AXBXC ABC ABCX")
+  dismiss(edit board, 4)
+  board = board.after_export(export(later))
+  expect asked(board) == "@2: 4.png"
+
+  _ = accept_suggestions(edit board)
+  expect notes(board) == expected
+}
+
+test "accepting leaves a question about a panel in the story, which settle still takes" {
+  var board = after_exports("ABC NBC NBCA")  // A was taken as redrawn, and has come back.
+  expect accept_suggestions(edit board).settled == 0 and notes(board) == "123-/"
+
+  settle_names(edit board, "@1", "4.png")
+  expect notes(board) == "-231/"
 }
 
 test "accepting goes by where the suggestion is now" {
@@ -94,8 +109,8 @@ test "accepting doesn't settle onto a panel that's itself in question" {
   for letters in ["AxcD", "AxcDb"] { board = board.after_export(export(letters)) }
   expect asked(board) == "@5: 5.png, @2: 2.png, @3: 3.png"
 
-  expect accept_suggestions(edit board).settled == 2
-  expect notes(board) == "1-34b/2" and asked(board) == "@2: 2.png"
+  expect accept_suggestions(edit board).settled == 1
+  expect notes(board) == "1b34-/2" and asked(board) == "@5: 5.png, @2: 2.png"
 }
 
 test "a dismissed question leaves the notes on the shelf" {
