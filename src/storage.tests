@@ -139,3 +139,34 @@ test "a missing exports folder stops a command from starting, and leaves no boar
     expect not main_host().run_function(() => io.exists("storyboard"))
   })
 }
+
+const hex_name = "abababababababababababababababababababababababababababababababab"
+
+test "a folder with my own page or pictures isn't made a board" with scenarios {
+  (folder, mine) = each(("site", "site/preview.html"), (".", "pictures/{hex_name}.jpg"))
+  scenarios.run(program.main, autostart: false, () => {
+    export("ABC")
+    write_file(mine, "Mine")
+    for command in ["scan", "follow"] {
+      process = start_command("{command} out --quiet 1ms --board {folder}")
+      exit_code = process.wait_for_exit(1s)
+      expect read_file(mine) == "Mine"
+      expect exit_code == 1 and process.stdout() == "" and process.stderr().contains("not a board")
+    }
+  })
+}
+
+test "a board is started beside my other files, or where one was started before" with scenarios {
+  folder = each(".", "restarted")
+  scenarios.run(program.main, autostart: false, () => {
+    export("ABC")
+    write_file("script.txt", "Mine")
+    for name in ["follower.lock", "preview.html", "pictures/{hex_name}.png"] {
+      write_file("restarted/{name}", "")
+    }
+
+    expect run_command("scan out --quiet 1ms --board {folder}")
+      == scenarios.CommandResult { stdout: "3 panels, 72 frames, 00:00:03:00 at 24 fps\n" }
+    expect read_file("script.txt") == "Mine"
+  })
+}
