@@ -10,6 +10,8 @@ import ./preview
 pub data BoardFolder { top: Path, hold: Hold? = none }
 
 fn BoardFolder.board_file(self) -> Path { "{@top}/board.json" }
+fn BoardFolder.lock_file(self) -> Path { "{@top}/follower.lock" }
+fn BoardFolder.page_file(self) -> Path { "{@top}/preview.html" }
 
 pub fn BoardFolder.pictures(self) -> Pictures {
   Pictures { folder: "{@top}/pictures", hold: @hold }
@@ -43,7 +45,14 @@ pub fn BoardFolder.reopen_for_exports(self) -> Held? {
 }
 
 fn BoardFolder.take_hold(self) -> Held? {
-  path: Path = "{@top}/follower.lock"
+  // A folder is only taken if it was a board's, or has nothing that a board would write over.
+  claim before io.lock(_, _) {
+    io.exists(@board_file()) returned true
+      or io.exists(@lock_file()) returned true
+      or (io.exists(@page_file()) returned false and io.exists(@pictures().folder) returned false)
+  }
+
+  path = @lock_file()
   lock = io.lock(path, 0s) catch io.Error { reason: :busy, .. } { return none }
   Held { folder: BoardFolder { top: @top, hold: Hold(path, lock) }, lock }
 }
@@ -128,7 +137,7 @@ fn BoardFolder.save_page(self, current: Board) {
 
   page = preview.render(current, @pictures().names())
   hold.confirm(@hold)
-  io.save("{@top}/preview.html", page.text())
+  io.save(@page_file(), page.text())
 }
 
 fn BoardFolder.take_turn(self) -> io.Lock { io.lock("{@top}/") }

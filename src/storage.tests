@@ -1,3 +1,4 @@
+import file_details
 import server/scenarios {
   main_host, read_file, remove_file, run_command, start_command, wait, write_file,
 }
@@ -168,5 +169,78 @@ test "a board is started beside my other files, or where one was started before"
     expect run_command("scan out --quiet 1ms --board {folder}")
       == scenarios.CommandResult { stdout: "3 panels, 72 frames, 00:00:03:00 at 24 fps\n" }
     expect read_file("script.txt") == "Mine"
+  })
+}
+
+type Thing = nothing | file | empty_folder | folder | link | broken_link
+
+fn Thing.make(self, name: Str) {
+  path: Path = "site/{name}"
+  main_host().run_function(() => {
+    io.make_folders("site")
+    match self {
+      :nothing => {}
+      :file => io.save(path, "Mine")
+      :empty_folder => io.make_folders(path)
+      :folder => write_file("site/{name}/{hex_name}.png", "Mine")
+      :link => file_details.make_symlink("../out", path)
+      :broken_link => file_details.make_symlink("nowhere", path)
+    }
+  })
+}
+
+// Returns the name of everything in site/, and each file's contents.
+fn site() -> List<(Text, Text?)> {
+  main_host().run_function(() => io.walk("site", _ => true).map(entry => {
+    (copy entry.name, if entry.stat.kind is :file { read_file("site/{entry.name}") } else { none })
+  }))
+}
+
+test "whatever I have under a board's names, nothing in its folder is made or changed"
+    with scenarios {
+  (page, pictures, command) = (each(Thing.all), each(Thing.all), each("scan", "follow"))
+  if page is :nothing and pictures is :nothing { return }
+  scenarios.run(program.main, autostart: false, () => {
+    export("ABC")
+    page.make("preview.html")
+    pictures.make("pictures")
+    before = site()
+    process = start_command("{command} out --board site")
+    expect process.wait_for_exit(5s) == 1 and process.stderr().contains("not a board")
+    expect site() == before
+  })
+}
+
+// A lock file would let the next command take the folder for a board.
+test "a follower makes nothing in a folder of mine that has replaced its own" with scenarios {
+  name = each("preview.html", "pictures")
+  scenarios.run(program.main, autostart: false, () => {
+    export("AB")
+    process = start_command("follow out --board site")
+    wait(3s)
+    main_host().run_function(() => io.rename("site", "aside"))
+    Thing.folder.make(name)
+    before = site()
+    export("ABC")
+    wait(20s)
+    expect site() == before
+    expect process.stderr().count("not a board") == 1 and process.exit_code() is none
+  })
+}
+
+// A first scan of one panel has fewer calls to the disk than this.
+const last_disk_call = 200
+
+test "wherever a first scan fails, what it leaves isn't taken for my own files" with scenarios {
+  call = each(0..=last_disk_call)
+  scenarios.run(program.main, autostart: false, () => {
+    export("A")
+    main_host().edit_disk(disk => { disk.failing_calls = [call] })
+    _ = run_command("scan out --quiet 1ms")
+    was_reached = main_host().edit_disk(disk => replace(edit disk.failing_calls, []).is_empty())
+    if call == last_disk_call { expect not was_reached }
+
+    studio.run("scan out --quiet 1ms")
+    expect on_page() == "A"
   })
 }
