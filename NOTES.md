@@ -21,6 +21,7 @@ None.
 15. `clear` changes no panel in the story, and no question.
 16. Each panel that's cleared is listed for me.
 17. `accept` never takes a note, a frame count or a shot off a panel that's in the story.
+18. Starting a board never overwrites or deletes a file of mine.
 
 ## Other rules
 - A panel is a file directly in the exports folder, with a picture's extension (src/names.stet lists them) and no dot at the start of its name.
@@ -57,5 +58,5 @@ None.
 - A failed thumbnail is reported, and tried again at the next export or run. It makes `scan` exit with 1, after the board has been updated.
 - A missing exports folder or a damaged board stops a command from starting. A follower that's already running reports it and keeps trying. A damaged board is never overwritten.
 - A board is damaged if it can't be parsed, or has an unknown field, a repeated or unknown id, two questions about one panel, a shot's name that `shot` wouldn't take, or a `next_id` of 2^63-1. An export also reports it as damaged if an id for each file would take `next_id` that far.
-- Only one `follow` or `scan` works on a board at a time. If the board's folder is deleted or replaced under one, it finds out when it next has something to write there, or within a second while a thumbnail command is running. If another holds the board by then, it changes nothing, says "already being followed" and exits with 1. If nobody does, it holds that board and takes in its export. If there's no board, `follow` reports it and keeps trying, and `scan` exits with 1.
+- Only one `follow` or `scan` works on a board at a time. If the board's folder is deleted or replaced under one, it finds out when it next has something to write there, or within a second while a thumbnail command is running. If another holds the board by then, it changes nothing, says "already being followed" and exits with 1. If nobody does, it holds that board and takes in its export. If there's no board, `follow` reports it and keeps trying, and `scan` exits with 1. Neither makes anything in a folder that's "not a board".
 - The board's pictures/ folder has a copy of each drawing in the story or on the shelf. Other drawings' copies and thumbnails are removed by the next export. If an exported drawing's copy or thumbnail is deleted, the next export or run makes it again.

@@ -134,10 +134,8 @@ test "a folder that's brought back has its drawings copied again" with scenarios
 test "a scan that has nowhere to copy the drawings says so" with scenarios {
   scenarios.run(program.main, autostart: false, () => {
     export("AB")
-    main_host().run_function(() => {
-      io.make_folders("storyboard")
-      file_details.make_symlink("nowhere", "storyboard/pictures")
-    })
+    write_file("storyboard/follower.lock", "")
+    main_host().run_function(() => file_details.make_symlink("nowhere", "storyboard/pictures"))
 
     process = start_command("scan out")
     expect process.wait_for_exit(1m) == 1 and process.stderr().contains("storyboard/pictures")

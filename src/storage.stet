@@ -25,6 +25,7 @@ pub fn BoardFolder.already_followed(self) -> error.Error {
 }
 
 pub fn BoardFolder.open_for_exports(self, exports: Path) -> Held {
+  @refuse_if_not_a_board()    // This comes first, since the artist's pictures may be a link.
   _ = io.list_names(exports)  // A mistyped folder shouldn't leave a new board behind.
   if io.is_within(exports, @pictures().folder) {
     fail error.other("the exports can't be in the board's own pictures folder")
@@ -52,9 +53,17 @@ fn BoardFolder.take_hold(self) -> Held? {
       or (io.exists(@page_file()) returned false and io.exists(@pictures().folder) returned false)
   }
 
+  @refuse_if_not_a_board()
   path = @lock_file()
   lock = io.lock(path, 0s) catch io.Error { reason: :busy, .. } { return none }
   Held { folder: BoardFolder { top: @top, hold: Hold(path, lock) }, lock }
+}
+
+// The lock file is made first, so looking for it last never refuses a board that's being started.
+fn BoardFolder.refuse_if_not_a_board(self) {
+  if not io.exists(@page_file()) and not io.exists(@pictures().folder) { return }
+  if io.exists(@board_file()) or io.exists(@lock_file()) { return }
+  fail error.other("{@top.display()} is not a board, but has a preview.html or pictures of its own")
 }
 
 // Saves an empty board, unless there's one already. Returns whether it did.
