@@ -1,6 +1,4 @@
-fn png_chunk(kind: Str, contents: Str) -> List<u8> {
-  concat([u32(contents.size).be_bytes(), kind, contents, "crc."])
-}
+import ./sketches { jpeg_segment, png_chunk }
 
 fn png(stamp: Str, pixels: Str) -> List<u8> {
   concat([
@@ -9,10 +7,6 @@ fn png(stamp: Str, pixels: Str) -> List<u8> {
     png_chunk("IDAT", pixels),
     png_chunk("tIME", stamp),
   ])
-}
-
-fn jpeg_segment(marker: u8, contents: Str) -> List<u8> {
-  concat([[0xff, marker], u16(contents.size + 2).be_bytes(), contents])
 }
 
 fn jpeg(stamp: Str, pixels: Str) -> List<u8> {

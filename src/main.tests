@@ -3,6 +3,7 @@ import server/scenarios {
   run_command, start_command, write_file,
 }
 import json
+import ./sketches { Format }
 import ./studio { export, picture, saved, shown }
 
 fn with_board(letters: Str, scene: fn()) {
@@ -767,5 +768,24 @@ test "accept goes by a shelved panel's place and its last drawing, and not by an
       == "11 panels, 276 frames, 00:00:11:12 at 24 fps, 3 on the shelf, 4 to settle"
     expect run_command("accept") == CommandResult { stdout: "2 settled, 2 left\n" }
     expect shown().ends_with("To settle:\nIs @2 now @15 11.png?\nIs @4 now @11 1.png?")
+  })
+}
+
+test "drawings keep their notes when their color profile has a new time in it" with scenarios {
+  format = each(Format.all)
+  scenarios.run(main, autostart: false, () => {
+    studio.export_on("monday", "ABCD", format)
+    studio.export_on("tuesday", "ACBD", format)
+    for command in ["scan monday", "note @2 B", "note @3 C", "scan tuesday"] { studio.run(command) }
+    expect run_command("accept") == CommandResult { stdout: "0 settled, 0 left\n" }
+    expect shown().replace(".{format.name}", "") == """
+      4 panels, 96 frames, 00:00:04:00 at 24 fps
+      00:00:00:00  @1 1  frames 1-24
+      00:00:01:00  @3 2  frames 25-48
+          1. C
+      00:00:02:00  @2 3  frames 49-72
+          1. B
+      00:00:03:00  @4 4  frames 73-96
+      """
   })
 }

@@ -62,3 +62,31 @@ fn shots_of(panels: [Panel]) -> Text { panels.map(panel => "{panel.shot else "-"
 
 // Shows each panel's shot, and after a slash, each shelved panel's.
 pub fn shot_names(shown: Board) -> Text { "{shots_of(shown.panels)}/{shots_of(shown.shelf)}" }
+
+pub fn png_chunk(kind: Str, contents: [u8]) -> List<u8> {
+  concat([u32(contents.size).be_bytes(), kind, contents, "crc."])
+}
+
+pub fn jpeg_segment(marker: u8, contents: [u8]) -> List<u8> {
+  concat([[0xff, marker], u16(contents.size + 2).be_bytes(), contents])
+}
+
+pub type Format = png | jpg
+
+// Returns a picture of a letter. Its color profile has these parts, and it has none without any.
+pub fn Format.picture(self, letter: u8, profile: [Text]) -> List<u8> {
+  match self {
+    :png => concat([
+      [0x89, 'P', 'N', 'G', '\r', '\n', 0x1a, '\n'],
+      png_chunk("IHDR", "size"),
+      profile.flat_map(part => png_chunk("iCCP", part)),
+      png_chunk("IDAT", [letter]),
+    ])
+    :jpg => concat([
+      [0xff, 0xd8],
+      profile.flat_map(part => jpeg_segment(0xe2, "ICC_PROFILE\0{part}")),
+      jpeg_segment(0xc0, "size"),
+      [0xff, 0xda, letter],
+    ])
+  }
+}

@@ -2,6 +2,7 @@
 import io
 import server/scenarios { main_host, read_file, remove_file, run_command, write_file }
 import ./fingerprint
+import ./sketches { Format }
 
 // Writes out/1.png and so on, each holding one letter, and removes the files after the last.
 pub fn export(letters: Str, folder: Str = "out") {
@@ -10,6 +11,13 @@ pub fn export(letters: Str, folder: Str = "out") {
   while read_file("{folder}/{extra}.png") is not none {
     remove_file("{folder}/{extra}.png")
     extra += 1
+  }
+}
+
+// Writes a folder that's named for the day, of pictures that have the day in their color profile.
+pub fn export_on(day: Str, letters: Str, format: Format) {
+  for at, letter in letters.bytes {
+    write_file("{day}/{at + 1}.{format.name}", format.picture(letter, ["{day}"]))
   }
 }
 
