@@ -1,4 +1,4 @@
-import ./sketches { jpeg_segment, png_chunk }
+import ./sketches { Format, jpeg_segment, png_chunk }
 
 fn png(stamp: Str, pixels: Str) -> List<u8> {
   concat([
@@ -18,6 +18,16 @@ test "the time of an export doesn't change a drawing" {
   expect of(jpeg("Monday", "cat")) == of(jpeg("Wednesday", "cat"))
 }
 
+type Profile = List<Text> where it.size <= 3
+
+test "whatever their color profiles, two pictures are one drawing just if their pixels agree" (
+  first: Profile,
+  second: Profile,
+) {
+  (format, letter) = (each(Format.all), u8(each('A', 'B')))
+  expect (of(format.picture('A', first)) == of(format.picture(letter, second))) == (letter == 'A')
+}
+
 test "other pixels make another drawing" {
   expect of(png("Monday", "cat")) != of(png("Monday", "dog"))
   expect of(jpeg("Monday", "cat")) != of(jpeg("Monday", "dog"))
@@ -25,7 +35,7 @@ test "other pixels make another drawing" {
 }
 
 // The other segments hold such things as the picture's size, its colors and its tables.
-test "every JPEG segment counts, apart from Exif, Photoshop's and a comment" {
+test "every JPEG segment counts, apart from Exif, Photoshop's, a comment and a color profile" {
   marker = u8(each(0xc0..=0xfe))
   segment = jpeg_segment(marker, "one")
   (before, after) = (jpeg_segment(0xe0, "JFIF"), jpeg("Monday", "cat")[2..])
@@ -34,11 +44,9 @@ test "every JPEG segment counts, apart from Exif, Photoshop's and a comment" {
   expect (of(first) == of(second)) == (marker is 0xe1 | 0xed | 0xfe)
 }
 
-test "every PNG chunk counts, apart from text, time and Exif" {
-  metadata: List<Text> = ["tEXt", "zTXt", "iTXt", "tIME", "eXIf"]
-  others: List<Text> = [
-    "IHDR", "PLTE", "IDAT", "tRNS", "gAMA", "iCCP", "sRGB", "pHYs", "fdAT", "mkBF",
-  ]
+test "every PNG chunk counts, apart from text, time, Exif and the color profile" {
+  metadata: List<Text> = ["tEXt", "zTXt", "iTXt", "tIME", "eXIf", "iCCP"]
+  others: List<Text> = ["IHDR", "PLTE", "IDAT", "tRNS", "gAMA", "sRGB", "pHYs", "fdAT", "mkBF"]
   for kind in metadata + others {
     plain = png("Monday", "cat")
     first = plain + png_chunk(kind, "one")
