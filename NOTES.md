@@ -22,12 +22,14 @@ None.
 16. Each panel that's cleared is listed for me.
 17. `accept` never takes a note, a frame count or a shot off a panel that's in the story.
 18. Starting a board never overwrites or deletes a file of mine.
+19. A color profile never makes a drawing count as redrawn.
 
 ## Other rules
 - A panel is a file directly in the exports folder, with a picture's extension (src/names.stet lists them) and no dot at the start of its name.
 - A link to a file within the exports folder counts as a file, and a link to a missing file there is skipped. A loop of links fails the export.
 - Names are ordered with numbers by value, ignoring ASCII case: p9, p10, p10a, p11.
-- Two files are the same drawing if their bytes are the same, apart from a PNG's or a JPEG's text, time and Exif data.
+- Two files are the same drawing if their bytes are the same, apart from a PNG's or a JPEG's text, time, Exif data and color profile. The profile is the embedded ICC one, so a PNG's gamma or sRGB chunk still counts. A damaged file is known by all of its bytes.
+- A board from before profiles were ignored is brought up to date by its next export, from its copies in pictures/, and keeps its thumbnails and its questions. A drawing with no intact copy, such as one from before a redraw, is recognized only if it's exported with the profile that it had.
 - An export has ended when no panel file has changed for `--quiet` (2 s), and none that changed is still open for writing, where the system can tell.
 - A folder counts as left empty when it has had no panel files for `--quiet`. So `scan` waits that long before it says "no panels", and takes in an export that begins by then.
 - An export that's deleted before it has been taken in doesn't change the board.

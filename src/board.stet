@@ -16,6 +16,7 @@ pub data Board {
   departures: List<Departure> = [],  // These give the shelved panels their places.
   questions: List<Question> = [],
   next_id: PanelId = 1,
+  ignores_profiles: Bool = false,  // Until it does, its fingerprints may be former ones.
 }
 
 pub Board is Json { is_saved = true }
@@ -223,6 +224,7 @@ pub fn Board.after_export(self, files: [ExportedFile]) -> Board {
     departures,
     questions: questions.after_export(self, found, panels),
     next_id,
+    ignores_profiles: @ignores_profiles,
   }
 }
 

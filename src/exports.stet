@@ -7,7 +7,7 @@ import io
 import system { FileTime }
 import tasks
 import unix { Metadata }
-import ./fingerprint { Fingerprint }
+import ./fingerprint
 import ./names
 import ./panel { ExportedFile }
 import ./pictures { Pictures }
@@ -38,7 +38,7 @@ pub type Exports {
   quiet: Duration,
   copies: Pictures,
   latest: List<FileVersion>? = none,  // the listing that `next` last answered for
-  drawings: Map<FileVersion, Fingerprint> = Map(),
+  drawings: Map<FileVersion, ExportedFile> = Map(),
 }
 
 // A burst has ended when the folder's panels haven't changed for the `quiet` time. Each drawing
@@ -103,7 +103,7 @@ fn Exports.list(self) -> List<FileVersion> {
 fn Exports.read(edit self, versions: [FileVersion]) -> List<ExportedFile> {
   // A file is read again if its copy has been deleted.
   kept = @copies.names()
-  @drawings.retain((version, drawing) => kept.has(pictures.copy_name(drawing, version.name)))
+  @drawings.retain((_, file) => kept.has(pictures.copy_name(file.drawing, file.name)))
 
   by_name = Map.of(versions, version => (copy version.name, copy version))
   var files = List<ExportedFile>()
@@ -112,12 +112,12 @@ fn Exports.read(edit self, versions: [FileVersion]) -> List<ExportedFile> {
     if not @drawings.has(version) {
       if not tasks.yield_now() { fail io.error(@folder, :canceled) }
       contents = @contents_of(version)
-      drawing = fingerprint.of(contents)
-      @copies.keep(pictures.copy_name(drawing, name), contents)
-      @drawings[version] = drawing
+      found = fingerprint.read(contents)
+      @copies.keep(pictures.copy_name(found.current, name), contents)
+      @drawings[version] = ExportedFile { name, drawing: found.current, former: found.former }
     }
 
-    files.push(ExportedFile { name, drawing: @drawings[version] })
+    files.push(@drawings[version])
   }
 
   files

@@ -1,5 +1,7 @@
 import ./sketches { Format, jpeg_segment, png_chunk }
 
+pub fn of(file: [u8]) -> Fingerprint { read(file).current }
+
 fn png(stamp: Str, pixels: Str) -> List<u8> {
   concat([
     png_signature,

@@ -9,6 +9,7 @@ import ./pictures { Pictures }
 import ./report
 import ./storage { BoardFolder, Held }
 import ./thumbnails
+import ./upgrade
 import ./board { Board }
 
 const retry_delay = 2s
@@ -91,11 +92,12 @@ fn take_exports(folder: BoardFolder, options: Options, mode: Mode, announce: fn(
 }
 
 fn take_export(folder: BoardFolder, files: Export, announce: fn(Export)) {
-  // What's saved is exactly what this export makes of the board that was loaded.
+  // What's saved is exactly what this export makes of the board that was loaded, once upgraded.
   claim before BoardFolder.save(_, saved) {
     last BoardFolder.load returned loaded
+      and last upgrade.find_renames returned renames
       and last Board.after_export(earlier, exported) returned made
-      and earlier == loaded
+      and upgrade.is_upgraded(loaded, earlier, renames)
       and exported == files
       and saved == made
   }
@@ -107,6 +109,9 @@ fn take_export(folder: BoardFolder, files: Export, announce: fn(Export)) {
 
   updated = folder.change((edit board) => {
     if not board.has_ids_for(files.size) { fail folder.out_of_ids() }
+    renames = upgrade.find_renames(board, files, folder.pictures())
+    upgrade.copy_pictures(board, renames, folder.pictures())
+    upgrade.apply(edit board, renames)
     board = board.after_export(files)
   })
 

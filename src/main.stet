@@ -107,9 +107,22 @@ spec fn Command.changes_only(self, id: PanelId, before: [Panel], after: [Panel])
 }
 
 fn run(folder: BoardFolder, command: Command) {
+  claim never uses BoardFolder.save except [follower.run, run_edit]
+
+  match command {
+    :follow(exports, options) =>
+      follower.run(folder, options.for_follower(exports), :until_canceled)
+    :scan(exports, options) => follower.run(folder, options.for_follower(exports), :once)
+    :show => Console.print(report.listing(folder.load()))
+    :shots => print_lines(report.shots_csv(folder.load()))
+    else => run_edit(folder, command)
+  }
+}
+
+fn run_edit(folder: BoardFolder, command: Command) {
   // No edit but unnote saves a board that has lost a note. Exports have their claims in follower.
   claim before BoardFolder.save(_, saved) {
-    command is :unnote(_, _) | :follow(_, _) | :scan(_, _)
+    command is :unnote(_, _)
       or any BoardFolder.load(_) returned loaded { keeps_notes(loaded, saved) }
   }
 
@@ -133,11 +146,7 @@ fn run(folder: BoardFolder, command: Command) {
   }
 
   match command {
-    :follow(exports, options) =>
-      follower.run(folder, options.for_follower(exports), :until_canceled)
-    :scan(exports, options) => follower.run(folder, options.for_follower(exports), :once)
-    :show => Console.print(report.listing(folder.load()))
-    :shots => print_lines(report.shots_csv(folder.load()))
+    :follow(_, _) | :scan(_, _) | :show | :shots => panic("that command isn't an edit")
     :frames(name, count) => change_panel(folder, name, (edit panel) => panel.frames = count)
     :note(name, text) =>
       change_panel(folder, name, (edit panel) => edits.add_note(edit panel, text))

@@ -16,7 +16,11 @@ fn is_shot_name(name: Str) -> Bool {
 
 const default_frames: Frames = 24
 
-pub data ExportedFile { name: Text, drawing: Fingerprint }
+pub data ExportedFile {
+  name: Text,
+  drawing: Fingerprint,
+  former: Fingerprint? = none,  // An older board may know the drawing by this.
+}
 
 pub data Panel {
   id: PanelId,

@@ -28,6 +28,10 @@ pub fn Pictures.keep(self, name: Str, contents: [u8]) {
   io.save(@path(name), contents)
 }
 
+pub fn Pictures.read(self, name: Str) -> List<u8>? {
+  io.read(@path(name)) catch io.Error { reason: :missing, .. } { return none }
+}
+
 pub fn Pictures.names(self) -> Set<Text> {
   Set.of(io.list_names(@folder) catch io.Error { reason: :missing, .. } { List<Text>() })
 }
