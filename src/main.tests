@@ -789,3 +789,41 @@ test "drawings keep their notes when their color profile has a new time in it" w
       """
   })
 }
+
+// Leaves the board asking if @2, which is on the shelf, is now @5.
+fn raise_question(board_option: Str) {
+  for (letters, command) in [("ABCD", "scan out"), ("ABCD", "note @2 pan"), ("AbcD", "scan out")] {
+    export(letters)
+    studio.run("{command} {board_option}")
+  }
+}
+
+// Returns each command on a board's page, as it would be copied.
+fn commands_on_page(folder: Str) -> List<Text> {
+  page = read_file("{folder}/preview.html") else panic("there's no page")
+  page.split_text("<code>").list()[1..].map(rest => {
+    rest.cut_text("</code>").0
+      .replace("&#39;", "'")
+      .replace("&quot;", `"`)
+      .replace("&lt;", "<")
+      .replace("&gt;", ">")
+      .replace("&amp;", "&")
+  })
+}
+
+test "the page's commands name the board if the command that wrote the page did" with scenarios {
+  scenarios.run(main, autostart: false, () => {
+    raise_question("--board two")
+    expect commands_on_page("two") == [
+      "panels --board two accept",
+      "panels --board two dismiss @2",
+      "panels --board two settle @2 @5",
+      "panels --board two settle @ID FILE",
+    ]
+
+    raise_question("--board storyboard")
+    expect commands_on_page("storyboard")[0] == "panels --board storyboard accept"
+    studio.run("rate 12")
+    expect commands_on_page("storyboard")[0] == "panels accept"
+  })
+}
