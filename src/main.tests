@@ -3,6 +3,7 @@ import server/scenarios {
   run_command, start_command, write_file,
 }
 import json
+import shlex
 import ./sketches { Format }
 import ./studio { export, picture, saved, shown }
 
@@ -825,5 +826,25 @@ test "the page's commands name the board if the command that wrote the page did"
     expect commands_on_page("storyboard")[0] == "panels --board storyboard accept"
     studio.run("rate 12")
     expect commands_on_page("storyboard")[0] == "panels accept"
+  })
+}
+
+test "whatever its folder is called, each command on a page edits that board and no other"
+    with scenarios {
+  folder = each("two", "./two/", "my  film", "Ann's", "-x", "~", `"$HOME";<b>&amp;*`, "é", "a\nb")
+  at = each(0..4)
+  scenarios.run(main, autostart: false, () => {
+    option = shlex.quote("--board={folder}")
+    raise_question("")
+    raise_question(option)
+    other = saved()
+
+    commands = commands_on_page(folder.trim_prefix("./").trim_suffix("/"))
+    expect commands.size == 4
+    words = shlex.split(commands[at]) else panic("a quote is left open")
+    expect words[1] == "--board={folder}" or (words[1] == "--board" and words[2] == folder)
+
+    studio.run(commands[at].trim_prefix("panels ").replace("@ID FILE", "@2 2.png"))
+    expect not run_command("show {option}").stdout.contains("To settle") and saved() == other
   })
 }
