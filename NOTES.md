@@ -56,6 +56,7 @@ None.
 - A shot that a panel joined in an export is its own, just like one that was set by `shot`.
 - `fit` sets a frame count on each of the shot's panels, even one that stays at 24. If it has several reasons to refuse, it gives the first of: no panel in the story, too few frames, a question.
 - The page has no groups while no panel has a shot, in the story or on the shelf.
+- The page's commands write a folder that starts with a dash as `--board=-x`, and spell out unprintable characters with `printf`.
 - A thumbnail fails unless its command exits with 0 and leaves a file that isn't empty. The file's contents aren't checked.
 - A failed thumbnail is reported, and tried again at the next export or run. It makes `scan` exit with 1, after the board has been updated.
 - A missing exports folder or a damaged board stops a command from starting. A follower that's already running reports it and keeps trying. A damaged board is never overwritten.

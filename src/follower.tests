@@ -254,6 +254,11 @@ fn export_twice(story: Story) {
   wait(3s)
 }
 
+// The commands on the twin's page name its folder.
+fn saved_twin() -> List<(Text, Text)> {
+  saved("twin").map(((name, contents)) => (copy name, contents.replace(" --board twin", "")))
+}
+
 // Two boards get the same exports and edits, but only one's folder is emptied before each export.
 test "emptying the folder never changes what an export does" (first: Story, rounds: Rounds)
     with scenarios {
@@ -273,10 +278,10 @@ test "emptying the folder never changes what an export does" (first: Story, roun
       wait(250ms * round.pause)
       command = round.change.command()
       expect run_command(command) == run_command("--board twin {command}")
-      expect saved() == saved("twin")
+      expect saved() == saved_twin()
 
       export_twice(round.story)
-      expect saved() == saved("twin")
+      expect saved() == saved_twin()
       expect shown().starts_with("{round.story.size} panel")
     }
   })

@@ -239,8 +239,9 @@ fn clear_shelf(folder: BoardFolder) {
 pub fn main() -> u8 {
   options = cli.read<Options>("panels") catch e { return cli.report(e) }
   top: Path = if options.board is some(named) { named.path() } else { "storyboard" }
+  given_as = options.board.map(named => copy named.text())
   (exit_code, received) = sockets.until_signal([:int, :term, :hup], 5s, () => {
-    run(BoardFolder { top }, options.command) catch e {
+    run(BoardFolder { top, given_as }, options.command) catch e {
       return if tasks.is_canceled() { 1 } else { io.report(1, "panels: {e}") }
     }
 

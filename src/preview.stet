@@ -1,5 +1,7 @@
 // Builds the preview page.
 import markup
+import shlex
+import system
 import ./board { Board }
 import ./panel { Panel, ShotName }
 import ./pictures
@@ -11,11 +13,16 @@ import ./timeline { Span }
 const style: Html = embed "preview_style.html"
 const player: Html = embed "preview_player.html"
 
-type Page { board: read Board, picture_names: read Set<Text> }
+type Page {
+  board: read Board,
+  picture_names: read Set<Text>,
+  command: Text,  // what each command on the page starts with
+}
 
-// A drawing stands in for its thumbnail if that isn't among `picture_names`.
-pub fn render(board: Board, picture_names: Set<Text>) -> Html {
-  page = Page { board, picture_names }
+// A drawing stands in for its thumbnail if that isn't among `picture_names`. `given_as` is the
+// value of --board, if there was one.
+pub fn render(board: Board, picture_names: Set<Text>, given_as: Text? = none) -> Html {
+  page = Page { board, picture_names, command: command_start(given_as) }
   """
     <!doctype html>
     <html lang="en">
@@ -35,6 +42,27 @@ pub fn render(board: Board, picture_names: Set<Text>) -> Html {
     </body>
     </html>
     """
+}
+
+fn command_start(given_as: Text?) -> Text {
+  folder = given_as else return "panels"
+  separator = if folder.starts_with("-") { "=" } else { " " }
+  "panels --board{separator}{shell_word(folder)}"
+}
+
+// What can't be copied from a page, such as a byte that isn't UTF-8, is left to the shell's printf.
+fn shell_word(word: Str) -> Text {
+  var quoted = ""
+  for char in shlex.quote(word).chars {
+    if char.is_unsafe_to_print() and char != '\n' {
+      escapes = system.raw_name_bytes("{char}").map(byte => "\\{Int(byte).to_radix(8, 3)}")
+      quoted += "'\"$(printf '{escapes.join("")}')\"'"
+    } else {
+      quoted.push_char(char)
+    }
+  }
+
+  quoted
 }
 
 fn Page.story(self) -> Html {
@@ -83,7 +111,7 @@ fn Page.questions(self) -> Html {
   if @board.questions.is_empty() { return "" }
   """
     <h2>To settle</h2>
-    <p>Run the command under the right drawing. <code>panels accept</code> settles all the questions that have one clear answer.</p>
+    <p>Run the command under the right drawing. <code>{@command} accept</code> settles all the questions that have one clear answer.</p>
     {@board.questions.map(question => @question(question))}
     """
 }
@@ -91,10 +119,10 @@ fn Page.questions(self) -> Html {
 fn Page.question(self, question: Question) -> Html {
   id = question.panel
   choices = question.candidates.map(candidate => {
-    @card(@board.known_panel(candidate), "<code>panels settle @{id} @{candidate}</code>")
+    @card(@board.known_panel(candidate), "<code>{@command} settle @{id} @{candidate}</code>")
   })
 
-  asked = @card(@board.known_panel(id), "If none: <code>panels dismiss @{id}</code>")
+  asked = @card(@board.known_panel(id), "If none: <code>{@command} dismiss @{id}</code>")
   "<h3>Is @{id} now one of these?</h3><div class='cards question'>\n{asked}{choices}</div>\n"
 }
 
@@ -103,7 +131,7 @@ fn Page.shelf(self) -> Html {
   cards = @board.shelf.map(panel => @card(panel, "{report.frame_count(panel.length())}"))
   """
     <h2>On the shelf</h2>
-    <p>These panels vanished or couldn't be matched. <code>panels settle @ID FILE</code> moves one's notes and frame count to a file.</p>
+    <p>These panels vanished or couldn't be matched. <code>{@command} settle @ID FILE</code> moves one's notes and frame count to a file.</p>
     <div class="cards shelf">{cards}</div>
     """
 }

@@ -2,7 +2,7 @@
   body { max-width: 90rem; margin: 0 auto; padding: 1rem 2rem 3rem; background: #1e2024; color: #e8e6e1; font: 15px/1.4 system-ui, sans-serif; }
   h1 { margin-bottom: 0; }
   h2 { margin-top: 2rem; }
-  code { color: #ffd27f; user-select: all; }
+  code { color: #ffd27f; user-select: all; white-space: pre-wrap; }
   .cards { display: grid; grid-template-columns: repeat(auto-fill, minmax(16rem, 1fr)); gap: 1rem; }
   figure { margin: 0; border-radius: 6px; overflow: hidden; background: #2c2f36; }
   img { display: block; width: 100%; aspect-ratio: 16 / 9; object-fit: contain; background: #fff; color: #555; }

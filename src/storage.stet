@@ -7,7 +7,11 @@ import ./hold { Hold }
 import ./pictures { Pictures }
 import ./preview
 
-pub data BoardFolder { top: Path, hold: Hold? = none }
+pub data BoardFolder {
+  top: Path,
+  given_as: Text?,  // the value of --board, for the page's commands
+  hold: Hold? = none,
+}
 
 fn BoardFolder.board_file(self) -> Path { "{@top}/board.json" }
 fn BoardFolder.lock_file(self) -> Path { "{@top}/follower.lock" }
@@ -56,7 +60,7 @@ fn BoardFolder.take_hold(self) -> Held? {
   @refuse_if_not_a_board()
   path = @lock_file()
   lock = io.lock(path, 0s) catch io.Error { reason: :busy, .. } { return none }
-  Held { folder: BoardFolder { top: @top, hold: Hold(path, lock) }, lock }
+  Held { folder: BoardFolder { ..self, hold: Hold(path, lock) }, lock }
 }
 
 // The lock file is made first, so looking for it last never refuses a board that's being started.
@@ -144,7 +148,7 @@ pub fn BoardFolder.refresh_page(self) {
 fn BoardFolder.save_page(self, current: Board) {
   claim before io.save(_, _) { hold.confirm(@hold) returned _ }
 
-  page = preview.render(current, @pictures().names())
+  page = preview.render(current, @pictures().names(), @given_as)
   hold.confirm(@hold)
   io.save(@page_file(), page.text())
 }
