@@ -154,3 +154,23 @@ test "the next export replaces a copy that was deleted, though its file is as it
     expect on_page() == "A, B"
   })
 }
+
+// Holds a file open for writing while the scene plays.
+fn with_open(name: Str, scene: fn(io.File)) {
+  main_host().run_function(() => scene(io.open_to_write("out/{name}")))
+}
+
+test "a file that's open but unchanged doesn't hold up a new scan or follow" with scenarios {
+  command = each("scan out", "follow out")
+  scenarios.run(program.main, autostart: false, () => {
+    export("ABC")
+    studio.run("scan out")
+    with_open("2.png", _ => {
+      write_file("out/4.png", "D")
+      process = start_command(command)
+      wait(3s)
+      expect process.stdout() == "4 panels, 96 frames, 00:00:04:00 at 24 fps\n"
+      expect process.stderr() == ""
+    })
+  })
+}
