@@ -156,7 +156,7 @@ test "the next export replaces a copy that was deleted, though its file is as it
 }
 
 // Holds a file open for writing while the scene plays.
-fn with_open(name: Str, scene: fn(io.File)) {
+fn with_open(name: Str, scene: fn(io.File) fails io.Error) {
   main_host().run_function(() => scene(io.open_to_write("out/{name}")))
 }
 
@@ -171,6 +171,99 @@ test "a file that's open but unchanged doesn't hold up a new scan or follow" wit
       wait(3s)
       expect process.stdout() == "4 panels, 96 frames, 00:00:04:00 at 24 fps\n"
       expect process.stderr() == ""
+    })
+  })
+}
+
+// The board's story is ABC, and D was shelved as 4.png.
+table OpenFile  | letters: Str | file: Str | is_changed: Bool {
+  as_it_was     | "ABCN"       | "2.png"   | false
+  among_redraws | "aBc"        | "2.png"   | false
+  redrawn       | "AbC"        | "2.png"   | true
+  renumbered    | "ACB"        | "2.png"   | true
+  added         | "ABCNM"      | "5.png"   | true
+  shelved       | "ABCD"       | "4.png"   | true
+}
+
+test "at the start, an open file holds up the export just if the story lacks it under that name"
+    with scenarios {
+  (open, command) = (each(OpenFile.all), each("scan out", "follow out"))
+  scenarios.run(program.main, autostart: false, () => {
+    export("ABCD")
+    for setup in ["scan out", "note 4.png pan"] { studio.run(setup) }
+    export("ABC")
+    studio.run("scan out")
+    if each(false, true) { remove_file(picture("B")) }
+
+    export(open.letters)
+    process = start_command(command)
+    message = if open.is_changed { held_up(open.file) } else { "" }
+    with_open(open.file, _ => {
+      wait(1500ms)
+      expect process.stderr() == ""
+      wait(10s)
+      expect process.stderr() == message and process.stdout().is_empty() == open.is_changed
+    })
+
+    wait(3s)
+    expect process.stdout().starts_with("{open.letters.size} panels")
+    expect process.stderr() == message and not on_page().contains("missing")
+  })
+}
+
+fn held_up(names: Str) -> Text { "panels: waiting for what's open for writing: {names}\n" }
+
+test "an open file has changed if there's no board, or if it's written to after the start"
+    with scenarios {
+  has_board = each(false, true)
+  scenarios.run(program.main, autostart: false, () => {
+    export("AB")
+    if has_board { studio.run("scan out") }
+    with_open("2.png", file => {
+      process = start_command("scan out")
+      wait(1s)
+      if has_board { file.write_at(0, "B") }
+      wait(10s)
+      expect process.stdout() == "" and process.stderr() == held_up("2.png")
+    })
+  })
+}
+
+test "each export that's held up is reported once, even if the last one was abandoned"
+    with scenarios {
+  is_abandoned = each(false, true)
+  scenarios.run(program.main, autostart: false, () => {
+    export("A")
+    process = start_command("follow out")
+    for times in 1..=2 {
+      wait(5s)
+      with_open("2.png", _ => with_open("10.png", file => {
+        for at in 0..3 {
+          file.write_at(at, "{times}")
+          wait(5s)
+        }
+
+        expect process.stderr() == held_up("2.png, 10.png").repeat(times)
+        if is_abandoned {
+          for name in ["2.png", "10.png"] { remove_file("out/{name}") }
+        }
+      }))
+    }
+  })
+}
+
+test "an open but unchanged file doesn't hold up a follower that starts over" with scenarios {
+  scenarios.run(program.main, autostart: false, () => {
+    export("AB")
+    process = start_command("follow out")
+    wait(3s)
+    with_open("2.png", _ => {
+      io.rename("out", "aside")
+      wait(3s)
+      io.rename("aside", "out")
+      write_file("out/3.png", "C")
+      wait(6s)
+      expect process.stderr().contains("still trying") and on_page() == "A, B, C"
     })
   })
 }

@@ -1,4 +1,5 @@
 import codec
+import io
 import json
 import sha256
 import server/scenarios { main_host, read_file, run_command, write_file }
@@ -128,5 +129,20 @@ test "whichever call to the disk fails during an upgrade, the next export finish
     if call == last_disk_call { expect not was_reached }
 
     expect notes(scan_on("wednesday", "BA", :png)) == "21/" and studio.on_page() == "B, A"
+  })
+}
+
+test "an open file whose only change is its profile holds up no scan, even of an older board"
+    with scenarios {
+  (copies, day) = each((Copies.intact, "tuesday"), (Copies.missing, "monday"))
+  scenarios.run(program.main, autostart: false, () => {
+    save_older_board("ABC", :png, copies)
+    for folder in [day, "wednesday"] {
+      export_on(folder, "ABCD", :png)
+      main_host().run_function(() => {
+        _open = io.open_to_write("./{folder}/2.png")
+        expect scenarios.start_command("scan {folder}").wait_for_exit(5s) == 0
+      })
+    }
   })
 }

@@ -68,6 +68,7 @@ shows '@2 3.png  frames 49-54'
 rm slow.pid
 exec 3> out/4.png
 printf sl >&3
+eventually grep -q 'open for writing: 4.png' log
 sleep 2
 shows '3 panels'
 echo ow >&3
@@ -81,6 +82,11 @@ code=0
 wait "$follower" || code=$?
 [ "$code" = 143 ]
 eventually has_ended "$(cat slow.pid)"
+
+# A file that's open, but that the board already has, doesn't hold up a scan.
+exec 3<> out/2.png
+timeout 20 "$PROGRAM" scan out --quiet 1ms 3>&- | grep '^4 panels'
+exec 3>&-
 
 code=0
 "$PROGRAM" scan out --quiet 1ms --thumbnail ./missing > log 2>&1 || code=$?
