@@ -31,6 +31,8 @@ None.
 - Two files are the same drawing if their bytes are the same, apart from a PNG's or a JPEG's text, time, Exif data and color profile. The profile is the embedded ICC one, so a PNG's gamma or sRGB chunk still counts. A damaged file is known by all of its bytes.
 - A board from before profiles were ignored is brought up to date by its next export, from its copies in pictures/, and keeps its thumbnails and its questions. A drawing with no intact copy, such as one from before a redraw, is recognized only if it's exported with the profile that it had.
 - An export has ended when no panel file has changed for `--quiet` (2 s), and none that changed is still open for writing, where the system can tell.
+- A follower that starts over after a fault compares open files with the board, as a new one does. Only the story's names count, and not the shelf's. A file that's written to after the start has changed, even if its drawing is the same.
+- The "open for writing" line names every file that's holding up the export at that moment. It isn't repeated if other files then hold up the same export.
 - A folder counts as left empty when it has had no panel files for `--quiet`. So `scan` waits that long before it says "no panels", and takes in an export that begins by then.
 - An export that's deleted before it has been taken in doesn't change the board.
 - With no board yet, `follow` starts an empty board and page at once, and `scan` starts one only when it has an export.

@@ -7,10 +7,11 @@ import io
 import system { FileTime }
 import tasks
 import unix { Metadata }
-import ./fingerprint
 import ./names
 import ./panel { ExportedFile }
 import ./pictures { Pictures }
+import ./storage { BoardFolder }
+import ./upgrade
 
 const poll_interval = 250ms
 
@@ -36,15 +37,18 @@ type Superseded {}
 pub type Exports {
   folder: Path,
   quiet: Duration,
-  copies: Pictures,
+  board: BoardFolder,
   latest: List<FileVersion>? = none,  // the listing that `next` last answered for
   drawings: Map<FileVersion, ExportedFile> = Map(),
+  // The files of the first listing, until they've been compared with the board.
+  found_at_start: Set<FileVersion>? = none,
+  is_held_up: Bool = false,  // whether this export has been reported as waiting for an open file
 }
 
 // A burst has ended when the folder's panels haven't changed for the `quiet` time. Each drawing
-// that's read is kept in `copies`.
-pub fn Exports.new(folder: Path, quiet: Duration, copies: Pictures) -> Exports {
-  Exports { folder, quiet, copies }
+// that's read is kept in the board's pictures.
+pub fn Exports.new(folder: Path, quiet: Duration, board: BoardFolder) -> Exports {
+  Exports { folder, quiet, board }
 }
 
 // Waits for a burst that it hasn't answered for yet to end. Returns the export, or none if the
@@ -54,7 +58,7 @@ pub fn Exports.next(edit self) -> Export? {
   claim before Exports.wait_for_burst_end(_) { Pictures.keep never failed }
 
   loop {
-    versions = @wait_for_burst_end()
+    versions = @wait_for_burst_end() catch Superseded(_) { continue }
     files = @read(versions) catch Superseded(_) { continue }
 
     // If the folder changed during the reading, these files may be only part of an export.
@@ -63,12 +67,14 @@ pub fn Exports.next(edit self) -> Export? {
     current = Set.of(versions)
     @drawings.retain((version, _) => current.has(version))
     @latest = versions
+    @is_held_up = false
     return Export.of(files)
   }
 }
 
 fn Exports.wait_for_burst_end(edit self) -> List<FileVersion> {
   var seen = @list(), last_activity = Clock.monotonic()
+  if @found_at_start is none { @found_at_start = Set.of(seen) }
   while tasks.sleep(poll_interval) is :woke {
     versions = @list()
     if versions != seen {
@@ -76,8 +82,15 @@ fn Exports.wait_for_burst_end(edit self) -> List<FileVersion> {
       if @latest?.is_empty() == true { @latest = none }
       seen = versions
       last_activity = Clock.monotonic()
-    } else if @latest != seen and Clock.monotonic() - last_activity >= @quiet {
-      if not seen.any(version => @is_being_written(version)) { return seen }
+    } else if Clock.monotonic() - last_activity >= @quiet {
+      if @latest == seen {
+        @is_held_up = false  // Any export that was held up has been taken back.
+        continue
+      }
+
+      open = @names_being_written(seen)
+      if open.is_empty() { return seen }
+      @report_held_up(open)
       last_activity = Clock.monotonic()
     }
   }
@@ -86,8 +99,34 @@ fn Exports.wait_for_burst_end(edit self) -> List<FileVersion> {
 }
 
 // Where the system can't tell, the quiet time has to be enough.
-fn Exports.is_being_written(self, version: FileVersion) -> Bool {
-  not @drawings.has(version) and io.is_open_for_writing("{@folder}/{version.name}") == true
+fn Exports.names_being_written(edit self, versions: [FileVersion]) -> List<Text> {
+  open = versions.filter(version => {
+    not @drawings.has(version) and io.is_open_for_writing("{@folder}/{version.name}") == true
+  })
+
+  @recognize_unchanged(open)
+  open.filter(version => not @drawings.has(version)).map(version => copy version.name)
+}
+
+// A file that was there at the start is unchanged if the board has its drawing under its name.
+fn Exports.recognize_unchanged(edit self, versions: [FileVersion]) {
+  due = versions.filter(version => @found_at_start?.has(version) == true)
+  if due.is_empty() { return }
+
+  saved = @board.load() catch io.Error { reason: :missing, .. } { return }
+  for version in due {
+    if edit @found_at_start is some(left) { _ = left.swap_remove(version) }
+    panel = saved.panels.first_where(panel => panel.name == version.name) else continue
+    file = ExportedFile(version.name, @contents_of(version))
+    if upgrade.shows(panel, file, @board.pictures()) { @drawings[version] = file }
+  }
+}
+
+fn Exports.report_held_up(edit self, open: [Text]) {
+  if @is_held_up { return }
+  @is_held_up = true
+  listed = system.unquoted_line(names.in_story_order(open).join(", "))
+  Log.line("panels: waiting for what's open for writing: {listed}")
 }
 
 fn Exports.list(self) -> List<FileVersion> {
@@ -101,20 +140,22 @@ fn Exports.list(self) -> List<FileVersion> {
 }
 
 fn Exports.read(edit self, versions: [FileVersion]) -> List<ExportedFile> {
-  // A file is read again if its copy has been deleted.
-  kept = @copies.names()
-  @drawings.retain((_, file) => kept.has(pictures.copy_name(file.drawing, file.name)))
-
+  copies = @board.pictures()
+  kept = copies.names()
   by_name = Map.of(versions, version => (copy version.name, copy version))
   var files = List<ExportedFile>()
   for name in names.in_story_order(by_name.keys()) {
     version = by_name[name]
-    if not @drawings.has(version) {
+
+    // A file is read again if its copy has been deleted.
+    is_kept =
+      @drawings.get(version) is some(known) and kept.has(pictures.copy_name(known.drawing, name))
+    if not is_kept {
       if not tasks.yield_now() { fail io.error(@folder, :canceled) }
       contents = @contents_of(version)
-      found = fingerprint.read(contents)
-      @copies.keep(pictures.copy_name(found.current, name), contents)
-      @drawings[version] = ExportedFile { name, drawing: found.current, former: found.former }
+      file = ExportedFile(name, contents)
+      copies.keep(pictures.copy_name(file.drawing, name), contents)
+      @drawings[version] = file
     }
 
     files.push(@drawings[version])

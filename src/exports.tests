@@ -237,9 +237,10 @@ test "each export that's held up is reported once, even if the last one was aban
     process = start_command("follow out")
     for times in 1..=2 {
       wait(5s)
-      with_open("2.png", _ => with_open("10.png", file => {
+      with_open("2.png", first => with_open("10.png", second => {
+        first.write_at(0, "{times}")
         for at in 0..3 {
-          file.write_at(at, "{times}")
+          second.write_at(at, "{times}")
           wait(5s)
         }
 

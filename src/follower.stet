@@ -64,7 +64,7 @@ fn follow(folder: BoardFolder, options: Options, mode: Mode) {
 }
 
 fn take_exports(folder: BoardFolder, options: Options, mode: Mode, announce: fn(Export)) {
-  var incoming = Exports.new(options.exports, options.quiet, folder.pictures()), last_problem = ""
+  var incoming = Exports.new(options.exports, options.quiet, folder), last_problem = ""
   if mode is :once {
     files = incoming.next() else fail error.other("no panels in {options.exports.display()}")
     _ = folder.start_board()
@@ -83,7 +83,7 @@ fn take_exports(folder: BoardFolder, options: Options, mode: Mode, announce: fn(
 
       // The folder may be away for a moment, or the disk full, so start over until it works.
       wait_to_retry("{e}", edit last_problem)
-      incoming = Exports.new(options.exports, options.quiet, folder.pictures())
+      incoming = Exports.new(options.exports, options.quiet, folder)
       continue
     }
 

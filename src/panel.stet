@@ -22,6 +22,11 @@ pub data ExportedFile {
   former: Fingerprint? = none,  // An older board may know the drawing by this.
 }
 
+pub fn ExportedFile.new(name: Str, contents: [u8]) -> ExportedFile {
+  found = fingerprint.read(contents)
+  ExportedFile { name, drawing: found.current, former: found.former }
+}
+
 pub data Panel {
   id: PanelId,
   name: Text,

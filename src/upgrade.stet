@@ -23,6 +23,13 @@ pub fn find_renames(board: Board, files: [ExportedFile], copies: Pictures) -> Re
   renames
 }
 
+// Whether a panel shows a file's drawing, even if its board isn't up to date yet.
+pub fn shows(panel: Panel, file: ExportedFile, copies: Pictures) -> Bool {
+  panel.drawing == file.drawing
+    or panel.drawing == file.former
+    or from_copy(panel, copies) == file.drawing
+}
+
 // Returns a panel's current fingerprint, if it has a former one and its copy is intact.
 fn from_copy(panel: Panel, copies: Pictures) -> Fingerprint? {
   found = fingerprint.read(try copies.read(copy_name(panel.drawing, panel.name)))
