@@ -768,7 +768,29 @@ test "accept goes by a shelved panel's place and its last drawing, and not by an
     expect scan_lines("_CAXCEfgHIB")
       == "11 panels, 276 frames, 00:00:11:12 at 24 fps, 3 on the shelf, 4 to settle"
     expect run_command("accept") == CommandResult { stdout: "2 settled, 2 left\n" }
-    expect shown().ends_with("To settle:\nIs @2 now @15 11.png?\nIs @4 now @11 1.png?")
+    expect shown() == """
+      11 panels, 246 frames, 00:00:10:06 at 24 fps, 1 on the shelf, 2 to settle
+      00:00:00:00  @11 1.png  frames 1-24
+      00:00:01:00  @12 2.png  frames 25-30
+      00:00:01:06  @1 3.png  frames 31-54
+      00:00:02:06  @2 4.png  frames 55-90
+          1. She turns
+      00:00:03:18  @3 5.png  frames 91-114
+      00:00:04:18  @5 6.png  frames 115-138
+      00:00:05:18  @13 7.png  frames 139-150
+      00:00:06:06  @14 8.png  frames 151-174
+      00:00:07:06  @8 9.png  frames 175-198
+      00:00:08:06  @10 10.png  frames 199-222
+      00:00:09:06  @15 11.png  frames 223-246
+
+      On the shelf:
+      @4 was 4.png  24 frames
+          1. The door opens
+
+      To settle:
+      Is @2 now @15 11.png?
+      Is @4 now @11 1.png?
+      """
   })
 }
 

@@ -37,3 +37,13 @@ test "a row can be longer than any one panel can" {
   for edit panel in board.panels { panel.frames = 4_294_967_295 }
   expect shots_csv(board)[1..] == [",,2,8589934590,00:00:00:00,99420:32:21:06"]
 }
+
+test "a line break in a note is shown as one space, in the story and on the shelf" {
+  line_break = each("\n", "\r\n", "\r", "\u{b}", "\u{c}", "\u{85}", "\u{2028}", "\u{2029}")
+  var board = after_exports("AB A")
+  for id in [1, 2] {
+    board.known_panel(id).notes = ["a{line_break}b{line_break}{line_break}c\t"]
+  }
+
+  expect listing(board).count("\n    1. a b  c\u{fffd}") == 2
+}
