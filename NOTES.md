@@ -53,6 +53,7 @@ None.
 - A dropped frame count or shot, each line of `fit`, and each cleared panel is printed even if the command then fails, as when the page can't be written. If the disk can't say whether the board was saved, it's printed too. The totals that end `accept` and `clear` are printed only if the command succeeds.
 - Settling takes the second panel out of the other questions. A shelved panel that's left with no suggestion gets the settled question's other ones. A question that still has none is closed.
 - A panel doesn't get the same note twice.
+- `show` prints each line break in a note, including a CR LF, as one space. Other control characters, and any in a file's name, print as a replacement character.
 - A shelved panel is alone in `unshot` only if there's no LAST, so `unshot @2 @2` is refused.
 - A panel that's added at either end of the story joins no shot. A shelved panel of another shot keeps an added one out even if that same export shelved it. A shelved panel with no shot keeps none out.
 - A shot that a panel joined in an export is its own, just like one that was set by `shot`.

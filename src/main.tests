@@ -791,6 +791,7 @@ test "accept goes by a shelved panel's place and its last drawing, and not by an
       Is @2 now @15 11.png?
       Is @4 now @11 1.png?
       """
+    expect read_file("storyboard/board.json")?.contains(`"The door\nopens"`) == true
   })
 }
 

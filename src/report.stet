@@ -73,7 +73,17 @@ fn shot_suffix(panel: Panel) -> Text {
 }
 
 fn note_lines(panel: Panel) -> List<Text> {
-  List.filled_by(panel.notes.size, at => "    {at + 1}. {panel.notes[at]}")
+  List.filled_by(panel.notes.size, at => "    {at + 1}. {on_one_line(panel.notes[at])}")
+}
+
+fn on_one_line(note: Str) -> Text {
+  var line = ""
+  for char in note.replace("\r\n", "\n").chars {
+    is_line_break = char is '\n'..='\r' | '\u{85}' | '\u{2028}' | '\u{2029}'
+    line.push_char(if is_line_break { ' ' } else { char })
+  }
+
+  line
 }
 
 // No cell needs quoting, since a shot's name can't have a comma, a quote or a line break.
