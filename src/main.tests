@@ -188,6 +188,26 @@ test "a mistaken edit is refused" with scenarios {
   })
 }
 
+test "a count or a rate that's out of range is refused with the range that's allowed"
+    with scenarios {
+  (command, name, most) = each(
+    ("frames 1.png", "COUNT", 4294967295),
+    ("fit a", "COUNT", 4294967295),
+    ("rate", "FPS", 65535),
+  )
+
+  with_board("A", () => {
+    studio.run("shot a @1")
+    for number in [1, most] { studio.run("{command} {number}") }
+    for number in [Int.min_value(), -1, 0, most + 1, Int.max_value()] {
+      expect run_command("{command} {number}") == CommandResult {
+        exit_code: 2,
+        stderr: "panels: {name} must be from 1 to {most} (see --help)\n",
+      }
+    }
+  })
+}
+
 test "whatever fails, a note is saved whole or not at all" with scenarios {
   with_board("A", () => check_all_or_nothing("note 1.png pan", reads: ["show"]))
 }
