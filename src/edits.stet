@@ -174,11 +174,7 @@ pub spec fn is_fitted(before: Board, after: Board, shot: ShotName, count: Frames
 }
 
 spec fn frames_set(panels: [Panel], shot: ShotName) -> Int {
-  panels.sum(panel => if panel.shot == shot and panel.frames is some(frames) {
-    Int(frames)
-  } else {
-    0
-  })
+  panels.sum(panel => if panel.shot == shot and panel.frames is some(frames) { frames } else { 0 })
 }
 
 spec fn is_in_question(board: Board, shot: ShotName) -> Bool {

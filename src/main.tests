@@ -202,7 +202,7 @@ test "a count or a rate that's out of range is refused with the range that's all
     for number in [Int.min_value(), -1, 0, most + 1, Int.max_value()] {
       expect run_command("{command} {number}") == CommandResult {
         exit_code: 2,
-        stderr: "panels: {name} must be from 1 to {most} (see --help)\n",
+        stderr: "panels: {name}: must be from 1 to {most} (see --help)\n",
       }
     }
   })

@@ -74,7 +74,7 @@ fn Page.story(self) -> Html {
   """
     <h2>Shots</h2>
     <p><button id="play">Play</button> or click a drawing to play from there.</p>
-    <div id="shots" class="cards" data-rate="{Int(@board.rate)}">{contents}</div>
+    <div id="shots" class="cards" data-rate="{@board.rate}">{contents}</div>
     """
 }
 

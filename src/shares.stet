@@ -18,7 +18,7 @@ fn rounded_down(count: Frames, lengths: [Frames]) -> (List<Int>, List<Int>) {
   claim result.0.all(share => share >= 0)
   claim 0 <= count - result.0.sum() <= lengths.size
 
-  total = lengths.sum(length => Int(length))
+  total = lengths.sum()
   var shares = List<Int>(), remainders = List<Int>()
   for at, length in lengths {
     invariant shares.sum() * total + remainders.sum() == count * lengths[..at].sum()

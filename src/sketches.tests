@@ -18,7 +18,7 @@ pub fn annotated(letters: Str) -> Board {
   var start = Board {}.after_export(export(letters))
   for edit panel in start.panels {
     panel.notes = ["{panel.id}"]
-    panel.frames = u32(panel.id)
+    panel.frames = panel.id
   }
 
   start

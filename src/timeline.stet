@@ -1,7 +1,8 @@
 // Lays panels end to end in time.
 
-pub type Frames = u32 where it >= 1
-pub type FrameRate = u16 where it >= 1
+// These aren't a u32 and a u16, whose own refusals would offer 0.
+pub type Frames = Int where 1 <= it <= 4_294_967_295, "must be from 1 to 4294967295"
+pub type FrameRate = Int where 1 <= it <= 65_535, "must be from 1 to 65535"
 
 // The frames that one panel is on screen for, including both ends. A film begins at frame 1.
 pub data Span { first: Int, last: Int }
