@@ -1,7 +1,7 @@
 # Notes
 
 ## Open questions
-None.
+- Should a follower.lock with no board.json be enough to make a folder a board? Today it is, as the ticket says. But a `scan` that finds no panels leaves one behind, so a preview.html that I put in that folder afterward is overwritten, despite rule 18.
 
 ## Rules that always hold
 1. A drawing that I only renamed or moved, and that has no duplicate, keeps its notes and its frame count.
