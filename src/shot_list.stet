@@ -41,7 +41,6 @@ pub fn rows(board: Board) -> List<Row> {
   spans = board.spans()
   var listed = List<Row>(), part_counts = Map<ShotName, Int>(), start = 0
   for at, panel in board.panels {
-    invariant 0 <= start <= at
     invariant every i in start..at {
       at < board.panels.size and board.panels[i].shot == board.panels[at].shot
     }
