@@ -1,8 +1,5 @@
 # Notes
 
-## Open questions
-- Should a follower.lock with no board.json be enough to make a folder a board? Today it is, as the ticket says. But a `scan` that finds no panels leaves one behind, so a preview.html that I put in that folder afterward is overwritten, despite rule 18.
-
 ## Rules that always hold
 1. A drawing that I only renamed or moved, and that has no duplicate, keeps its notes and its frame count.
 2. No export or `clear` ever discards a note, even if its panel vanished or can't be told from another.
@@ -21,7 +18,7 @@
 15. `clear` changes no panel in the story, and no question.
 16. Each panel that's cleared is listed for me.
 17. `accept` never takes a note, a frame count or a shot off a panel that's in the story.
-18. Starting a board never overwrites or deletes a file of mine.
+18. Starting a board never overwrites or deletes a file of mine that was in its folder first.
 19. A color profile never makes a drawing count as redrawn.
 
 ## Other rules

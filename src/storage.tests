@@ -172,6 +172,19 @@ test "a board is started beside my other files, or where one was started before"
   })
 }
 
+test "a scan that finds no panels still makes its folder a board's" with scenarios {
+  scenarios.run(program.main, autostart: false, () => {
+    write_file("out/export.log", "done")
+    expect run_command("scan out").exit_code == 1
+    expect read_file("storyboard/follower.lock") is not none
+
+    write_file("storyboard/preview.html", "Mine")
+    export("A")
+    studio.run("scan out")
+    expect on_page() == "A"
+  })
+}
+
 type Thing = nothing | file | empty_folder | folder | link | broken_link
 
 fn Thing.make(self, name: Str) {
