@@ -2,8 +2,7 @@ import sim
 import server/scenarios {
   main_host, read_file, remove_file, start_command, wait, wait_for, write_file,
 }
-import ./main as program
-import ./studio { export, on_page, picture }
+import ./studio { export, in_studio, on_page, picture, scan, with_board, with_export }
 
 // A scan of three panels has read them all, and listed them again, by this file operation.
 const last_operation = 120
@@ -12,8 +11,7 @@ test "an export that lands while another is being read replaces it, and isn't mi
     with scenarios {
   (letters, expected) = each(("NABC", "N, A, B, C"), ("CAB", "C, A, B"), ("BC", "B, C"))
   operation = each(1..=last_operation)
-  scenarios.run(program.main, autostart: false, () => {
-    export("ABC")
+  with_export("ABC", () => {
     (_, was_reading) = sim.pause_at_file_operation(
       operation,
       1m,
@@ -42,8 +40,7 @@ fn swap_folders() {
 test "a folder that's swapped during the reading, and swapped back, has its own drawings"
     with scenarios {
   operation = each(1..=last_operation)
-  scenarios.run(program.main, autostart: false, () => {
-    export("ABC")
+  with_export("ABC", () => {
     export("XYZ", "other")
     process = start_command("scan out --quiet 750ms")
     (_, swapped) = sim.pause_at_file_operation(
@@ -64,8 +61,7 @@ test "a folder that's swapped during the reading, and swapped back, has its own 
 }
 
 test "a rewrite is seen even if it keeps the file's size and modified time" with scenarios {
-  scenarios.run(program.main, autostart: false, () => {
-    export("AB")
+  with_export("AB", () => {
     _ = start_command("follow out")
     wait(3s)
     main_host().run_function(() => {
@@ -84,8 +80,7 @@ test "a rewrite is seen even if it keeps the file's size and modified time" with
 }
 
 test "a longer --quiet waits out a longer pause" with scenarios {
-  scenarios.run(program.main, autostart: false, () => {
-    export("A")
+  with_export("A", () => {
     process = start_command("follow out --quiet 10s")
     wait(9s)
     export("AB")
@@ -98,7 +93,7 @@ test "a longer --quiet waits out a longer pause" with scenarios {
 
 test "each picture in the folder is a panel, in its name's order, and nothing else is"
     with scenarios {
-  scenarios.run(program.main, autostart: false, () => {
+  in_studio(() => {
     for name in ["p10.JPG", "p9.svg", "p10a.png", "P11.png", ".p1.png", "p2.txt", "p3.png/p4.png"] {
       write_file("out/{name}", name)
     }
@@ -117,8 +112,7 @@ test "each picture in the folder is a panel, in its name's order, and nothing el
 }
 
 test "a folder that's brought back has its drawings copied again" with scenarios {
-  scenarios.run(program.main, autostart: false, () => {
-    export("AB")
+  with_export("AB", () => {
     export("XY", "other")
     process = start_command("follow out")
     for expected in ["A, B", "X, Y", "A, B"] {
@@ -132,8 +126,7 @@ test "a folder that's brought back has its drawings copied again" with scenarios
 }
 
 test "a scan that has nowhere to copy the drawings says so" with scenarios {
-  scenarios.run(program.main, autostart: false, () => {
-    export("AB")
+  with_export("AB", () => {
     write_file("storyboard/follower.lock", "")
     main_host().run_function(() => file_details.make_symlink("nowhere", "storyboard/pictures"))
 
@@ -144,8 +137,7 @@ test "a scan that has nowhere to copy the drawings says so" with scenarios {
 
 test "the next export replaces a copy that was deleted, though its file is as it was"
     with scenarios {
-  scenarios.run(program.main, autostart: false, () => {
-    export("A")
+  with_export("A", () => {
     _ = start_command("follow out")
     wait(3s)
     remove_file(picture("A"))
@@ -162,9 +154,7 @@ fn with_open(name: Str, scene: fn(io.File) fails io.Error) {
 
 test "a file that's open but unchanged doesn't hold up a new scan or follow" with scenarios {
   command = each("scan out", "follow out")
-  scenarios.run(program.main, autostart: false, () => {
-    export("ABC")
-    studio.run("scan out")
+  with_board("ABC", () => {
     with_open("2.png", _ => {
       write_file("out/4.png", "D")
       process = start_command(command)
@@ -188,11 +178,9 @@ table OpenFile  | letters: Str | file: Str | is_changed: Bool {
 test "at the start, an open file holds up the export just if the story lacks it under that name"
     with scenarios {
   (open, command) = (each(OpenFile.all), each("scan out", "follow out"))
-  scenarios.run(program.main, autostart: false, () => {
-    export("ABCD")
+  with_export("ABCD", () => {
     for setup in ["scan out", "note 4.png pan"] { studio.run(setup) }
-    export("ABC")
-    studio.run("scan out")
+    scan("ABC")
     if each(false, true) { remove_file(picture("B")) }
 
     export(open.letters)
@@ -216,8 +204,7 @@ fn held_up(names: Str) -> Text { "panels: waiting for what's open for writing: {
 test "an open file has changed if there's no board, or if it's written to after the start"
     with scenarios {
   has_board = each(false, true)
-  scenarios.run(program.main, autostart: false, () => {
-    export("AB")
+  with_export("AB", () => {
     if has_board { studio.run("scan out") }
     with_open("2.png", file => {
       process = start_command("scan out")
@@ -232,8 +219,7 @@ test "an open file has changed if there's no board, or if it's written to after 
 test "each export that's held up is reported once, even if the last one was abandoned"
     with scenarios {
   is_abandoned = each(false, true)
-  scenarios.run(program.main, autostart: false, () => {
-    export("A")
+  with_export("A", () => {
     process = start_command("follow out")
     for times in 1..=2 {
       wait(5s)
@@ -254,8 +240,7 @@ test "each export that's held up is reported once, even if the last one was aban
 }
 
 test "an open but unchanged file doesn't hold up a follower that starts over" with scenarios {
-  scenarios.run(program.main, autostart: false, () => {
-    export("AB")
+  with_export("AB", () => {
     process = start_command("follow out")
     wait(3s)
     with_open("2.png", _ => {

@@ -3,13 +3,11 @@ import server/scenarios {
   HostProcess, main_host, read_file, remove_file, run_command, set_disk_fault, start_command, wait,
   write_file,
 }
-import ./main as program
-import ./studio { export, saved, shown }
+import ./studio { export, in_studio, saved, shown, with_export }
 
 // Follows the panels ABC, of which B has a note.
 fn with_follower(scene: fn(HostProcess)) {
-  scenarios.run(program.main, autostart: false, () => {
-    export("ABC")
+  with_export("ABC", () => {
     process = start_command("follow out")
     wait(3s)
     studio.run("note 2.png pan")
@@ -54,8 +52,7 @@ test "other files don't hold up an export" with scenarios {
 
 test "a redraw and duplicates keep their timings and ids when the folder is emptied first"
     with scenarios {
-  scenarios.run(program.main, autostart: false, () => {
-    export("ABCXX")
+  with_export("ABCXX", () => {
     _ = start_command("follow out")
     wait(3s)
     for command in ["frames 2.png 36", "note 2.png 'She turns'", "frames 4.png 6"] {
@@ -130,7 +127,7 @@ test "a folder that's empty for less than the quiet time isn't reported" with sc
 }
 
 test "following a folder with no panels starts an empty board and page" with scenarios {
-  scenarios.run(program.main, autostart: false, () => {
+  in_studio(() => {
     write_file("out/export.log", "done")
     process = start_command("follow out")
     wait(10s)
@@ -218,8 +215,7 @@ test "a follower whose lock file is deleted goes on, unless another has taken it
 }
 
 test "a scan whose folder is taken over while it waits leaves the new board alone" with scenarios {
-  scenarios.run(program.main, autostart: false, () => {
-    export("AB")
+  with_export("AB", () => {
     export("XY", "other")
     scan = start_command("scan out --quiet 10s")
     wait(1s)
@@ -262,7 +258,7 @@ fn saved_twin() -> List<(Text, Text)> {
 // Two boards get the same exports and edits, but only one's folder is emptied before each export.
 test "emptying the folder never changes what an export does" (first: Story, rounds: Rounds)
     with scenarios {
-  scenarios.run(program.main, autostart: false, () => {
+  in_studio(() => {
     export_twice(first)
     var process = start_command("follow out")
     _ = start_command("--board twin follow overwritten")

@@ -1,19 +1,11 @@
-import server/scenarios {
-  CommandResult, check_all_or_nothing, check_concurrent, main_host, read_file, remove_file,
-  run_command, start_command, write_file,
-}
 import json
 import shlex
-import ./sketches { Format }
-import ./studio { export, picture, saved, shown }
-
-fn with_board(letters: Str, scene: fn()) {
-  scenarios.run(main, autostart: false, () => {
-    export(letters)
-    studio.run("scan out")
-    scene()
-  })
+import server/scenarios {
+  CommandResult, check_all_or_nothing, check_concurrent, main_host, read_file, remove_file,
+  run_command, write_file,
 }
+import ./sketches { Format }
+import ./studio { export, in_studio, picture, saved, scan, shown, with_board }
 
 test "a scan takes in an insert, and ignores other files" with scenarios {
   with_board("AB", () => {
@@ -91,7 +83,7 @@ test "a scan of a folder with no panels leaves the board, the page and the pictu
 }
 
 test "a scan of a folder with no panels doesn't start a board" with scenarios {
-  scenarios.run(main, autostart: false, () => {
+  in_studio(() => {
     write_file("out/export.log", "done")
     expect run_command("scan out")
       == CommandResult { exit_code: 1, stderr: "panels: no panels in out\n" }
@@ -123,8 +115,7 @@ test "notes and timings follow an insert, a redraw and a cut" with scenarios {
       studio.run(command)
     }
 
-    export("NAbC")
-    studio.run("scan out")
+    scan("NAbC")
     expect shown() == """
       4 panels, 78 frames, 00:00:06:06 at 12 fps, 1 on the shelf, 1 to settle
       00:00:00:00  @5 1.png  frames 1-24
@@ -261,7 +252,7 @@ fn scan_lines(letters: Str, first_number: Int = 1) -> Text {
 
 test "on an older board, a late redraw is asked about and accepted, and a title isn't"
     with scenarios {
-  scenarios.run(main, autostart: false, () => {
+  in_studio(() => {
     write_file("storyboard/board.json", older_board)
     expect scan_lines("CD", 3) == "2 panels, 48 frames, 00:00:02:00 at 24 fps, 2 on the shelf"
     expect scan_lines("AbCD")
@@ -307,8 +298,7 @@ test "settle says which frame count it dropped" with scenarios {
 fn with_two_questions(counts: [Int?], scene: fn()) {
   with_board("AB", () => {
     for id in [1, 2] { studio.run("note @{id} pan") }
-    export("ab")
-    studio.run("scan out")
+    scan("ab")
     for at, count in counts {
       if count is some(frames) { studio.run("frames @{at + 1} {frames}") }
     }
@@ -357,8 +347,7 @@ test "a drawing is kept while its panel is on the board or the shelf" with scena
   with_board("ABC", () => {
     studio.run("note 2.png pan")
     write_file("storyboard/pictures/mine.png", "M")
-    export("A")
-    studio.run("scan out")
+    scan("A")
     expect read_file(picture("A")) == "A" and read_file(picture("B")) == "B"
     expect read_file(picture("C")) is none
     expect read_file("storyboard/pictures/mine.png") == "M"
@@ -384,8 +373,7 @@ test "shot and unshot print nothing, and show gives each panel's shot" with scen
       expect run_command(command) == CommandResult {}
     }
 
-    export("ABCDE")
-    studio.run("scan out")
+    scan("ABCDE")
     expect shown() == """
       5 panels, 120 frames, 00:00:05:00 at 24 fps, 1 on the shelf
       00:00:00:00  @1 1.png  frames 1-24  shot a
@@ -412,8 +400,7 @@ fn expect_refusal(command: Str, reason: Str) {
 test "shot and unshot refuse a backward range, and a shelved or unknown panel" with scenarios {
   with_board("ABC", () => {
     studio.run("shot a @1 @3")
-    export("BA")
-    studio.run("scan out")
+    scan("BA")
     expect_refusal("shot b @3", "@3 is on the shelf")
     for command in ["shot b", "unshot"] {
       expect_refusal(
@@ -461,8 +448,7 @@ test "a dropped shot is reported after its panel's frame count, even if the page
   is_blocked = each(false, true)
   with_board("AB", () => {
     studio.run("shot sh010 @1 @2")
-    export("ab")
-    studio.run("scan out")
+    scan("ab")
     studio.run("shot sh020 @3 @4")
     for at, count in [36, 6, 30, 12] { studio.run("frames @{at + 1} {count}") }
     if is_blocked { block_page() }
@@ -477,8 +463,7 @@ test "a dropped shot is reported after its panel's frame count, even if the page
 test "fit times each part of a shot, and leaves the shelf and the other panels" with scenarios {
   with_board("ABCD", () => {
     for command in ["shot a @1 @4", "shot A @2", "frames @3 2400"] { studio.run(command) }
-    export("CBA")
-    studio.run("scan out")
+    scan("CBA")
     expect run_command("fit a 2425")
       == CommandResult { stdout: "@3 1.png  2400 -> 2401\n@1 3.png  24 -> 24\n" }
 
@@ -490,8 +475,7 @@ test "fit times each part of a shot, and leaves the shelf and the other panels" 
 test "fit says why it refuses" with scenarios {
   with_board("ABCDE", () => {
     for command in ["shot a @1 @3", "shot c @4", "shot d @5"] { studio.run(command) }
-    export("ABCD")
-    studio.run("scan out")
+    scan("ABCD")
     expect_refusal("fit A 24", "shot A has no panel in the story")
     expect_refusal("fit d 24", "shot d has no panel in the story")
     expect_refusal("fit a 2", "too few frames: shot a has 3 panels, and each needs at least one")
@@ -551,7 +535,7 @@ const board_without_shots = """
   """
 
 test "on an older board, shots are named, fitted, redrawn and intercut" with scenarios {
-  scenarios.run(main, autostart: false, () => {
+  in_studio(() => {
     write_file("storyboard/board.json", board_without_shots)
     expect run_command("shot sh010 1.png 3.png") == CommandResult {}
     expect run_command("shot sh020 @4 5.png") == CommandResult {}
@@ -594,10 +578,7 @@ fn with_cut_panels(scene: fn()) {
       studio.run(command)
     }
 
-    for letters in ["ABD", "AB", "A"] {
-      export(letters)
-      studio.run("scan out")
-    }
+    for letters in ["ABD", "AB", "A"] { scan(letters) }
 
     scene()
   })
@@ -673,7 +654,7 @@ const board_to_cut = """
 
 test "a cleared panel doesn't return and isn't asked about, and a dismissed one can be cleared"
     with scenarios {
-  scenarios.run(main, autostart: false, () => {
+  in_studio(() => {
     write_file("storyboard/board.json", board_to_cut)
     expect run_command("clear") == CommandResult { stdout: "0 cleared, 0 left\n" }
     expect scan_lines("ACFG") == "4 panels, 64 frames, 00:00:02:16 at 24 fps, 3 on the shelf"
@@ -717,11 +698,9 @@ test "a cleared panel keeps no added panel out of a shot" with scenarios {
   (command, shot) = each(("show", ""), ("clear", "  shot a"))
   with_board("ABC", () => {
     for setup in ["shot a @1 @3", "shot b @2"] { studio.run(setup) }
-    export("AC")
-    studio.run("scan out")
+    scan("AC")
     studio.run(command)
-    export("ANC")
-    studio.run("scan out")
+    scan("ANC")
     expect shown().contains("@4 2.png  frames 25-48{shot}\n")
   })
 }
@@ -735,10 +714,7 @@ test "accept leaves a panel in the story alone when a drawing that it once showe
       studio.run(command)
     }
 
-    for letters in later.split(' ') {
-      export(letters)
-      studio.run("scan out")
-    }
+    for letters in later.split(' ') { scan(letters) }
 
     before = shown()
     expect before.contains("@2 2.png  frames 25-60  shot a\n    1. She turns\n")
@@ -783,7 +759,7 @@ const board_with_redraws = """
 
 test "accept goes by a shelved panel's place and its last drawing, and not by an earlier one"
     with scenarios {
-  scenarios.run(main, autostart: false, () => {
+  in_studio(() => {
     write_file("storyboard/board.json", board_with_redraws)
     expect scan_lines("_CAXCEfgHIB")
       == "11 panels, 276 frames, 00:00:11:12 at 24 fps, 3 on the shelf, 4 to settle"
@@ -817,7 +793,7 @@ test "accept goes by a shelved panel's place and its last drawing, and not by an
 
 test "drawings keep their notes when their color profile has a new time in it" with scenarios {
   format = each(Format.all)
-  scenarios.run(main, autostart: false, () => {
+  in_studio(() => {
     studio.export_on("monday", "ABCD", format)
     studio.export_on("tuesday", "ACBD", format)
     for command in ["scan monday", "note @2 B", "note @3 C", "scan tuesday"] { studio.run(command) }
@@ -856,7 +832,7 @@ fn commands_on_page(folder: Str) -> List<Text> {
 }
 
 test "the page's commands name the board if the command that wrote the page did" with scenarios {
-  scenarios.run(main, autostart: false, () => {
+  in_studio(() => {
     raise_question("--board two")
     expect commands_on_page("two") == [
       "panels --board two accept",
@@ -876,7 +852,7 @@ test "whatever its folder is called, each command on a page edits that board and
     with scenarios {
   folder = each("two", "./two/", "my  film", "Ann's", "-x", "~", `"$HOME";<b>&amp;*`, "é", "a\nb")
   at = each(0..4)
-  scenarios.run(main, autostart: false, () => {
+  in_studio(() => {
     option = shlex.quote("--board={folder}")
     raise_question("")
     raise_question(option)

@@ -2,10 +2,9 @@ import file_details
 import server/scenarios {
   main_host, read_file, remove_file, run_command, start_command, wait, write_file,
 }
-import ./main as program
 import ./questions { Question }
 import ./sketches { after_exports }
-import ./studio { export, on_page, saved }
+import ./studio { export, in_studio, on_page, saved, scan, with_board, with_export }
 
 const board_path = "storyboard/board.json"
 
@@ -47,9 +46,7 @@ fn damaged_board(damage: Damage) -> Text {
 
 test "a damaged board stops every command from starting, and is left as it is" with scenarios {
   damage = each(Damage.all)
-  scenarios.run(program.main, autostart: false, () => {
-    export("AB")
-    studio.run("scan out")
+  with_board("AB", () => {
     export("NAB")
     write_file(board_path, damaged_board(damage))
     before = saved()
@@ -83,8 +80,7 @@ test "whichever number is edited by hand, a command works or reports a damaged b
   sound = json.encode(after_exports("ABDC AyzC"))
   (start, end) = each(numbers_in(sound))
   number = each(0, 1, 4, 9, 4294967295, Int.max_value() - 2, Int.max_value() - 1, Int.max_value())
-  scenarios.run(program.main, autostart: false, () => {
-    export("AMyzNC")
+  with_export("AMyzNC", () => {
     edited = "{sound[..start]}{number}{sound[end..]}"
     for command in ["scan out --quiet 1ms", "accept"] {
       write_file(board_path, edited)
@@ -101,8 +97,7 @@ test "whichever number is edited by hand, a command works or reports a damaged b
 
 test "a running follower reports a damaged board once, and goes on when it's mended"
     with scenarios {
-  scenarios.run(program.main, autostart: false, () => {
-    export("AB")
+  with_export("AB", () => {
     process = start_command("follow out")
     wait(3s)
     for at, (letters, expected) in [("NAB", "N, A, B"), ("BA", "B, A")] {
@@ -120,9 +115,7 @@ test "a running follower reports a damaged board once, and goes on when it's men
 }
 
 test "a page that can't be written is reported, and the edit is kept" with scenarios {
-  scenarios.run(program.main, autostart: false, () => {
-    export("A")
-    studio.run("scan out")
+  with_board("A", () => {
     remove_file("storyboard/preview.html")
     write_file("storyboard/preview.html/in_the_way", "")
     outcome = run_command("note @1 pan")
@@ -133,7 +126,7 @@ test "a page that can't be written is reported, and the edit is kept" with scena
 
 test "a missing exports folder stops a command from starting, and leaves no board" with scenarios {
   command = each("follow oot", "scan oot")
-  scenarios.run(program.main, autostart: false, () => {
+  in_studio(() => {
     process = start_command(command)
     expect process.wait_for_exit(1s) == 1
     expect process.stderr() == "panels: \"oot\": no such file or folder\n"
@@ -145,8 +138,7 @@ const hex_name = "ababababababababababababababababababababababababababababababab
 
 test "a folder with my own page or pictures isn't made a board" with scenarios {
   (folder, mine) = each(("site", "site/preview.html"), (".", "pictures/{hex_name}.jpg"))
-  scenarios.run(program.main, autostart: false, () => {
-    export("ABC")
+  with_export("ABC", () => {
     write_file(mine, "Mine")
     for command in ["scan", "follow"] {
       process = start_command("{command} out --quiet 1ms --board {folder}")
@@ -159,8 +151,7 @@ test "a folder with my own page or pictures isn't made a board" with scenarios {
 
 test "a board is started beside my other files, or where one was started before" with scenarios {
   folder = each(".", "restarted")
-  scenarios.run(program.main, autostart: false, () => {
-    export("ABC")
+  with_export("ABC", () => {
     write_file("script.txt", "Mine")
     for name in ["follower.lock", "preview.html", "pictures/{hex_name}.png"] {
       write_file("restarted/{name}", "")
@@ -173,14 +164,13 @@ test "a board is started beside my other files, or where one was started before"
 }
 
 test "a scan that finds no panels still makes its folder a board's" with scenarios {
-  scenarios.run(program.main, autostart: false, () => {
+  in_studio(() => {
     write_file("out/export.log", "done")
     expect run_command("scan out").exit_code == 1
     expect read_file("storyboard/follower.lock") is not none
 
     write_file("storyboard/preview.html", "Mine")
-    export("A")
-    studio.run("scan out")
+    scan("A")
     expect on_page() == "A"
   })
 }
@@ -213,8 +203,7 @@ test "whatever I have under a board's names, nothing in its folder is made or ch
     with scenarios {
   (page, pictures, command) = (each(Thing.all), each(Thing.all), each("scan", "follow"))
   if page is :nothing and pictures is :nothing { return }
-  scenarios.run(program.main, autostart: false, () => {
-    export("ABC")
+  with_export("ABC", () => {
     page.make("preview.html")
     pictures.make("pictures")
     before = site()
@@ -227,8 +216,7 @@ test "whatever I have under a board's names, nothing in its folder is made or ch
 // A lock file would let the next command take the folder for a board.
 test "a follower makes nothing in a folder of mine that has replaced its own" with scenarios {
   name = each("preview.html", "pictures")
-  scenarios.run(program.main, autostart: false, () => {
-    export("AB")
+  with_export("AB", () => {
     process = start_command("follow out --board site")
     wait(3s)
     main_host().run_function(() => io.rename("site", "aside"))
@@ -246,8 +234,7 @@ const last_disk_call = 200
 
 test "wherever a first scan fails, what it leaves isn't taken for my own files" with scenarios {
   call = each(0..=last_disk_call)
-  scenarios.run(program.main, autostart: false, () => {
-    export("A")
+  with_export("A", () => {
     main_host().edit_disk(disk => { disk.failing_calls = [call] })
     _ = run_command("scan out --quiet 1ms")
     was_reached = main_host().edit_disk(disk => replace(edit disk.failing_calls, []).is_empty())

@@ -2,7 +2,37 @@
 import io
 import server/scenarios { main_host, read_file, remove_file, run_command, write_file }
 import ./fingerprint
+import ./main as program
 import ./sketches { Format }
+
+// Plays a scene on a machine that has `panels` and no files. `other_programs` stands in for any
+// program that `panels` runs.
+pub fn in_studio(
+  other_programs: concurrent fn(Str) -> u8 = scenarios.no_other_programs,
+  scene: fn(),
+) {
+  scenarios.run(program.main, autostart: false, other_programs: other_programs, scene)
+}
+
+// The scene starts with these panels in out/, and no board.
+pub fn with_export(
+  letters: Str,
+  other_programs: concurrent fn(Str) -> u8 = scenarios.no_other_programs,
+  scene: fn(),
+) {
+  in_studio(other_programs, () => {
+    export(letters)
+    scene()
+  })
+}
+
+// The scene starts with a board of these panels.
+pub fn with_board(letters: Str, scene: fn()) {
+  in_studio(() => {
+    scan(letters)
+    scene()
+  })
+}
 
 // Writes out/1.png and so on, each holding one letter, and removes the files after the last.
 pub fn export(letters: Str, folder: Str = "out") {
@@ -25,6 +55,12 @@ pub fn export_on(day: Str, letters: Str, format: Format) {
 pub fn run(arguments: Str) {
   outcome = run_command(arguments)
   expect outcome.stderr == "" and outcome.exit_code == 0
+}
+
+// Exports these panels, and takes them in.
+pub fn scan(letters: Str) {
+  export(letters)
+  run("scan out")
 }
 
 pub fn shown() -> Text { run_command("show").stdout.trim_end() }

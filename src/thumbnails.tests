@@ -4,8 +4,7 @@ import server/scenarios {
   check_concurrent, main_host, power_loss, read_file, run_command, start_command, wait, write_file,
 }
 import ./board { Board }
-import ./main as program
-import ./studio { export, on_page, saved }
+import ./studio { export, on_page, saved, with_export }
 
 // Stands in for a thumbnail command. It writes half of its output, and takes 10 s over the rest. It
 // fails on the drawing F, hangs on H, and writes nothing for E or if it's run as `idle`. As
@@ -30,17 +29,10 @@ fn shrink(name: Str) -> u8 {
   0
 }
 
-fn with_exports(letters: Str, scene: fn()) {
-  scenarios.run(program.main, autostart: false, other_programs: shrink, () => {
-    export(letters)
-    scene()
-  })
-}
-
 fn runs() -> Text { (read_file("runs") else "").lines().sorted().join("") }
 
 test "only new and changed drawings are run" with scenarios {
-  with_exports("ABA", () => {
+  with_export("ABA", other_programs: shrink, () => {
     studio.run("scan out --thumbnail shrink")
     export("NAbA")
     studio.run("scan out --thumbnail shrink")
@@ -51,7 +43,7 @@ test "only new and changed drawings are run" with scenarios {
 
 test "under a follower, a cleared panel leaves the page at once, and its pictures at the next export"
     with scenarios {
-  with_exports("ABCC", () => {
+  with_export("ABCC", other_programs: shrink, () => {
     _ = start_command("follow out --thumbnail quick")
     wait(5s)
     studio.run("shot a @2 @4")
@@ -71,7 +63,7 @@ test "under a follower, a cleared panel leaves the page at once, and its picture
 }
 
 test "the page and edits don't wait for thumbnails, which are made a few at a time" with scenarios {
-  with_exports("ABC", () => {
+  with_export("ABC", other_programs: shrink, () => {
     _ = start_command("follow out --thumbnail shrink --jobs 2")
     wait(5s)
     expect runs() == "AB" and on_page() == "A, B, C"
@@ -83,7 +75,7 @@ test "the page and edits don't wait for thumbnails, which are made a few at a ti
 }
 
 test "a redraw abandons its run, and a renamed drawing's run goes on" with scenarios {
-  with_exports("HA", () => {
+  with_export("HA", other_programs: shrink, () => {
     process = start_command("follow out --thumbnail shrink --jobs 2")
     wait(3s)
     export("Ah")
@@ -94,7 +86,7 @@ test "a redraw abandons its run, and a renamed drawing's run goes on" with scena
 }
 
 test "thumbnails go on while the folder is empty, and aren't made again" with scenarios {
-  with_exports("ABC", () => {
+  with_export("ABC", other_programs: shrink, () => {
     _ = start_command("follow out --thumbnail shrink --jobs 1")
     wait(15s)
     expect runs() == "AB"
@@ -109,7 +101,7 @@ test "thumbnails go on while the folder is empty, and aren't made again" with sc
 
 test "a run that fails, hangs or writes nothing is reported, and leaves the drawing"
     with scenarios {
-  with_exports("FHEA", () => {
+  with_export("FHEA", other_programs: shrink, () => {
     outcome = run_command("scan out --thumbnail shrink")
     expect outcome.exit_code == 1 and outcome.stderr.count("no thumbnail for") == 3
     expect outcome.stderr.contains("exited with 3") and outcome.stderr.contains("took too long")
@@ -141,8 +133,7 @@ fn botch(name: Str) -> u8 {
 }
 
 test "an empty file isn't a thumbnail" with scenarios {
-  scenarios.run(program.main, autostart: false, other_programs: botch, () => {
-    export("A")
+  with_export("A", other_programs: botch, () => {
     outcome = run_command("scan out --thumbnail empty_file")
     expect on_page() == "A" and outcome.exit_code == 1
     expect outcome.stderr.contains("no thumbnail for 1.png: the command wrote no picture")
@@ -154,8 +145,7 @@ test "whatever a broken command leaves is reported, isn't shown and doesn't hind
   leaves = each("nothing", "empty_file", "broken_link", "folder")
   ending = each("succeeds", "fails")
   next = each("A", "B")
-  scenarios.run(program.main, autostart: false, other_programs: botch, () => {
-    export("A")
+  with_export("A", other_programs: botch, () => {
     outcome = run_command("scan out --thumbnail {leaves}-{ending}")
     expect on_page() == "A" and outcome.exit_code == 1
     expect outcome.stderr.contains("no thumbnail for 1.png")
@@ -167,7 +157,7 @@ test "whatever a broken command leaves is reported, isn't shown and doesn't hind
 }
 
 test "a follower that's stopped halfway through a thumbnail makes it again" with scenarios {
-  with_exports("A", () => {
+  with_export("A", other_programs: shrink, () => {
     process = start_command("follow out --thumbnail shrink")
     wait(5s)
     process.signal(each(:term, :kill))
@@ -181,7 +171,7 @@ test "a follower that's stopped halfway through a thumbnail makes it again" with
 
 test "half a thumbnail from an earlier run isn't shown if the next run writes nothing"
     with scenarios {
-  with_exports("A", () => {
+  with_export("A", other_programs: shrink, () => {
     expect run_command("scan out --thumbnail shrink --timeout 5s").exit_code == 1
     expect read_file("storyboard/pictures/{draft_name(fingerprint.of("A"))}") == "small"
 
@@ -192,7 +182,7 @@ test "half a thumbnail from an earlier run isn't shown if the next run writes no
 }
 
 test "a failed thumbnail is tried again at the next export, and not before" with scenarios {
-  with_exports("F", () => {
+  with_export("F", other_programs: shrink, () => {
     process = start_command("follow out --thumbnail shrink")
     wait(1m)
     expect runs() == "F" and process.stderr().count("no thumbnail for 1.png") == 1
@@ -203,7 +193,7 @@ test "a failed thumbnail is tried again at the next export, and not before" with
 }
 
 test "a power cut leaves a thumbnail whole, though its command didn't sync it" with scenarios {
-  with_exports("A", () => {
+  with_export("A", other_programs: shrink, () => {
     studio.run("scan out --thumbnail shrink")
     power_loss()
     studio.run("scan out --thumbnail shrink")
@@ -213,7 +203,7 @@ test "a power cut leaves a thumbnail whole, though its command didn't sync it" w
 
 test "an edit isn't lost from the page to a thumbnail that finishes at the same time"
     with scenarios {
-  with_exports("A", () => {
+  with_export("A", other_programs: shrink, () => {
     studio.run("scan out")
     check_concurrent("scan out --quiet 1ms --thumbnail shrink", "note @1 pan")
   })
@@ -227,7 +217,7 @@ test "whatever is deleted from the pictures, any export makes the page whole aga
     ["pictures/{thumbnail_name(drawing)}", "pictures/{copy_name(drawing, "1.png")}"],
   )
   (changed, expected) = each(("2.png", "small A, small N"), ("3.png", "small A, small B, small N"))
-  with_exports("AB", () => {
+  with_export("AB", other_programs: shrink, () => {
     process = start_command("follow out --thumbnail quick")
     wait(5s)
     main_host().run_function(() => {
@@ -255,7 +245,7 @@ test "whenever another follower takes over its folder, a follower writes nothing
   removal = each(Removal.all)
   command = each("follow out", "follow out --thumbnail shrink --jobs 1")
   moment = each(0..=20)  // in the wait for an export, each of two runs, and the wait for the page
-  with_exports("A", () => {
+  with_export("A", other_programs: shrink, () => {
     export("XY", "other")
     first = start_command(command)
     wait(3s)
@@ -277,7 +267,7 @@ const last_disk_call = 250
 
 test "whichever call to the disk fails, the follower keeps following" with scenarios {
   call = each(0..=last_disk_call)
-  with_exports("A", () => {
+  with_export("A", other_programs: shrink, () => {
     process = start_command("follow out --quiet 1ms --thumbnail quick")
     wait(1s)
     export("AB")
@@ -311,7 +301,7 @@ fn expect_own_pictures() {
 test "however exports and runs overlap, each panel shows its own picture, and gets a thumbnail" (
   rounds: Rounds,
 ) with scenarios {
-  with_exports("ab", () => {
+  with_export("ab", other_programs: shrink, () => {
     _ = start_command("follow out --thumbnail shrink --jobs 2")
     wait(3s)
     for (story, seconds) in rounds {

@@ -3,9 +3,8 @@ import io
 import json
 import sha256
 import server/scenarios { main_host, read_file, run_command, write_file }
-import ./main as program
 import ./sketches { Format, after_exports, asked, notes }
-import ./studio { export_on }
+import ./studio { export_on, in_studio }
 
 // These pictures have no other metadata, so they were known by all of their bytes.
 fn former_fingerprint(picture: [u8]) -> Fingerprint { codec.hex(sha256.sha256(picture)) }
@@ -59,7 +58,7 @@ test "an older board with profiles takes in exports just as one without them doe
   format: Format,
 ) with scenarios {
   history = "abcde {spelled(stories[0])} {spelled(stories[1])}"
-  scenarios.run(program.main, autostart: false, () => {
+  in_studio(() => {
     save_older_board(history, format, :intact)
 
     // An earlier drawing that has no copy can't be recognized under another profile.
@@ -83,7 +82,7 @@ test "an older board with profiles takes in exports just as one without them doe
 
 test "an older board's story and shelf are recognized, and keep their pictures" with scenarios {
   format = each(Format.all)
-  scenarios.run(program.main, autostart: false, () => {
+  in_studio(() => {
     save_older_board("ABCDE ABC", format, :intact)
     board = scan_on("tuesday", "DACB", format)
     expect notes(board) == "4132/5" and asked(board) == ""
@@ -94,7 +93,7 @@ test "an older board's story and shelf are recognized, and keep their pictures" 
 }
 
 test "what an older board took for two drawings becomes one" with scenarios {
-  scenarios.run(program.main, autostart: false, () => {
+  in_studio(() => {
     save_older_board("AXBXC ABC ABCX", :png, :intact, shelf_day: "sunday")
     studio.run("dismiss @4")
     expect asked(scan_on("tuesday", "ABCX", :png)) == "@2: 4.png"
@@ -105,7 +104,7 @@ test "what an older board took for two drawings becomes one" with scenarios {
 test "with no good copy, a drawing is recognized whenever it comes with the profile that it had"
     with scenarios {
   (format, copies) = (each(Format.all), each(Copies.all))
-  scenarios.run(program.main, autostart: false, () => {
+  in_studio(() => {
     save_older_board("ABCD ABC AXC", format, copies)
     expect notes(scan_on("monday", "CXA", format)) == "321/4"
 
@@ -120,7 +119,7 @@ const last_disk_call = 350
 test "whichever call to the disk fails during an upgrade, the next export finishes it"
     with scenarios {
   call = each(0..=last_disk_call)
-  scenarios.run(program.main, autostart: false, () => {
+  in_studio(() => {
     save_older_board("AB A", :png, :intact)
     export_on("tuesday", "A", :png)
     main_host().edit_disk(disk => { disk.failing_calls = [call] })
@@ -135,7 +134,7 @@ test "whichever call to the disk fails during an upgrade, the next export finish
 test "an open file whose only change is its profile holds up no scan, even of an older board"
     with scenarios {
   (copies, day) = each((Copies.intact, "tuesday"), (Copies.missing, "monday"))
-  scenarios.run(program.main, autostart: false, () => {
+  in_studio(() => {
     save_older_board("ABC", :png, copies)
     for folder in [day, "wednesday"] {
       export_on(folder, "ABCD", :png)
