@@ -1,11 +1,11 @@
 import json
 import shlex
 import server/scenarios {
-  CommandResult, check_all_or_nothing, check_concurrent, main_host, read_file, remove_file,
-  run_command, write_file,
+  CommandResult, check_all_or_nothing, check_concurrent, read_file, remove_file, run_command,
+  write_file,
 }
 import ./sketches { Format }
-import ./studio { export, in_studio, picture, saved, scan, shown, with_board }
+import ./studio { each_disk_fault, export, in_studio, picture, saved, scan, shown, with_board }
 
 test "a scan takes in an insert, and ignores other files" with scenarios {
   with_board("AB", () => {
@@ -326,17 +326,14 @@ test "each frame count that was set is still on the board, or the artist is told
 }
 
 // Settling has fewer calls to the disk than this.
-const last_disk_call = 80
+const disk_call_limit = 80
 
 test "whichever call to the disk fails, the artist is told just if a frame count was dropped"
     with scenarios {
   command = each("settle @1 @3", "accept")
-  call = each(0..=last_disk_call)
+  fault = each_disk_fault(disk_call_limit)
   with_two_questions([36, none, 30], () => {
-    main_host().edit_disk(disk => { disk.failing_calls = [call] })
-    outcome = run_command(command)
-    was_reached = main_host().edit_disk(disk => replace(edit disk.failing_calls, []).is_empty())
-    if call == last_disk_call { expect not was_reached }
+    outcome = fault.during(() => run_command(command))
 
     was_told = outcome.stdout.starts_with("Frame count: kept 30 on @3, dropped 36 from @1\n")
     expect was_told == not shown().contains("@1 was 1.png  36 frames")
@@ -495,14 +492,11 @@ test "fit says why it refuses" with scenarios {
 
 test "whichever call to the disk fails, fit prints the old lengths just if it replaced them"
     with scenarios {
-  call = each(0..=last_disk_call)
+  fault = each_disk_fault(disk_call_limit)
   with_board("AB", () => {
     for command in ["shot a @1 @2", "frames @1 72"] { studio.run(command) }
     before = shown()
-    main_host().edit_disk(disk => { disk.failing_calls = [call] })
-    outcome = run_command("fit a 8")
-    was_reached = main_host().edit_disk(disk => replace(edit disk.failing_calls, []).is_empty())
-    if call == last_disk_call { expect not was_reached }
+    outcome = fault.during(() => run_command("fit a 8"))
 
     expect outcome.stdout
       == if shown() == before { "" } else { "@1 1.png  72 -> 6\n@2 2.png  24 -> 2\n" }
@@ -610,13 +604,10 @@ test "clear lists the cut panels as show did, leaves one that has a note, and re
 
 test "whichever call to the disk fails, clear lists the panels just if it cleared them"
     with scenarios {
-  call = each(0..=last_disk_call)
+  fault = each_disk_fault(disk_call_limit)
   with_cut_panels(() => {
     before = shown()
-    main_host().edit_disk(disk => { disk.failing_calls = [call] })
-    outcome = run_command("clear")
-    was_reached = main_host().edit_disk(disk => replace(edit disk.failing_calls, []).is_empty())
-    if call == last_disk_call { expect not was_reached }
+    outcome = fault.during(() => run_command("clear"))
 
     listed = if shown() == before { "" } else { cut_lines }
     total = if outcome.exit_code == 0 { "2 cleared, 1 left\n" } else { "" }

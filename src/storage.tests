@@ -4,7 +4,9 @@ import server/scenarios {
 }
 import ./questions { Question }
 import ./sketches { after_exports }
-import ./studio { export, in_studio, on_page, saved, scan, with_board, with_export }
+import ./studio {
+  each_disk_fault, export, in_studio, on_page, saved, scan, with_board, with_export,
+}
 
 const board_path = "storyboard/board.json"
 
@@ -230,15 +232,12 @@ test "a follower makes nothing in a folder of mine that has replaced its own" wi
 }
 
 // A first scan of one panel has fewer calls to the disk than this.
-const last_disk_call = 200
+const disk_call_limit = 200
 
 test "wherever a first scan fails, what it leaves isn't taken for my own files" with scenarios {
-  call = each(0..=last_disk_call)
+  fault = each_disk_fault(disk_call_limit)
   with_export("A", () => {
-    main_host().edit_disk(disk => { disk.failing_calls = [call] })
-    _ = run_command("scan out --quiet 1ms")
-    was_reached = main_host().edit_disk(disk => replace(edit disk.failing_calls, []).is_empty())
-    if call == last_disk_call { expect not was_reached }
+    _ = fault.during(() => run_command("scan out --quiet 1ms"))
 
     studio.run("scan out --quiet 1ms")
     expect on_page() == "A"

@@ -86,3 +86,21 @@ pub fn on_page() -> Text {
     .map(rest => read_file("storyboard/{rest.cut('"').0}") else "missing")
     .join(", ")
 }
+
+// A call to the disk that's going to fail.
+pub data DiskFault { call: Int, is_past_the_end: Bool }
+
+// Repeats the test for each call to the disk, in an action that makes fewer than `limit`.
+pub fn each_disk_fault(limit: Int) -> DiskFault {
+  call = each(0..=limit)
+  DiskFault { call, is_past_the_end: call == limit }
+}
+
+// It fails the test if the action has outgrown the limit, since some calls would go untried.
+pub fn DiskFault.during<R>(self, action: fn() -> R) -> R {
+  main_host().edit_disk(disk => { disk.failing_calls = [@call] })
+  outcome = action()
+  was_reached = main_host().edit_disk(disk => replace(edit disk.failing_calls, []).is_empty())
+  if @is_past_the_end { expect not was_reached }
+  outcome
+}

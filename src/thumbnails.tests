@@ -4,7 +4,7 @@ import server/scenarios {
   check_concurrent, main_host, power_loss, read_file, run_command, start_command, wait, write_file,
 }
 import ./board { Board }
-import ./studio { export, on_page, saved, with_export }
+import ./studio { each_disk_fault, export, on_page, saved, with_export }
 
 // Stands in for a thumbnail command. It writes half of its output, and takes 10 s over the rest. It
 // fails on the drawing F, hangs on H, and writes nothing for E or if it's run as `idle`. As
@@ -263,18 +263,16 @@ test "whenever another follower takes over its folder, a follower writes nothing
 }
 
 // The second in which it takes in two panels has fewer calls to the disk than this.
-const last_disk_call = 250
+const disk_call_limit = 250
 
 test "whichever call to the disk fails, the follower keeps following" with scenarios {
-  call = each(0..=last_disk_call)
+  fault = each_disk_fault(disk_call_limit)
   with_export("A", other_programs: shrink, () => {
     process = start_command("follow out --quiet 1ms --thumbnail quick")
     wait(1s)
     export("AB")
-    main_host().edit_disk(disk => { disk.failing_calls = [call] })
-    wait(1s)
-    was_reached = main_host().edit_disk(disk => replace(edit disk.failing_calls, []).is_empty())
-    if call == last_disk_call { expect not was_reached and on_page() == "small A, small B" }
+    fault.during(() => wait(1s))
+    if fault.is_past_the_end { expect on_page() == "small A, small B" }
 
     export("NAB")
     wait(4s)

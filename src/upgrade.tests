@@ -4,7 +4,7 @@ import json
 import sha256
 import server/scenarios { main_host, read_file, run_command, write_file }
 import ./sketches { Format, after_exports, asked, notes }
-import ./studio { export_on, in_studio }
+import ./studio { each_disk_fault, export_on, in_studio }
 
 // These pictures have no other metadata, so they were known by all of their bytes.
 fn former_fingerprint(picture: [u8]) -> Fingerprint { codec.hex(sha256.sha256(picture)) }
@@ -114,18 +114,15 @@ test "with no good copy, a drawing is recognized whenever it comes with the prof
 }
 
 // Upgrading a board of two panels has fewer calls to the disk than this.
-const last_disk_call = 350
+const disk_call_limit = 350
 
 test "whichever call to the disk fails during an upgrade, the next export finishes it"
     with scenarios {
-  call = each(0..=last_disk_call)
+  fault = each_disk_fault(disk_call_limit)
   in_studio(() => {
     save_older_board("AB A", :png, :intact)
     export_on("tuesday", "A", :png)
-    main_host().edit_disk(disk => { disk.failing_calls = [call] })
-    _ = run_command("scan tuesday --quiet 1ms")
-    was_reached = main_host().edit_disk(disk => replace(edit disk.failing_calls, []).is_empty())
-    if call == last_disk_call { expect not was_reached }
+    _ = fault.during(() => run_command("scan tuesday --quiet 1ms"))
 
     expect notes(scan_on("wednesday", "BA", :png)) == "21/" and studio.on_page() == "B, A"
   })
