@@ -3,7 +3,7 @@ import server/scenarios {
   HostProcess, main_host, read_file, remove_file, run_command, set_disk_fault, start_command, wait,
   write_file,
 }
-import ./studio { export, in_studio, saved, shown, with_export }
+import ./studio { export, in_studio, saved, saved_page, shown, with_export }
 
 // Follows the panels ABC, of which B has a note.
 fn with_follower(scene: fn(HostProcess)) {
@@ -132,7 +132,7 @@ test "following a folder with no panels starts an empty board and page" with sce
     process = start_command("follow out")
     wait(10s)
     expect process.stdout() == "" and process.stderr().count("no panels") == 1
-    expect read_file("storyboard/preview.html")?.contains("0 panels") == true
+    expect saved_page().contains("0 panels")
 
     studio.run("rate 12")
     export("A")

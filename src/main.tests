@@ -1,11 +1,12 @@
-import json
 import shlex
 import server/scenarios {
-  CommandResult, check_all_or_nothing, check_concurrent, read_file, remove_file, run_command,
-  write_file,
+  CommandResult, check_all_or_nothing, check_concurrent, read_file, run_command, write_file,
 }
 import ./sketches { Format }
-import ./studio { each_disk_fault, export, in_studio, picture, saved, scan, shown, with_board }
+import ./studio {
+  block_page, commands_on_page, each_disk_fault, export, in_studio, picture, saved, saved_board,
+  saved_page, scan, shown, with_board,
+}
 
 test "a scan takes in an insert, and ignores other files" with scenarios {
   with_board("AB", () => {
@@ -312,7 +313,7 @@ test "each frame count that was set is still on the board, or the artist is told
   (command, settled, total) = each(("settle @1 @3", 1, ""), ("accept", 2, "2 settled, 0 left\n"))
   with_two_questions(counts, () => {
     outcome = run_command(command)
-    board = json.decode<Board>(read_file("storyboard/board.json") else panic("there's no board"))
+    board = saved_board()
     var told = ""
     for source in 1..=settled {
       kept = board.known_panel(source + 2).length()
@@ -360,7 +361,7 @@ test "the board's own pictures can't be the exports" with scenarios {
 test "an edit rewrites the page, even with no follower running" with scenarios {
   with_board("AB", () => {
     studio.run("frames 1.png 6")
-    expect read_file("storyboard/preview.html")?.contains("24 frames (7–30)") == true
+    expect saved_page().contains("24 frames (7–30)")
   })
 }
 
@@ -426,12 +427,6 @@ test "a name that a shot can't have is a wrong command line" with scenarios {
   })
 }
 
-// Leaves a folder where the page should be written.
-fn block_page() {
-  remove_file("storyboard/preview.html")
-  write_file("storyboard/preview.html/in_the_way", "")
-}
-
 test "a dropped shot is reported after its panel's frame count, even if the page then fails"
     with scenarios {
   lines = [
@@ -464,7 +459,7 @@ test "fit times each part of a shot, and leaves the shelf and the other panels" 
     expect run_command("fit a 2425")
       == CommandResult { stdout: "@3 1.png  2400 -> 2401\n@1 3.png  24 -> 24\n" }
 
-    board = json.decode<Board>(read_file("storyboard/board.json") else panic("there's no board"))
+    board = saved_board()
     expect (board.panels + board.shelf).map(panel => panel.frames) == [2401, none, 24, none]
   })
 }
@@ -807,19 +802,6 @@ fn raise_question(board_option: Str) {
     export(letters)
     studio.run("{command} {board_option}")
   }
-}
-
-// Returns each command on a board's page, as it would be copied.
-fn commands_on_page(folder: Str) -> List<Text> {
-  page = read_file("{folder}/preview.html") else panic("there's no page")
-  page.split_text("<code>").list()[1..].map(rest => {
-    rest.cut_text("</code>").0
-      .replace("&#39;", "'")
-      .replace("&quot;", `"`)
-      .replace("&lt;", "<")
-      .replace("&gt;", ">")
-      .replace("&amp;", "&")
-  })
 }
 
 test "the page's commands name the board if the command that wrote the page did" with scenarios {

@@ -1,4 +1,5 @@
 import ./sketches { after_exports, with_shots }
+import ./studio { between }
 
 test "the page has each shot's timing and notes" {
   page = render(after_exports("AB ANB"), Set()).into_text()
@@ -27,11 +28,6 @@ test "the player is given the frame rate and each shot's frames" {
 test "the page's timecodes go by the board's rate" {
   page = render(Board { ..after_exports("AB NAB"), rate: 10 }, Set()).into_text()
   expect page.contains("<b>00:00:02:05</b> 2 frames (26–27)")
-}
-
-// Returns each piece of the page that's between these two marks.
-fn between(page: Str, opening: Str, closing: Str) -> List<Text> {
-  page.split_text(opening).list()[1..].map(rest => copy rest.cut_text(closing).0)
 }
 
 // Returns each group's heading, and the panels in it.

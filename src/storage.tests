@@ -1,11 +1,9 @@
 import file_details
-import server/scenarios {
-  main_host, read_file, remove_file, run_command, start_command, wait, write_file,
-}
+import server/scenarios { main_host, read_file, run_command, start_command, wait, write_file }
 import ./questions { Question }
 import ./sketches { after_exports }
 import ./studio {
-  each_disk_fault, export, in_studio, on_page, saved, scan, with_board, with_export,
+  block_page, each_disk_fault, export, in_studio, on_page, saved, scan, with_board, with_export,
 }
 
 const board_path = "storyboard/board.json"
@@ -118,8 +116,7 @@ test "a running follower reports a damaged board once, and goes on when it's men
 
 test "a page that can't be written is reported, and the edit is kept" with scenarios {
   with_board("A", () => {
-    remove_file("storyboard/preview.html")
-    write_file("storyboard/preview.html/in_the_way", "")
+    block_page()
     outcome = run_command("note @1 pan")
     expect outcome.exit_code == 1 and outcome.stderr.contains("saved, but not its page")
     expect studio.shown().ends_with("1. pan")

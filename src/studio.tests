@@ -1,6 +1,8 @@
 // Helpers for tests that run the whole program on a simulated machine.
 import io
+import json
 import server/scenarios { main_host, read_file, remove_file, run_command, write_file }
+import ./board { Board }
 import ./fingerprint
 import ./main as program
 import ./sketches { Format }
@@ -78,13 +80,42 @@ pub fn saved(board: Path = "storyboard") -> List<(Text, Text)> {
   })
 }
 
+pub fn saved_board() -> Board {
+  json.decode<Board>(read_file("storyboard/board.json") else panic("there's no board"))
+}
+
+pub fn saved_page(folder: Str = "storyboard") -> Text {
+  read_file("{folder}/preview.html") else panic("there's no page")
+}
+
+// Returns each piece of a page that's between these two marks.
+pub fn between(page: Str, opening: Str, closing: Str) -> List<Text> {
+  page.split_text(opening).list()[1..].map(rest => copy rest.cut_text(closing).0)
+}
+
 // Returns what's in each picture on the page.
 pub fn on_page() -> Text {
-  page = read_file("storyboard/preview.html") else panic("there's no page")
-  page.split_text(`<img src="./`)
-    .list()[1..]
-    .map(rest => read_file("storyboard/{rest.cut('"').0}") else "missing")
+  between(saved_page(), `<img src="./`, `"`)
+    .map(path => read_file("storyboard/{path}") else "missing")
     .join(", ")
+}
+
+// Returns each command on a board's page, as it would be copied.
+pub fn commands_on_page(folder: Str) -> List<Text> {
+  between(saved_page(folder), "<code>", "</code>").map(command => {
+    command
+      .replace("&#39;", "'")
+      .replace("&quot;", `"`)
+      .replace("&lt;", "<")
+      .replace("&gt;", ">")
+      .replace("&amp;", "&")
+  })
+}
+
+// Leaves a folder where the page should be written.
+pub fn block_page() {
+  remove_file("storyboard/preview.html")
+  write_file("storyboard/preview.html/in_the_way", "")
 }
 
 // A call to the disk that's going to fail.

@@ -1,10 +1,8 @@
 import file_details
-import json
 import server/scenarios {
   check_concurrent, main_host, power_loss, read_file, run_command, start_command, wait, write_file,
 }
-import ./board { Board }
-import ./studio { each_disk_fault, export, on_page, saved, with_export }
+import ./studio { each_disk_fault, export, on_page, saved, saved_board, saved_page, with_export }
 
 // Stands in for a thumbnail command. It writes half of its output, and takes 10 s over the rest. It
 // fails on the drawing F, hangs on H, and writes nothing for E or if it's run as `idle`. As
@@ -70,7 +68,7 @@ test "the page and edits don't wait for thumbnails, which are made a few at a ti
     studio.run("note 1.png 'whip pan'")
     wait(10s)
     expect on_page() == "small A, small B, C"
-    expect read_file("storyboard/preview.html")?.contains("whip pan") == true
+    expect saved_page().contains("whip pan")
   })
 }
 
@@ -291,7 +289,7 @@ fn Letter.drawing(self) -> Text {
 
 // Expects each picture on the page to be its own panel's drawing, or all of that one's thumbnail.
 fn expect_own_pictures() {
-  board = json.decode<Board>(read_file("storyboard/board.json") else panic("there's no board"))
+  board = saved_board()
   shown = on_page().split_text(", ").map(picture => fingerprint.of(picture.trim_prefix("small ")))
   expect shown == board.panels.map(panel => panel.drawing)
 }

@@ -2,9 +2,9 @@ import codec
 import io
 import json
 import sha256
-import server/scenarios { main_host, read_file, run_command, write_file }
+import server/scenarios { main_host, run_command, write_file }
 import ./sketches { Format, after_exports, asked, notes }
-import ./studio { each_disk_fault, export_on, in_studio }
+import ./studio { each_disk_fault, export_on, in_studio, saved_board }
 
 // These pictures have no other metadata, so they were known by all of their bytes.
 fn former_fingerprint(picture: [u8]) -> Fingerprint { codec.hex(sha256.sha256(picture)) }
@@ -45,7 +45,7 @@ fn make_older(
 fn scan_on(day: Str, letters: Str, format: Format) -> Board {
   export_on(day, letters, format)
   studio.run("scan {day} --quiet 1ms")
-  json.decode<Board>(read_file("storyboard/board.json") else panic("there's no board"))
+  saved_board()
 }
 
 type Letter = a | b | c | d | e
