@@ -1,4 +1,4 @@
-import ./sketches { after_exports, asked, export, notes, shot_names, with_shots }
+import ./sketches { Letter, after_exports, asked, export, notes, shot_names, spelled, with_shots }
 
 fn settle_names(edit board: Board, source: Str, target: Str) {
   (source_id, target_id) = (find(board, source), find(board, target))
@@ -174,7 +174,6 @@ test "clearing leaves a cut panel until its last note has been removed" {
   expect clear_shelf(edit board).map(panel => panel.id) == [3] and notes(board) == "1/2"
 }
 
-type Letter = a | b | c | d | e
 type Story = List<Letter> where it.size <= 6
 type Action = export(Story) | note(u8) | settle(u8, u8) | dismiss(u8) | accept | clear
 
@@ -187,8 +186,7 @@ test "whatever the artist does, each note is in exactly one place" (actions: Lis
   var board = Board {}.after_export(export("abc")), written = List<Text>()
   for step, action in actions {
     match action {
-      :export(story) =>
-        board = board.after_export(export(story.map(letter => letter.name).join("")))
+      :export(story) => board = board.after_export(export(spelled(story)))
       :note(choice) => {
         id = pick(board, choice) else continue
         add_note(edit board.known_panel(id), "{step}")

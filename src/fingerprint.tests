@@ -1,6 +1,4 @@
-import ./sketches { Format, jpeg_segment, png_chunk }
-
-pub fn of(file: [u8]) -> Fingerprint { read(file).current }
+import ./sketches { Format, drawing_of, jpeg_segment, png_chunk }
 
 fn png(stamp: Str, pixels: Str) -> List<u8> {
   concat([
@@ -16,8 +14,8 @@ fn jpeg(stamp: Str, pixels: Str) -> List<u8> {
 }
 
 test "the time of an export doesn't change a drawing" {
-  expect of(png("Monday", "cat")) == of(png("Wednesday", "cat"))
-  expect of(jpeg("Monday", "cat")) == of(jpeg("Wednesday", "cat"))
+  expect drawing_of(png("Monday", "cat")) == drawing_of(png("Wednesday", "cat"))
+  expect drawing_of(jpeg("Monday", "cat")) == drawing_of(jpeg("Wednesday", "cat"))
 }
 
 type Profile = List<Text> where it.size <= 3
@@ -27,13 +25,14 @@ test "whatever their color profiles, two pictures are one drawing just if their 
   second: Profile,
 ) {
   (format, letter) = (each(Format.all), u8(each('A', 'B')))
-  expect (of(format.picture('A', first)) == of(format.picture(letter, second))) == (letter == 'A')
+  expect (drawing_of(format.picture('A', first)) == drawing_of(format.picture(letter, second)))
+    == (letter == 'A')
 }
 
 test "other pixels make another drawing" {
-  expect of(png("Monday", "cat")) != of(png("Monday", "dog"))
-  expect of(jpeg("Monday", "cat")) != of(jpeg("Monday", "dog"))
-  expect of("<svg>cat</svg>") != of("<svg>dog</svg>")
+  expect drawing_of(png("Monday", "cat")) != drawing_of(png("Monday", "dog"))
+  expect drawing_of(jpeg("Monday", "cat")) != drawing_of(jpeg("Monday", "dog"))
+  expect drawing_of("<svg>cat</svg>") != drawing_of("<svg>dog</svg>")
 }
 
 // The other segments hold such things as the picture's size, its colors and its tables.
@@ -43,7 +42,7 @@ test "every JPEG segment counts, apart from Exif, Photoshop's, a comment and a c
   (before, after) = (jpeg_segment(0xe0, "JFIF"), jpeg("Monday", "cat")[2..])
   first = concat([jpeg_signature, before, segment, after])
   second = first.replace(segment, each(jpeg_segment(marker, "two"), []))
-  expect (of(first) == of(second)) == (marker is 0xe1 | 0xed | 0xfe)
+  expect (drawing_of(first) == drawing_of(second)) == (marker is 0xe1 | 0xed | 0xfe)
 }
 
 test "every PNG chunk counts, apart from text, time, Exif and the color profile" {
@@ -53,21 +52,22 @@ test "every PNG chunk counts, apart from text, time, Exif and the color profile"
     plain = png("Monday", "cat")
     first = plain + png_chunk(kind, "one")
     for second in [plain + png_chunk(kind, "two"), plain] {
-      expect (of(first) == of(second)) == metadata.has(kind)
+      expect (drawing_of(first) == drawing_of(second)) == metadata.has(kind)
     }
   }
 }
 
 test "a damaged file is known by all of its bytes" {
-  expect of(concat([png("Monday", "cat"), "one"])) != of(concat([png("Monday", "cat"), "two"]))
-  expect of(jpeg("Monday", "cat")[..9]) != of(jpeg("Friday", "cat")[..9])
+  expect drawing_of(concat([png("Monday", "cat"), "one"]))
+    != drawing_of(concat([png("Monday", "cat"), "two"]))
+  expect drawing_of(jpeg("Monday", "cat")[..9]) != drawing_of(jpeg("Friday", "cat")[..9])
 }
 
 test "a file that's cut off before its pixels is another drawing" {
   whole = each(png("Monday", "cat"), jpeg("Monday", "a much longer cat"))
-  expect of(whole[..each(0..30)]) != of(whole)
+  expect drawing_of(whole[..each(0..30)]) != drawing_of(whole)
 }
 
 test "a damaged file has a fingerprint" (rest: List<u8>) {
-  expect of(concat([png_signature, rest])) != of(concat([jpeg_signature, rest]))
+  expect drawing_of(concat([png_signature, rest])) != drawing_of(concat([jpeg_signature, rest]))
 }

@@ -3,6 +3,7 @@ import server/scenarios {
   HostProcess, main_host, read_file, remove_file, run_command, set_disk_fault, start_command, wait,
   write_file,
 }
+import ./sketches { Story, spelled }
 import ./studio { export, in_studio, saved, saved_page, shown, with_export }
 
 // Follows the panels ABC, of which B has a note.
@@ -228,8 +229,6 @@ test "a scan whose folder is taken over while it waits leaves the new board alon
   })
 }
 
-type Letter = a | b | c | d | e
-type Story = List<Letter> where 1 <= it.size <= 5
 type Place = Int where 1 <= it <= 5
 type Edit = note(Place) | frames(Place) | dismiss(Place) | accept
 type Pause = Int where 0 <= it <= 24  // in quarters of a second, on both sides of --quiet
@@ -246,7 +245,7 @@ fn Edit.command(self) -> Text {
 }
 
 fn export_twice(story: Story) {
-  for folder in ["out", "overwritten"] { export(story.map(letter => letter.name).join(""), folder) }
+  for folder in ["out", "overwritten"] { export(spelled(story), folder) }
   wait(3s)
 }
 

@@ -1,4 +1,4 @@
-import ./sketches { after_exports, annotated, export, notes }
+import ./sketches { after_exports, annotated, export, notes, spelled }
 
 test "a redrawn panel is found between its neighbors, even when it's renumbered" {
   expect notes(after_exports(each("ABC AbC", "ABC aBc", "ABC AbC ABC"))) == "123/"
@@ -51,7 +51,7 @@ test "an insert anywhere leaves every other panel as it was, even among duplicat
   story: List<Letter>,
   place: u8,
 ) {
-  letters = story.map(letter => letter.name).join("")
+  letters = spelled(story)
   at = Int(place) % (letters.size + 1)
   start = annotated(letters)
   expect start.after_export(export(letters)) == start

@@ -1,5 +1,5 @@
 import ./panel { ExportedFile }
-import ./sketches { after_exports, annotated, asked, export, notes }
+import ./sketches { after_exports, annotated, asked, export, notes, spelled }
 
 test "certain matches and plain cuts raise no question" {
   expect asked(after_exports(each("ABC NAbC", "ABC AC", "AXBC AXBXC", "ABC AC NAC"))) == ""
@@ -86,7 +86,7 @@ test "after any exports, ids are distinct and a panel that might be a new file i
 ) {
   var current = Board {}
   for story in stories {
-    next = current.after_export(export(story.map(letter => letter.name).join("")))
+    next = current.after_export(export(spelled(story)))
     ids = (next.panels + next.shelf).map(panel => panel.id)
     expect Set.of(ids).size == ids.size and next.is_consistent()
 

@@ -1,11 +1,11 @@
-import ./sketches { drawings, export }
+import ./sketches { drawing_of, drawings, export }
 
 test "drawings start in order, up to the limit, and duplicates share a run" {
   var plan = Schedule.new(2)
   _ = plan.want(export("AABC"))
   expect plan.start_next()?.name == "1.png" and plan.start_next()?.name == "3.png"
   expect plan.start_next() is none
-  expect plan.end(fingerprint.of("A")) == :finished
+  expect plan.end(drawing_of("A")) == :finished
   expect plan.start_next()?.name == "4.png"
 }
 
@@ -15,7 +15,7 @@ test "a redraw abandons a run, and a rename doesn't" {
   while plan.start_next() is not none {}
   expect plan.want(export("NAb")) == drawings("B")
   expect plan.start_next() is none
-  expect plan.end(fingerprint.of("B")) == :abandoned
+  expect plan.end(drawing_of("B")) == :abandoned
   expect plan.start_next()?.name == "1.png"
 }
 
@@ -25,6 +25,6 @@ test "a drawing that comes back waits for its abandoned run to end, and starts a
   _ = plan.start_next()
   expect plan.want([]) == drawings("A")
   expect plan.want(export("A")).is_empty() and plan.start_next() is none
-  expect plan.end(fingerprint.of("A")) == :abandoned
+  expect plan.end(drawing_of("A")) == :abandoned
   expect plan.start_next()?.name == "1.png"
 }

@@ -3,8 +3,18 @@ import ./board { Board }
 import ./fingerprint { Fingerprint }
 import ./panel { ExportedFile, Panel, ShotName }
 
+// These are for generated stories. A test that needs other letters or lengths declares its own.
+pub type Letter = a | b | c | d | e
+pub type Story = List<Letter> where 1 <= it.size <= 5
+
+pub fn spelled<L: Shown>(story: [L]) -> Text { story.map(letter => "{letter}").join("") }
+
+expect spelled([Letter.b, :a, :b]) == "bab"
+
+pub fn drawing_of(file: [u8]) -> Fingerprint { fingerprint.read(file).current }
+
 pub fn drawings(letters: Str) -> List<Fingerprint> {
-  letters.bytes.map(letter => fingerprint.of([letter]))
+  letters.bytes.map(letter => drawing_of([letter]))
 }
 
 // Numbers the files from 1.png, as a drawing program does.

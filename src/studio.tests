@@ -3,9 +3,8 @@ import io
 import json
 import server/scenarios { main_host, read_file, remove_file, run_command, write_file }
 import ./board { Board }
-import ./fingerprint
 import ./main as program
-import ./sketches { Format }
+import ./sketches { Format, drawing_of }
 
 // Plays a scene on a machine that has `panels` and no files. `other_programs` stands in for any
 // program that `panels` runs.
@@ -67,7 +66,7 @@ pub fn scan(letters: Str) {
 
 pub fn shown() -> Text { run_command("show").stdout.trim_end() }
 
-pub fn picture(letter: Str) -> Text { "storyboard/pictures/{fingerprint.of(letter)}.png" }
+pub fn picture(letter: Str) -> Text { "storyboard/pictures/{drawing_of(letter)}.png" }
 
 // Returns every file in a board's folder, with its contents.
 pub fn saved(board: Path = "storyboard") -> List<(Text, Text)> {

@@ -2,6 +2,7 @@ import file_details
 import server/scenarios {
   check_concurrent, main_host, power_loss, read_file, run_command, start_command, wait, write_file,
 }
+import ./sketches { drawing_of, spelled }
 import ./studio { each_disk_fault, export, on_page, saved, saved_board, saved_page, with_export }
 
 // Stands in for a thumbnail command. It writes half of its output, and takes 10 s over the rest. It
@@ -171,7 +172,7 @@ test "half a thumbnail from an earlier run isn't shown if the next run writes no
     with scenarios {
   with_export("A", other_programs: shrink, () => {
     expect run_command("scan out --thumbnail shrink --timeout 5s").exit_code == 1
-    expect read_file("storyboard/pictures/{draft_name(fingerprint.of("A"))}") == "small"
+    expect read_file("storyboard/pictures/{draft_name(drawing_of("A"))}") == "small"
 
     outcome = run_command("scan out --thumbnail idle")
     expect outcome.exit_code == 1 and outcome.stderr.contains("no thumbnail for 1.png")
@@ -208,7 +209,7 @@ test "an edit isn't lost from the page to a thumbnail that finishes at the same 
 }
 
 test "whatever is deleted from the pictures, any export makes the page whole again" with scenarios {
-  drawing = fingerprint.of("A")
+  drawing = drawing_of("A")
   deleted: List<Text> = each(
     ["pictures"],
     ["pictures/{thumbnail_name(drawing)}"],
@@ -283,14 +284,16 @@ type Story = List<Letter> where 1 <= it.size <= 3
 type Seconds = Int where 1 <= it <= 14  // on both sides of --quiet, and of a run's length
 type Rounds = List<(Story, Seconds)> where 1 <= it.size <= 4
 
-fn Letter.drawing(self) -> Text {
-  if self is :fails_halfway { "F" } else { @name }
+Letter is Shown {
+  fn text(self) -> Text {
+    if self is :fails_halfway { "F" } else { @name }
+  }
 }
 
 // Expects each picture on the page to be its own panel's drawing, or all of that one's thumbnail.
 fn expect_own_pictures() {
   board = saved_board()
-  shown = on_page().split_text(", ").map(picture => fingerprint.of(picture.trim_prefix("small ")))
+  shown = on_page().split_text(", ").map(picture => drawing_of(picture.trim_prefix("small ")))
   expect shown == board.panels.map(panel => panel.drawing)
 }
 
@@ -301,7 +304,7 @@ test "however exports and runs overlap, each panel shows its own picture, and ge
     _ = start_command("follow out --thumbnail shrink --jobs 2")
     wait(3s)
     for (story, seconds) in rounds {
-      export(story.map(letter => letter.drawing()).join(""))
+      export(spelled(story))
       for _ in 0..seconds {
         wait(1s)
         main_host().run_function(() => {

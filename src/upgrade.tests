@@ -3,7 +3,7 @@ import io
 import json
 import sha256
 import server/scenarios { main_host, run_command, write_file }
-import ./sketches { Format, after_exports, asked, notes }
+import ./sketches { Format, Story, after_exports, asked, drawing_of, notes, spelled }
 import ./studio { each_disk_fault, export_on, in_studio, saved_board }
 
 // These pictures have no other metadata, so they were known by all of their bytes.
@@ -14,7 +14,7 @@ type Copies = intact | missing | cut_short
 // Saves what these exports make as an older version did, with "monday" in each color profile. The
 // shelved panels have `shelf_day` instead. Each thumbnail holds its drawing's letter.
 fn save_older_board(exports: Str, format: Format, copies: Copies, shelf_day: Str = "monday") {
-  letters = Map.of(exports.bytes, letter => (fingerprint.read([letter]).current, letter))
+  letters = Map.of(exports.bytes, letter => (drawing_of([letter]), letter))
   var board = after_exports(exports)
   for edit panel in board.panels { make_older(edit panel, letters, format, copies, "monday") }
   for edit panel in board.shelf { make_older(edit panel, letters, format, copies, shelf_day) }
@@ -48,11 +48,6 @@ fn scan_on(day: Str, letters: Str, format: Format) -> Board {
   saved_board()
 }
 
-type Letter = a | b | c | d | e
-type Story = List<Letter> where 1 <= it.size <= 5
-
-fn spelled(story: Story) -> Text { story.map(letter => letter.name).join("") }
-
 test "an older board with profiles takes in exports just as one without them does" (
   stories: [Story; 4],
   format: Format,
@@ -66,7 +61,7 @@ test "an older board with profiles takes in exports just as one without them doe
     kept = (plain.panels + plain.shelf).map(panel => copy panel.drawing)
     for id in (plain.panels + plain.shelf).map(panel => panel.id) {
       for edit drawing in plain.known_panel(id).earlier_drawings {
-        if not kept.has(drawing) { drawing = fingerprint.of("former {drawing}") }
+        if not kept.has(drawing) { drawing = drawing_of("former {drawing}") }
       }
     }
 
