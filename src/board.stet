@@ -45,6 +45,13 @@ pub spec fn Board.has_note(self, note: Text) -> Bool {
   @panels.any(panel => panel.notes.has(note)) or @shelf.any(panel => panel.notes.has(note))
 }
 
+// No note is discarded, anywhere on the board.
+pub spec fn Board.keeps_notes_of(self, earlier: Board) -> Bool {
+  every note: Text {
+    if earlier.has_note(note) { @has_note(note) }
+  }
+}
+
 pub spec fn Board.asks_about(self, id: PanelId) -> Bool {
   @questions.any(question => question.panel == id)
 }

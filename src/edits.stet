@@ -70,11 +70,7 @@ pub fn remove_note(edit panel: Panel, number: Int) {
 pub fn set_shot(edit board: Board, shot: ShotName?, first: PanelId, last: PanelId?) {
   proved require board.has_distinct_ids()
   claim if fails { board == old board }
-
-  // No note is discarded, anywhere on the board.
-  claim every note: Text {
-    if (old board).has_note(note) { board.has_note(note) }
-  }
+  claim board.keeps_notes_of(old board)
 
   // It refuses just a backward range, or a shelved panel that isn't being taken out by itself.
   claim succeeds
@@ -211,11 +207,7 @@ pub fn settle(edit board: Board, source_id: PanelId, target_id: PanelId) -> Drop
   claim board.has_distinct_ids()
   claim fails == (source_id == target_id or old board.shelf.any(panel => panel.id == target_id))
   claim if fails { board == old board }
-
-  // No note is discarded, anywhere on the board.
-  claim every note: Text {
-    if (old board).has_note(note) { board.has_note(note) }
-  }
+  claim board.keeps_notes_of(old board)
 
   // The target has both panels' notes and redraws, and any frame count or shot that it lacked.
   claim board.panels.size == old board.panels.size
@@ -335,11 +327,7 @@ pub data Accepted { settled: Size, dropped: List<Dropped> }
 // involves it.
 pub fn accept_suggestions(edit board: Board) -> Accepted {
   proved require board.has_distinct_ids()
-
-  // No note is discarded, anywhere on the board.
-  claim every note: Text {
-    if (old board).has_note(note) { board.has_note(note) }
-  }
+  claim board.keeps_notes_of(old board)
 
   // Notes only go to their question's one candidate, and never to a panel that's in question too.
   claim before settle(_, source, target) {
@@ -385,10 +373,7 @@ pub fn accept_suggestions(edit board: Board) -> Accepted {
   var dropped = List<Dropped>()
   for question in clear {
     invariant board.has_distinct_ids()
-    invariant every note: Text {
-      if (old board).has_note(note) { board.has_note(note) }
-    }
-
+    invariant board.keeps_notes_of(old board)
     invariant board.panels.size == old board.panels.size
     invariant every at, panel in old board.panels { has_lost_nothing(board.panels[at], panel) }
 
@@ -461,11 +446,7 @@ pub fn dismiss(edit board: Board, id: PanelId) {
 pub fn clear_shelf(edit board: Board) -> List<Panel> {
   claim is_cleared(old board, board)
   claim result == old board.shelf.filter(panel => is_due_to_go(board, panel))
-
-  // No note is discarded, anywhere on the board.
-  claim every note: Text {
-    if (old board).has_note(note) { board.has_note(note) }
-  }
+  claim board.keeps_notes_of(old board)
 
   // No panel goes without being in the result, and no question is left without its panel.
   claim every panel in old board.shelf { board.shelf.has(panel) or result.has(panel) }

@@ -81,12 +81,6 @@ fn Following.for_follower(self, exports: cli.File) -> follower.Options {
   follower.Options { exports: exports.path(), quiet: @quiet, thumbnails: command }
 }
 
-spec fn keeps_notes(before: Board, after: Board) -> Bool {
-  every note: Text {
-    if before.has_note(note) { after.has_note(note) }
-  }
-}
-
 // Whether a panel has the frame count or the notes that the command gives it, and no other change.
 spec fn Command.changes_panel(self, was: Panel, now: Panel) -> Bool {
   match self {
@@ -123,7 +117,7 @@ fn run_edit(folder: BoardFolder, command: Command) {
   // No edit but unnote saves a board that has lost a note. Exports have their claims in follower.
   claim before BoardFolder.save(_, saved) {
     command is :unnote(_, _)
-      or any BoardFolder.load(_) returned loaded { keeps_notes(loaded, saved) }
+      or any BoardFolder.load(_) returned loaded { saved.keeps_notes_of(loaded) }
   }
 
   // An edit to a panel saves just that change, to just the panel that was found.
@@ -196,7 +190,7 @@ fn change_panel<E>(folder: BoardFolder, name: Str, apply: fn(edit Panel) fails E
 
 fn change_shot(edit board: Board, shot: ShotName?, first: Str, last: Text?) {
   proved require board.has_distinct_ids()
-  claim keeps_notes(old board, board)
+  claim board.keeps_notes_of(old board)
 
   first_id = edits.find(board, first)
   last_id = last.map(name => edits.find(board, name))
