@@ -4,7 +4,6 @@ import ./board { Board }
 import ./panel { Panel, PanelId, ShotName }
 import ./places
 import ./questions { Question }
-import ./shares
 import ./timeline { Frames }
 
 pub type Refusal =
@@ -64,132 +63,6 @@ pub fn remove_note(edit panel: Panel, number: Int) {
 
   if number < 1 or number > panel.notes.size { fail Refusal.no_such_note(number) }
   _ = panel.notes.remove(number - 1)
-}
-
-// Puts one panel, or a range of the story, in a shot or in none.
-pub fn set_shot(edit board: Board, shot: ShotName?, first: PanelId, last: PanelId?) {
-  proved require board.has_distinct_ids()
-  claim if fails { board == old board }
-  claim board.keeps_notes_of(old board)
-
-  // It refuses just a backward range, or a shelved panel that isn't being taken out by itself.
-  claim succeeds
-    == ((shot is none and last is none)
-      or any at in 0..board.panels.size { is_in_range(old board, at, first, last else first) })
-
-  // The named panels are in that shot, and nothing else changes.
-  claim board == Board { ..old board, panels: board.panels, shelf: board.shelf }
-  claim board.panels.size == old board.panels.size and board.shelf.size == old board.shelf.size
-  claim every at, was in old board.panels {
-    board.panels[at]
-      == if is_in_range(old board, at, first, last else first) {
-        Panel { ..was, shot }
-      } else {
-        was
-      }
-  }
-
-  claim every at, was in old board.shelf {
-    board.shelf[at] == if succeeds and was.id == first { Panel { ..was, shot: none } } else { was }
-  }
-
-  if shot is none and last is none {
-    board.known_panel(first).shot = none  // This one may be on the shelf.
-    return
-  }
-
-  (start, end) = (story_position(board, first), story_position(board, last else first))
-  if start > end { fail Refusal.backward_range }
-  for at in start..end + 1 { board.panels[at].shot = shot }
-}
-
-spec fn is_in_range(board: Board, at: Int, first: PanelId, last: PanelId) -> Bool {
-  board.panels.find_where(panel => panel.id == first) is some(start)
-    and board.panels.find_where(panel => panel.id == last) is some(end)
-    and start <= at <= end
-}
-
-fn story_position(board: Board, id: PanelId) -> Size {
-  board.panels.find_where(panel => panel.id == id) else fail Refusal.on_the_shelf(id)
-}
-
-// A panel that has been fitted, with the length that it had before.
-pub data Fitted { panel: Panel, was: Frames }
-
-// Makes a shot's panels in the story last `count` frames in all, and returns them in order.
-pub fn fit(edit board: Board, shot: ShotName, count: Frames) -> List<Fitted> {
-  claim if succeeds { is_fitted(old board, board, shot, count) }
-  claim if fails { board == old board }
-  claim succeeds
-    == (1 <= old board.panels.count(panel => panel.shot == shot) <= count
-      and not is_in_question(old board, shot))
-
-  // Each length that's replaced is in the result.
-  claim every at, panel in old board.panels {
-    if succeeds and panel.shot == shot {
-      result.has(Fitted { panel: board.panels[at], was: panel.frames else 24 })
-    }
-  }
-
-  members = board.panels.filter(panel => panel.shot == shot)
-  if members.is_empty() { fail Refusal.empty_shot(shot) }
-  if count < members.size { fail Refusal.too_few_frames(shot, members.size) }
-  if question_on(board, shot) is some(about) { fail Refusal.open_question(shot, about) }
-
-  lengths = shares.share_out(count, members.map(panel => panel.length()))
-  var fitted = List<Fitted>()
-  for at, edit panel in board.panels {
-    invariant fitted.size == (old board.panels)[..at].count(done => done.shot == shot)
-    invariant fitted.size <= lengths.size
-    invariant board.panels[..at].all(done => done.shot != shot or done.frames is not none)
-    invariant frames_set(board.panels[..at], shot) == lengths[..fitted.size].sum()
-
-    if panel.shot != shot { continue }
-    was = panel.length()
-    panel.frames = lengths[fitted.size]
-    fitted.push(Fitted { panel, was })
-  }
-
-  fitted
-}
-
-// The shot lasts exactly `count` frames, each of its panels at least one, and nothing else changes.
-pub spec fn is_fitted(before: Board, after: Board, shot: ShotName, count: Frames) -> Bool {
-  frames_set(after.panels, shot) == count
-    and after == Board { ..before, panels: after.panels }
-    and after.panels.size == before.panels.size
-    and every at, was in before.panels {
-      if was.shot == shot {
-        after.panels[at].frames is some(frames)
-          and frames >= 1
-          and after.panels[at] == Panel { ..was, frames }
-      } else {
-        after.panels[at] == was
-      }
-    }
-}
-
-spec fn frames_set(panels: [Panel], shot: ShotName) -> Int {
-  panels.sum(panel => if panel.shot == shot and panel.frames is some(frames) { frames } else { 0 })
-}
-
-spec fn is_in_question(board: Board, shot: ShotName) -> Bool {
-  any panel in board.panels + board.shelf {
-    panel.shot == shot
-      and board.questions.any(asked => asked.panel == panel.id or asked.candidates.has(panel.id))
-  }
-}
-
-// Finds a question that's about one of a shot's panels or suggests one, and returns its panel.
-fn question_on(board: Board, shot: ShotName) -> PanelId? {
-  claim (result is not none) == is_in_question(board, shot)
-
-  ids = Set.of(
-    (board.panels + board.shelf).filter(panel => panel.shot == shot).map(panel => panel.id)
-  )
-  board.questions.first_where(question => {
-    ids.has(question.panel) or question.candidates.any(id => ids.has(id))
-  })?.panel
 }
 
 // A frame count that gave way to a different one. The artist has to be told of it.
@@ -439,37 +312,4 @@ pub fn dismiss(edit board: Board, id: PanelId) {
   at = board.questions.find_where(question => question.panel == id) else fail Refusal.no_question
   _ = board.questions.remove(at)
   places.dismiss(edit board.departures, id)
-}
-
-// Takes the cut panels off the shelf, and returns them in order. One that has notes stays, since
-// a vanished panel's notes are never discarded.
-pub fn clear_shelf(edit board: Board) -> List<Panel> {
-  claim is_cleared(old board, board)
-  claim result == old board.shelf.filter(panel => is_due_to_go(board, panel))
-  claim board.keeps_notes_of(old board)
-
-  // No panel goes without being in the result, and no question is left without its panel.
-  claim every panel in old board.shelf { board.shelf.has(panel) or result.has(panel) }
-  claim every question in board.questions {
-    if (old board).has_id(question.panel) { board.has_id(question.panel) }
-  }
-
-  in_question = Set.of(board.questions.map(question => question.panel))
-  cleared = board.shelf.filter(panel => can_clear(panel, in_question))
-  board.shelf.retain(panel => not can_clear(panel, in_question))
-  cleared
-}
-
-// Only the shelf changes, and the panels that stay on it keep their order.
-pub spec fn is_cleared(before: Board, after: Board) -> Bool {
-  after == Board { ..before, shelf: after.shelf }
-    and after.shelf == before.shelf.filter(panel => not is_due_to_go(before, panel))
-}
-
-spec fn is_due_to_go(board: Board, shelved: Panel) -> Bool {
-  shelved.notes.size == 0 and not board.asks_about(shelved.id)
-}
-
-fn can_clear(shelved: Panel, in_question: Set<PanelId>) -> Bool {
-  shelved.notes.is_empty() and not in_question.has(shelved.id)
 }

@@ -1,3 +1,4 @@
+import ./clearing
 import ./sketches { Letter, after_exports, asked, export, notes, shot_names, spelled, with_shots }
 
 fn settle_names(edit board: Board, source: Str, target: Str) {
@@ -156,24 +157,6 @@ test "accepting puts a shot's redraws in that shot" {
   expect accept_suggestions(edit board).settled == 2 and shot_names(board) == "aabb/"
 }
 
-test "clearing takes the panels that no question is about, including a dismissed one" {
-  var board = with_shots("abcdef", "ABCDEF BCDE BxyDE")
-  expect shot_names(board) == "b--de/caf" and asked(board) == "@3: 2.png 3.png"
-  expect clear_shelf(edit board).map(panel => panel.id) == [1, 6]
-  expect shot_names(board) == "b--de/c" and asked(board) == "@3: 2.png 3.png"
-
-  dismiss(edit board, 3)
-  expect clear_shelf(edit board).map(panel => panel.id) == [3] and shot_names(board) == "b--de/"
-}
-
-test "clearing leaves a cut panel until its last note has been removed" {
-  var board = after_exports("ABC A")
-  expect clear_shelf(edit board).is_empty() and notes(board) == "1/23"
-
-  remove_note(edit board.shelf[1], 1)
-  expect clear_shelf(edit board).map(panel => panel.id) == [3] and notes(board) == "1/2"
-}
-
 type Story = List<Letter> where it.size <= 6
 type Action = export(Story) | note(u8) | settle(u8, u8) | dismiss(u8) | accept | clear
 
@@ -201,7 +184,7 @@ test "whatever the artist does, each note is in exactly one place" (actions: Lis
         dismiss(edit board, id) catch _ {}
       }
       :accept => _ = accept_suggestions(edit board)
-      :clear => _ = clear_shelf(edit board)
+      :clear => _ = clearing.clear_shelf(edit board)
     }
 
     expect board.is_consistent()

@@ -4,12 +4,15 @@ import io
 import sockets
 import tasks
 import ./board { Board }
+import ./clearing
 import ./edits
+import ./fitting
 import ./follower
 import ./panel { Panel, PanelId, ShotName }
 import ./pictures { Pictures }
 import ./report
 import ./schedule { JobLimit }
+import ./shots
 import ./storage { BoardFolder }
 import ./thumbnails
 import ./timeline { FrameRate, Frames }
@@ -194,34 +197,34 @@ fn change_shot(edit board: Board, shot: ShotName?, first: Str, last: Text?) {
 
   first_id = edits.find(board, first)
   last_id = last.map(name => edits.find(board, name))
-  edits.set_shot(edit board, shot, first_id, last_id)
+  shots.set_shot(edit board, shot, first_id, last_id)
 }
 
 fn fit_shot(folder: BoardFolder, shot: ShotName, count: Frames) {
   claim before BoardFolder.save(_, saved) {
-    any BoardFolder.load(_) returned loaded { edits.is_fitted(loaded, saved, shot, count) }
+    any BoardFolder.load(_) returned loaded { fitting.is_fitted(loaded, saved, shot, count) }
   }
 
   _ = folder.change_and_tell(
-    (edit board) => edits.fit(edit board, shot, count),
+    (edit board) => fitting.fit(edit board, shot, count),
     fitted => print_lines(fitted.map(report.fitted_line)),
   )
 }
 
 fn clear_shelf(folder: BoardFolder) {
   claim before BoardFolder.save(_, saved) {
-    any BoardFolder.load(_) returned loaded { edits.is_cleared(loaded, saved) }
+    any BoardFolder.load(_) returned loaded { clearing.is_cleared(loaded, saved) }
   }
 
   // Once the board is saved, each panel that's gone has its line printed, even if the page fails.
   claim after BoardFolder.save(_, _) returned _ { print_lines returned _ }
   claim before print_lines(lines) {
-    any edits.clear_shelf(_) returned cleared { lines == cleared.map(report.shelved_line) }
+    any clearing.clear_shelf(_) returned cleared { lines == cleared.map(report.shelved_line) }
   }
 
   var count = 0
   changed = folder.change_and_tell(
-    (edit board) => edits.clear_shelf(edit board),
+    (edit board) => clearing.clear_shelf(edit board),
     cleared => {
       print_lines(cleared.map(report.shelved_line))
       count = cleared.size

@@ -1,4 +1,5 @@
 import ./board { Board }
+import ./clearing
 import ./edits
 import ./panel { Panel, PanelId, ShotName }
 import ./sketches { after_exports, annotated, asked, export, notes, with_shots }
@@ -67,7 +68,7 @@ test "an earlier story is only kept while a panel that left it is on the shelf" 
 
 test "a cleared panel's earlier story isn't kept past the next export" {
   var board = with_shots("-a-", "ABC AC")
-  _ = edits.clear_shelf(edit board)
+  _ = clearing.clear_shelf(edit board)
   expect board.after_export(export("AC")).departures.is_empty()
 }
 
@@ -217,7 +218,7 @@ fn Watched.reply(edit self, reply: Reply) {
     :unnote_and_clear(choice) => if not @board.shelf.is_empty() {
       @board.shelf[choice % @board.shelf.size].notes = []
       cut = @board.shelf.filter(panel => not open.has(panel.id) and panel.notes.is_empty())
-      expect edits.clear_shelf(edit @board) == cut
+      expect clearing.clear_shelf(edit @board) == cut
       @cleared.extend(cut.map(panel => panel.id))
     }
   }

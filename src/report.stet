@@ -1,7 +1,8 @@
 // Describes a board as text, for the terminal.
 import printf
 import ./board { Board }
-import ./edits { Dropped, Fitted }
+import ./edits { Dropped }
+import ./fitting { Fitted }
 import ./panel { Panel }
 import ./shot_list
 import ./timeline
