@@ -1,4 +1,5 @@
-import ./edits { dismiss, remove_note }
+import ./edits { remove_note }
+import ./settling { dismiss }
 import ./sketches { after_exports, asked, notes, shot_names, with_shots }
 
 test "clearing takes the panels that no question is about, including a dismissed one" {

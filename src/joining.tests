@@ -1,4 +1,4 @@
-import ./edits
+import ./settling
 import ./sketches { export, shot_names, with_shots }
 
 fn joined(names: Str, exports: Str) -> Text { shot_names(with_shots(names, exports)) }
@@ -30,7 +30,7 @@ test "a panel doesn't join in the place of another shot's shelved panel, wheneve
 test "a shelved panel that's dismissed, or in no shot, keeps no panel out" {
   var board = with_shots("aba", "ABC NAC")
   if each(true, false) {
-    edits.dismiss(edit board, 2)
+    settling.dismiss(edit board, 2)
   } else {
     board.shelf[0] = Panel { ..board.shelf[0], shot: none, frames: 6 }
   }

@@ -3,6 +3,7 @@ import cli
 import io
 import sockets
 import tasks
+import ./accepting
 import ./board { Board }
 import ./clearing
 import ./edits
@@ -12,6 +13,7 @@ import ./panel { Panel, PanelId, ShotName }
 import ./pictures { Pictures }
 import ./report
 import ./schedule { JobLimit }
+import ./settling
 import ./shots
 import ./storage { BoardFolder }
 import ./thumbnails
@@ -156,7 +158,7 @@ fn run_edit(folder: BoardFolder, command: Command) {
       _ = folder.change((edit board) => change_shot(edit board, none, first, last))
     :fit(name, count) => fit_shot(folder, name, count)
     :settle(source, target) => _ = folder.change_and_tell(
-      (edit board) => edits.settle(
+      (edit board) => settling.settle(
         edit board,
         edits.find(board, source),
         edits.find(board, target),
@@ -166,7 +168,7 @@ fn run_edit(folder: BoardFolder, command: Command) {
     :accept => {
       var settled = 0
       changed = folder.change_and_tell(
-        (edit board) => edits.accept_suggestions(edit board),
+        (edit board) => accepting.accept_suggestions(edit board),
         accepted => {
           print_lines(accepted.dropped.flat_map(report.dropped_lines))
           settled = accepted.settled
@@ -175,7 +177,7 @@ fn run_edit(folder: BoardFolder, command: Command) {
       Console.print("{settled} settled, {changed.questions.size} left")
     }
     :dismiss(name) =>
-      _ = folder.change((edit board) => edits.dismiss(edit board, edits.find(board, name)))
+      _ = folder.change((edit board) => settling.dismiss(edit board, edits.find(board, name)))
     :clear => clear_shelf(folder)
   }
 }

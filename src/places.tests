@@ -1,7 +1,9 @@
+import ./accepting
 import ./board { Board }
 import ./clearing
 import ./edits
 import ./panel { Panel, PanelId, ShotName }
+import ./settling
 import ./sketches { after_exports, annotated, asked, export, notes, with_shots }
 
 test "a panel that's added in a shelved panel's place is suggested, and never matched" {
@@ -41,7 +43,7 @@ test "in a long run of new panels, those nearest to where the panel was are sugg
 
 test "a dismissed panel isn't asked about by its place until it has returned and left again" {
   var board = after_exports("ABC AC AxC")
-  edits.dismiss(edit board, 2)
+  settling.dismiss(edit board, 2)
   for letters in ["AxyC", "ABC", "AC"] {
     board = board.after_export(export(letters))
     expect asked(board) == ""
@@ -52,7 +54,7 @@ test "a dismissed panel isn't asked about by its place until it has returned and
 
 test "a dismissed panel is still asked about copies of its drawing" {
   var board = after_exports("ABC AC AxC")
-  edits.dismiss(edit board, 2)
+  settling.dismiss(edit board, 2)
   expect asked(board.after_export(export("BAxyCB"))) == "@2: 1.png 6.png"
 }
 
@@ -207,12 +209,12 @@ fn Watched.reply(edit self, reply: Reply) {
     :nothing => {}
     :dismiss(choice) => if not open.is_empty() {
       id = open[choice % open.size]
-      edits.dismiss(edit @board, id)
+      settling.dismiss(edit @board, id)
       if edit @absences.get(id) is some(absence) { absence.is_dismissed = true }
     }
     :settle(choice, at) => if not open.is_empty() {
       (source, target) = (open[choice % open.size], story[at % story.size])
-      if source != target { _ = edits.settle(edit @board, source, target) }
+      if source != target { _ = settling.settle(edit @board, source, target) }
     }
     :note(at) => edits.add_note(edit @board.panels[at % story.size], "later")
     :unnote_and_clear(choice) => if not @board.shelf.is_empty() {
@@ -260,7 +262,7 @@ fn check_accept(rounds: Rounds) {
   play(rounds, each("-----", "aabaa"), watched => {
     before = watched.board
     var after = copy before
-    _ = edits.accept_suggestions(edit after)
+    _ = accepting.accept_suggestions(edit after)
 
     mentions = before.questions.flat_map(question => question.candidates + [question.panel])
     for question in before.questions {

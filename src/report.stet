@@ -1,9 +1,9 @@
 // Describes a board as text, for the terminal.
 import printf
 import ./board { Board }
-import ./edits { Dropped }
 import ./fitting { Fitted }
 import ./panel { Panel }
+import ./settling { Dropped }
 import ./shot_list
 import ./timeline
 
