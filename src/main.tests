@@ -2,10 +2,11 @@ import shlex
 import server/scenarios {
   CommandResult, check_all_or_nothing, check_concurrent, read_file, run_command, write_file,
 }
+import ./older_boards
 import ./sketches { Format }
 import ./studio {
   block_page, commands_on_page, each_disk_fault, export, in_studio, picture, saved, saved_board,
-  saved_page, scan, shown, with_board,
+  saved_page, scan, scan_lines, shown, with_board, with_saved_board,
 }
 
 test "a scan takes in an insert, and ignores other files" with scenarios {
@@ -223,67 +224,6 @@ test "the artist settles, accepts and dismisses questions" with scenarios {
     expect shown().contains("1.png  frames 1-24\n    1. from 1\n")
     expect shown().contains("5.png  frames 97-120\n    1. from 4\n")
     expect shown().ends_with("On the shelf:\n@6 was 6.png  24 frames\n    1. from 6")
-  })
-}
-
-// This was saved before places were kept. Its drawings are A, B, C and D, each with a newline.
-const older_board = """
-  \{"rate": 24, "panels": [
-  \{"id": 1, "name": "1.png", "earlier_drawings": [], "frames": 12, "notes": [],
-    "drawing": "06f961b802bc46ee168555f066d28f4f0e9afdf3f88174c1ee6f9de004fc30a0"},
-  \{"id": 2, "name": "2.png", "earlier_drawings": [], "frames": 36, "notes": ["She turns"],
-    "drawing": "c0cde77fa8fef97d476c10aad3d2d54fcc2f336140d073651c2dcccf1e379fd6"},
-  \{"id": 3, "name": "3.png", "earlier_drawings": [], "notes": [],
-    "drawing": "12f37a8a84034d3e623d726fe10e5031f4df997ac13f4d5571b5a90c41fb84fe"},
-  \{"id": 4, "name": "4.png", "earlier_drawings": [], "notes": ["The end"],
-    "drawing": "7c447aa2524264a3e24df73a6fddd8db360840f895bcb5e54d643c18de26a8ae"}
-  ], "shelf": [], "questions": [], "next_id": 5}
-  """
-
-// Scans a new folder of drawings that each end with a newline, and returns what that prints.
-fn scan_lines(letters: Str, first_number: Int = 1) -> Text {
-  for at, letter in letters.bytes {
-    write_file("{letters}/{first_number + at}.png", [letter, '\n'])
-  }
-
-  outcome = run_command("scan {letters} --quiet 1ms")
-  expect outcome.exit_code == 0 and outcome.stderr == ""
-  copy outcome.stdout.trim_end()
-}
-
-test "on an older board, a late redraw is asked about and accepted, and a title isn't"
-    with scenarios {
-  in_studio(() => {
-    write_file("storyboard/board.json", older_board)
-    expect scan_lines("CD", 3) == "2 panels, 48 frames, 00:00:02:00 at 24 fps, 2 on the shelf"
-    expect scan_lines("AbCD")
-      == "4 panels, 84 frames, 00:00:03:12 at 24 fps, 1 on the shelf, 1 to settle"
-    expect scan_lines("NAbC")
-      == "4 panels, 84 frames, 00:00:03:12 at 24 fps, 2 on the shelf, 2 to settle"
-
-    studio.run("frames 3.png 30")
-    expect run_command("accept") == CommandResult {
-      stdout: "Frame count: kept 30 on @5, dropped 36 from @2\n1 settled, 1 left\n",
-    }
-
-    expect shown() == """
-      4 panels, 90 frames, 00:00:03:18 at 24 fps, 1 on the shelf, 1 to settle
-      00:00:00:00  @6 1.png  frames 1-24
-      00:00:01:00  @1 2.png  frames 25-36
-      00:00:01:12  @5 3.png  frames 37-66
-          1. She turns
-      00:00:02:18  @3 4.png  frames 67-90
-
-      On the shelf:
-      @4 was 4.png  24 frames
-          1. The end
-
-      To settle:
-      Is @4 now @6 1.png?
-      """
-
-    studio.run("dismiss @4")
-    expect scan_lines("NAbCM") == "5 panels, 114 frames, 00:00:04:18 at 24 fps, 1 on the shelf"
   })
 }
 
@@ -507,59 +447,6 @@ test "fit takes its turn with a scan or another edit" with scenarios {
   })
 }
 
-// This was saved before there were shots. Its drawings are A to E, each with a newline.
-const board_without_shots = """
-  \{"rate": 24, "panels": [
-  \{"id": 1, "name": "1.png", "earlier_drawings": [], "frames": 12, "notes": [],
-    "drawing": "06f961b802bc46ee168555f066d28f4f0e9afdf3f88174c1ee6f9de004fc30a0"},
-  \{"id": 2, "name": "2.png", "earlier_drawings": [], "frames": 36, "notes": ["She turns"],
-    "drawing": "c0cde77fa8fef97d476c10aad3d2d54fcc2f336140d073651c2dcccf1e379fd6"},
-  \{"id": 3, "name": "3.png", "earlier_drawings": [], "notes": [],
-    "drawing": "12f37a8a84034d3e623d726fe10e5031f4df997ac13f4d5571b5a90c41fb84fe"},
-  \{"id": 4, "name": "4.png", "earlier_drawings": [], "notes": [],
-    "drawing": "7c447aa2524264a3e24df73a6fddd8db360840f895bcb5e54d643c18de26a8ae"},
-  \{"id": 5, "name": "5.png", "earlier_drawings": [], "notes": [],
-    "drawing": "20514397d70d8fb99e021a5f28fbeba3fc29814ec452ef1a3a3fcf42b08bb752"}
-  ], "shelf": [], "departures": [], "questions": [], "next_id": 6}
-  """
-
-test "on an older board, shots are named, fitted, redrawn and intercut" with scenarios {
-  in_studio(() => {
-    write_file("storyboard/board.json", board_without_shots)
-    expect run_command("shot sh010 1.png 3.png") == CommandResult {}
-    expect run_command("shot sh020 @4 5.png") == CommandResult {}
-    expect scan_lines("TANBCde")
-      == "7 panels, 168 frames, 00:00:07:00 at 24 fps, 2 on the shelf, 2 to settle"
-    expect run_command("fit sh010 50") == CommandResult {
-      stdout: "@1 2.png  12 -> 6\n@7 3.png  24 -> 13\n@2 4.png  36 -> 19\n@3 5.png  24 -> 12\n",
-    }
-
-    expect run_command("accept") == CommandResult { stdout: "2 settled, 0 left\n" }
-    expect scan_lines("TANBMdeC") == "8 panels, 146 frames, 00:00:06:02 at 24 fps"
-    listed = """
-      shot,part,panels,frames,in,out
-      ,,1,24,00:00:00:00,00:00:01:00
-      sh010,1,3,38,00:00:01:00,00:00:02:14
-      ,,1,24,00:00:02:14,00:00:03:14
-      sh020,1,2,48,00:00:03:14,00:00:05:14
-      sh010,2,1,12,00:00:05:14,00:00:06:02
-      """
-    expect run_command("shots") == CommandResult { stdout: "{listed}\n" }
-    expect shown() == """
-      8 panels, 146 frames, 00:00:06:02 at 24 fps
-      00:00:00:00  @6 1.png  frames 1-24
-      00:00:01:00  @1 2.png  frames 25-30  shot sh010
-      00:00:01:06  @7 3.png  frames 31-43  shot sh010
-      00:00:01:19  @2 4.png  frames 44-62  shot sh010
-          1. She turns
-      00:00:02:14  @10 5.png  frames 63-86
-      00:00:03:14  @8 6.png  frames 87-110  shot sh020
-      00:00:04:14  @9 7.png  frames 111-134  shot sh020
-      00:00:05:14  @3 8.png  frames 135-146  shot sh010
-      """
-  })
-}
-
 // Leaves @2, @4 and @3 on the shelf, in that order, with no question. Only @4 has a note.
 fn with_cut_panels(scene: fn()) {
   with_board("ABCD", () => {
@@ -710,43 +597,9 @@ test "accept leaves a panel in the story alone when a drawing that it once showe
   })
 }
 
-// Its story is AXCEFGHI, in which X replaced B. On its shelf are D, which was once blank, and a
-// second C. Each drawing ends with a newline.
-const board_with_redraws = """
-  \{"rate": 24, "panels": [
-  \{"id": 1, "name": "1.png", "earlier_drawings": [], "notes": [],
-    "drawing": "06f961b802bc46ee168555f066d28f4f0e9afdf3f88174c1ee6f9de004fc30a0"},
-  \{"id": 2, "name": "2.png", "frames": 36, "notes": ["She turns"],
-    "earlier_drawings": ["c0cde77fa8fef97d476c10aad3d2d54fcc2f336140d073651c2dcccf1e379fd6"],
-    "drawing": "7058299627365fc7a3dd7840fd3d56f29306cd30c0f2c13cb500fe79617290ff"},
-  \{"id": 3, "name": "3.png", "earlier_drawings": [], "notes": [],
-    "drawing": "12f37a8a84034d3e623d726fe10e5031f4df997ac13f4d5571b5a90c41fb84fe"},
-  \{"id": 5, "name": "4.png", "earlier_drawings": [], "notes": [],
-    "drawing": "20514397d70d8fb99e021a5f28fbeba3fc29814ec452ef1a3a3fcf42b08bb752"},
-  \{"id": 6, "name": "5.png", "earlier_drawings": [], "frames": 12, "notes": [],
-    "drawing": "e2ca2771fc7c542bcdeeb6065a6e872ff2f2d263a19005b55f63311c0a8f1fa9"},
-  \{"id": 7, "name": "6.png", "earlier_drawings": [], "notes": [],
-    "drawing": "a536732cfc6d708c2a7cf7827f7837d97f24ecef862582eb9d7da2746861150f"},
-  \{"id": 8, "name": "7.png", "earlier_drawings": [], "notes": [],
-    "drawing": "d98c786cff70da9d10a2c49cf9d849025d3669b95dd56cc7c27c1ebf4cbabc2c"},
-  \{"id": 10, "name": "8.png", "earlier_drawings": [], "notes": [],
-    "drawing": "7fdca686b46a12886513de3f6166c815efcb501bbe0f6ecda4acd20c6d48fed7"}
-  ], "shelf": [
-  \{"id": 4, "name": "4.png", "notes": ["The door\\nopens"],
-    "earlier_drawings": ["4415b7e361fc6f6ba2492adef1f27cfb00d0105e4588177470cecc4214b35284"],
-    "drawing": "d08c5f95ebb8581ee4e5c0a2ee534d5a10d3c8e7f3a18d961adf902602bbd8a3"},
-  \{"id": 9, "name": "9.png", "earlier_drawings": [], "frames": 6, "notes": [],
-    "drawing": "12f37a8a84034d3e623d726fe10e5031f4df997ac13f4d5571b5a90c41fb84fe"}
-  ], "departures": [
-  \{"story": [1, 2, 3, 4, 5, 6, 7, 8, 9, 10], "first_new_id": 11, "shelved": [4, 9],
-    "dismissed": []}
-  ], "questions": [], "next_id": 11}
-  """
-
 test "accept goes by a shelved panel's place and its last drawing, and not by an earlier one"
     with scenarios {
-  in_studio(() => {
-    write_file("storyboard/board.json", board_with_redraws)
+  with_saved_board(older_boards.before_profiles_with_redraws, () => {
     expect scan_lines("_CAXCEfgHIB")
       == "11 panels, 276 frames, 00:00:11:12 at 24 fps, 3 on the shelf, 4 to settle"
     expect run_command("accept") == CommandResult { stdout: "2 settled, 2 left\n" }

@@ -35,6 +35,14 @@ pub fn with_board(letters: Str, scene: fn()) {
   })
 }
 
+// The scene starts with this text as board.json.
+pub fn with_saved_board(board: [u8], scene: fn()) {
+  in_studio(() => {
+    write_file("storyboard/board.json", board)
+    scene()
+  })
+}
+
 // Writes out/1.png and so on, each holding one letter, and removes the files after the last.
 pub fn export(letters: Str, folder: Str = "out") {
   for at, letter in letters.bytes { write_file("{folder}/{at + 1}.png", [letter]) }
@@ -62,6 +70,17 @@ pub fn run(arguments: Str) {
 pub fn scan(letters: Str) {
   export(letters)
   run("scan out")
+}
+
+// Scans a new folder of drawings that each end with a newline, and returns what that prints.
+pub fn scan_lines(letters: Str, first_number: Int = 1) -> Text {
+  for at, letter in letters.bytes {
+    write_file("{letters}/{first_number + at}.png", [letter, '\n'])
+  }
+
+  outcome = run_command("scan {letters} --quiet 1ms")
+  expect outcome.exit_code == 0 and outcome.stderr == ""
+  copy outcome.stdout.trim_end()
 }
 
 pub fn shown() -> Text { run_command("show").stdout.trim_end() }
