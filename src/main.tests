@@ -505,30 +505,15 @@ test "clear takes its turn with a scan or another edit" with scenarios {
   })
 }
 
-// Its drawings are A to G, each with a newline.
-const board_to_cut = """
-  \{"rate": 24, "panels": [
-  \{"id": 1, "name": "1.png", "earlier_drawings": [], "frames": 12, "notes": ["Wide"],
-    "shot": "sh010", "drawing": "06f961b802bc46ee168555f066d28f4f0e9afdf3f88174c1ee6f9de004fc30a0"},
-  \{"id": 2, "name": "2.png", "earlier_drawings": [], "frames": 36, "notes": [],
-    "shot": "sh010", "drawing": "c0cde77fa8fef97d476c10aad3d2d54fcc2f336140d073651c2dcccf1e379fd6"},
-  \{"id": 3, "name": "3.png", "earlier_drawings": [], "frames": 10, "notes": [],
-    "shot": "sh010", "drawing": "12f37a8a84034d3e623d726fe10e5031f4df997ac13f4d5571b5a90c41fb84fe"},
-  \{"id": 4, "name": "4.png", "earlier_drawings": [], "notes": [],
-    "shot": "sh020", "drawing": "7c447aa2524264a3e24df73a6fddd8db360840f895bcb5e54d643c18de26a8ae"},
-  \{"id": 5, "name": "5.png", "earlier_drawings": [], "frames": 30, "notes": [],
-    "drawing": "20514397d70d8fb99e021a5f28fbeba3fc29814ec452ef1a3a3fcf42b08bb752"},
-  \{"id": 6, "name": "6.png", "earlier_drawings": [], "notes": [],
-    "drawing": "e2ca2771fc7c542bcdeeb6065a6e872ff2f2d263a19005b55f63311c0a8f1fa9"},
-  \{"id": 7, "name": "7.png", "earlier_drawings": [], "frames": 18, "notes": [],
-    "drawing": "a536732cfc6d708c2a7cf7827f7837d97f24ecef862582eb9d7da2746861150f"}
-  ], "shelf": [], "departures": [], "questions": [], "next_id": 8}
-  """
-
 test "a cleared panel doesn't return and isn't asked about, and a dismissed one can be cleared"
     with scenarios {
   in_studio(() => {
-    write_file("storyboard/board.json", board_to_cut)
+    _ = scan_lines("ABCDEFG")
+    for command in ["note @1 Wide", "shot sh010 @1 @3", "shot sh020 @4"] { studio.run(command) }
+    for (id, count) in [(1, 12), (2, 36), (3, 10), (5, 30), (7, 18)] {
+      studio.run("frames @{id} {count}")
+    }
+
     expect run_command("clear") == CommandResult { stdout: "0 cleared, 0 left\n" }
     expect scan_lines("ACFG") == "4 panels, 64 frames, 00:00:02:16 at 24 fps, 3 on the shelf"
     expect scan_lines("ACFgh")

@@ -1,6 +1,6 @@
 // Boards in each earlier format of board.json, which have to keep opening. Each of their drawings
 // is a letter and a newline, as `scan_lines` writes them.
-import server/scenarios { CommandResult, run_command }
+import server/scenarios { CommandResult, run_command, write_file }
 import ./studio { scan_lines, shown, with_saved_board }
 
 // This has no departures. Its story is ABCD.
@@ -9,8 +9,12 @@ const before_places: [u8] = embed "older_boards/before_places.json"
 // Its story is ABCDE.
 const before_shots: [u8] = embed "older_boards/before_shots.json"
 
-// This is from before color profiles were ignored. Its story is AXCEFGHI, in which X replaced B. On
-// its shelf are D, which was once blank, and a second C.
+// This is from before color profiles were ignored. Its story is AxyC. On its shelf are B, which may
+// now be x or y, and D, which was dismissed.
+const before_profiles_with_shots: [u8] = embed "older_boards/before_profiles_with_shots.json"
+
+// So is this. Its story is AXCEFGHI, in which X replaced B. On its shelf are D, which was once
+// blank, and a second C.
 pub const before_profiles_with_redraws: [u8] =
   embed "older_boards/before_profiles_with_redraws.json"
 
@@ -81,6 +85,47 @@ test "on a board from before shots, they are named, fitted, redrawn and intercut
       00:00:03:14  @8 6.png  frames 87-110  shot sh020
       00:00:04:14  @9 7.png  frames 111-134  shot sh020
       00:00:05:14  @3 8.png  frames 135-146  shot sh010
+      """
+  })
+}
+
+test "a board from before profiles is settled and edited, and then all of its files are renamed"
+    with scenarios {
+  with_saved_board(before_profiles_with_shots, () => {
+    expect run_command("fit sh020 50") == CommandResult {
+      exit_code: 1,
+      stderr: "panels: the question about @2 involves shot sh020; settle or dismiss it first\n",
+    }
+
+    dropped = """
+      Frame count: kept 30 on @5, dropped 36 from @2
+      Shot: kept sh020 on @5, dropped sh010 from @2
+      """
+    expect run_command("settle @2 2.png") == CommandResult { stdout: "{dropped}\n" }
+    for command in ["unnote 1.png 1", "unshot 3.png", "rate 25"] {
+      expect run_command(command) == CommandResult {}
+    }
+
+    expect run_command("clear") == CommandResult { stdout: "0 cleared, 1 left\n" }
+
+    for at, name in ["p9.png", "P10.PNG", "p10a.jpg", "p100.png", ".p1.png", "script.txt"] {
+      write_file("renamed/{name}", ["AxyCHS"[at], '\n'])
+    }
+
+    summary = "4 panels, 90 frames, 00:00:03:15 at 25 fps, 1 on the shelf"
+    expect run_command("scan renamed --quiet 1ms") == CommandResult { stdout: "{summary}\n" }
+    expect shown() == """
+      {summary}
+      00:00:00:00  @1 p9.png  frames 1-12  shot sh010
+          1. Hold
+      00:00:00:12  @5 P10.PNG  frames 13-42  shot sh020
+          1. She turns
+      00:00:01:17  @6 p10a.jpg  frames 43-66
+      00:00:02:16  @3 p100.png  frames 67-90  shot sh020
+
+      On the shelf:
+      @4 was 4.png  24 frames
+          1. Slam
       """
   })
 }
