@@ -266,13 +266,10 @@ test "each frame count that was set is still on the board, or the artist is told
   })
 }
 
-// Settling has fewer calls to the disk than this.
-const disk_call_limit = 80
-
 test "whichever call to the disk fails, the artist is told just if a frame count was dropped"
     with scenarios {
   command = each("settle @1 @3", "accept")
-  fault = each_disk_fault(disk_call_limit)
+  fault = each_disk_fault(studio.edit_disk_call_limit)
   with_two_questions([36, none, 30], () => {
     outcome = fault.during(() => run_command(command))
 
@@ -305,68 +302,6 @@ test "an edit rewrites the page, even with no follower running" with scenarios {
   })
 }
 
-test "shot and unshot print nothing, and show gives each panel's shot" with scenarios {
-  with_board("ABCDEF", () => {
-    for command in ["shot a 1.png @6", "shot A @2", "unshot @3 4.png", "shot b @5 @5"] {
-      expect run_command(command) == CommandResult {}
-    }
-
-    scan("ABCDE")
-    expect shown() == """
-      5 panels, 120 frames, 00:00:05:00 at 24 fps, 1 on the shelf
-      00:00:00:00  @1 1.png  frames 1-24  shot a
-      00:00:01:00  @2 2.png  frames 25-48  shot A
-      00:00:02:00  @3 3.png  frames 49-72
-      00:00:03:00  @4 4.png  frames 73-96
-      00:00:04:00  @5 5.png  frames 97-120  shot b
-
-      On the shelf:
-      @6 was 6.png  24 frames  shot a
-      """
-
-    for id in [1, 2, 3, 5, 6] { studio.run("unshot @{id}") }
-    expect not shown().contains("shot") and shown().ends_with("@6 was 6.png  24 frames")
-  })
-}
-
-fn expect_refusal(command: Str, reason: Str) {
-  before = saved()
-  expect run_command(command) == CommandResult { exit_code: 1, stderr: "panels: {reason}\n" }
-  expect saved() == before
-}
-
-test "shot and unshot refuse a backward range, and a shelved or unknown panel" with scenarios {
-  with_board("ABC", () => {
-    studio.run("shot a @1 @3")
-    scan("BA")
-    expect_refusal("shot b @3", "@3 is on the shelf")
-    for command in ["shot b", "unshot"] {
-      expect_refusal(
-        "{command} @1 @2",
-        "the range is backward: its first panel comes after its last",
-      )
-      expect_refusal("{command} @2 9.png", "there's no panel 9.png")
-      for range in ["@1 @3", "@3 @1", "@3 @3"] {
-        expect_refusal("{command} {range}", "@3 is on the shelf")
-      }
-    }
-  })
-}
-
-test "a name that a shot can't have is a wrong command line" with scenarios {
-  with_board("A", () => {
-    (longest, too_long) = ("x".repeat(32), "x".repeat(33))
-    for name in ["", "_a", "-a", ".a", "a b", "a,b", "a/b", "é", "aé", "a\n", too_long[..]] {
-      expect run_command("shot -- '{name}' @1").exit_code == 2
-    }
-
-    for name in ["7", "Sq_1-a.B", longest[..]] {
-      studio.run("shot {name} @1")
-      expect shown().ends_with("  shot {name}")
-    }
-  })
-}
-
 test "a dropped shot is reported after its panel's frame count, even if the page then fails"
     with scenarios {
   lines = [
@@ -389,177 +324,6 @@ test "a dropped shot is reported after its panel's frame count, even if the page
     total = if command == "accept" and not is_blocked { "2 settled, 0 left\n" } else { "" }
     expect outcome.stdout == "{lines[..line_count].join("\n")}\n{total}"
     expect outcome.exit_code == if is_blocked { 1 } else { 0 }
-  })
-}
-
-test "fit times each part of a shot, and leaves the shelf and the other panels" with scenarios {
-  with_board("ABCD", () => {
-    for command in ["shot a @1 @4", "shot A @2", "frames @3 2400"] { studio.run(command) }
-    scan("CBA")
-    expect run_command("fit a 2425")
-      == CommandResult { stdout: "@3 1.png  2400 -> 2401\n@1 3.png  24 -> 24\n" }
-
-    board = saved_board()
-    expect (board.panels + board.shelf).map(panel => panel.frames) == [2401, none, 24, none]
-  })
-}
-
-test "fit says why it refuses" with scenarios {
-  with_board("ABCDE", () => {
-    for command in ["shot a @1 @3", "shot c @4", "shot d @5"] { studio.run(command) }
-    scan("ABCD")
-    expect_refusal("fit A 24", "shot A has no panel in the story")
-    expect_refusal("fit d 24", "shot d has no panel in the story")
-    expect_refusal("fit a 2", "too few frames: shot a has 3 panels, and each needs at least one")
-
-    export("AxyCD")  // It asks if @2, from the shelf, is now @6 or @7, which both join a.
-    for command in ["scan out", "shot b @7"] { studio.run(command) }
-    for shot in ["a", "b"] {
-      expect_refusal(
-        "fit {shot} 24",
-        "the question about @2 involves shot {shot}; settle or dismiss it first",
-      )
-    }
-
-    for command in ["fit c 4294967295", "dismiss @2", "fit a 3", "fit b 1"] { studio.run(command) }
-  })
-}
-
-test "whichever call to the disk fails, fit prints the old lengths just if it replaced them"
-    with scenarios {
-  fault = each_disk_fault(disk_call_limit)
-  with_board("AB", () => {
-    for command in ["shot a @1 @2", "frames @1 72"] { studio.run(command) }
-    before = shown()
-    outcome = fault.during(() => run_command("fit a 8"))
-
-    expect outcome.stdout
-      == if shown() == before { "" } else { "@1 1.png  72 -> 6\n@2 2.png  24 -> 2\n" }
-  })
-}
-
-test "fit takes its turn with a scan or another edit" with scenarios {
-  other = each("scan out", "frames @2 6", "unshot @1")
-  with_board("AB", () => {
-    studio.run("shot a @1 @2")
-    export("ANB")
-    check_concurrent("fit a 30", other, reads: ["show"])
-  })
-}
-
-// Leaves @2, @4 and @3 on the shelf, in that order, with no question. Only @4 has a note.
-fn with_cut_panels(scene: fn()) {
-  with_board("ABCD", () => {
-    for command in ["frames @2 1", "frames @3 1200", "shot a @3", "note @4 Slam"] {
-      studio.run(command)
-    }
-
-    for letters in ["ABD", "AB", "A"] { scan(letters) }
-
-    scene()
-  })
-}
-
-const cut_lines = "@2 was 2.png  1 frame\n@3 was 3.png  1,200 frames  shot a\n"
-
-test "clear lists the cut panels as show did, leaves one that has a note, and rewrites the page"
-    with scenarios {
-  with_cut_panels(() => {
-    expect shown().ends_with("""
-      On the shelf:
-      @2 was 2.png  1 frame
-      @4 was 3.png  24 frames
-          1. Slam
-      @3 was 3.png  1,200 frames  shot a
-      """)
-    expect studio.on_page() == "A, B, D, C"
-
-    expect run_command("clear") == CommandResult { stdout: "{cut_lines}2 cleared, 1 left\n" }
-    expect shown().ends_with("On the shelf:\n@4 was 3.png  24 frames\n    1. Slam")
-    expect studio.on_page() == "A, D"
-
-    before = saved()
-    expect run_command("clear") == CommandResult { stdout: "0 cleared, 1 left\n" }
-    expect saved() == before
-  })
-}
-
-test "whichever call to the disk fails, clear lists the panels just if it cleared them"
-    with scenarios {
-  fault = each_disk_fault(disk_call_limit)
-  with_cut_panels(() => {
-    before = shown()
-    outcome = fault.during(() => run_command("clear"))
-
-    listed = if shown() == before { "" } else { cut_lines }
-    total = if outcome.exit_code == 0 { "2 cleared, 1 left\n" } else { "" }
-    expect outcome.stdout == listed + total
-  })
-}
-
-test "clear takes its turn with a scan or another edit" with scenarios {
-  other = each("scan out", "note @2 pan", "settle @3 @1", "clear")
-  with_cut_panels(() => {
-    export("AB")
-    check_concurrent("clear", other, reads: ["show"])
-  })
-}
-
-test "a cleared panel doesn't return and isn't asked about, and a dismissed one can be cleared"
-    with scenarios {
-  in_studio(() => {
-    _ = scan_lines("ABCDEFG")
-    for command in ["note @1 Wide", "shot sh010 @1 @3", "shot sh020 @4"] { studio.run(command) }
-    for (id, count) in [(1, 12), (2, 36), (3, 10), (5, 30), (7, 18)] {
-      studio.run("frames @{id} {count}")
-    }
-
-    expect run_command("clear") == CommandResult { stdout: "0 cleared, 0 left\n" }
-    expect scan_lines("ACFG") == "4 panels, 64 frames, 00:00:02:16 at 24 fps, 3 on the shelf"
-    expect scan_lines("ACFgh")
-      == "5 panels, 94 frames, 00:00:03:22 at 24 fps, 4 on the shelf, 1 to settle"
-    listed = """
-      @2 was 2.png  36 frames  shot sh010
-      @4 was 4.png  24 frames  shot sh020
-      @5 was 5.png  30 frames
-      3 cleared, 1 left
-      """
-    expect run_command("clear") == CommandResult { stdout: "{listed}\n" }
-
-    expect scan_lines("ABCNFgh")
-      == "7 panels, 142 frames, 00:00:05:22 at 24 fps, 1 on the shelf, 1 to settle"
-    expect shown() == """
-      7 panels, 142 frames, 00:00:05:22 at 24 fps, 1 on the shelf, 1 to settle
-      00:00:00:00  @1 1.png  frames 1-12  shot sh010
-          1. Wide
-      00:00:00:12  @10 2.png  frames 13-36  shot sh010
-      00:00:01:12  @3 3.png  frames 37-46  shot sh010
-      00:00:01:22  @11 4.png  frames 47-70
-      00:00:02:22  @6 5.png  frames 71-94
-      00:00:03:22  @8 6.png  frames 95-118
-      00:00:04:22  @9 7.png  frames 119-142
-
-      On the shelf:
-      @7 was 4.png  18 frames
-
-      To settle:
-      Is @7 now @8 6.png or @9 7.png?
-      """
-
-    expect run_command("dismiss @7") == CommandResult {}
-    expect run_command("clear")
-      == CommandResult { stdout: "@7 was 4.png  18 frames\n1 cleared, 0 left\n" }
-  })
-}
-
-test "a cleared panel keeps no added panel out of a shot" with scenarios {
-  (command, shot) = each(("show", ""), ("clear", "  shot a"))
-  with_board("ABC", () => {
-    for setup in ["shot a @1 @3", "shot b @2"] { studio.run(setup) }
-    scan("AC")
-    studio.run(command)
-    scan("ANC")
-    expect shown().contains("@4 2.png  frames 25-48{shot}\n")
   })
 }
 

@@ -1,7 +1,9 @@
 // Helpers for tests that run the whole program on a simulated machine.
 import io
 import json
-import server/scenarios { main_host, read_file, remove_file, run_command, write_file }
+import server/scenarios {
+  CommandResult, main_host, read_file, remove_file, run_command, write_file,
+}
 import ./board { Board }
 import ./main as program
 import ./sketches { Format, drawing_of }
@@ -64,6 +66,13 @@ pub fn export_on(day: Str, letters: Str, format: Format) {
 pub fn run(arguments: Str) {
   outcome = run_command(arguments)
   expect outcome.stderr == "" and outcome.exit_code == 0
+}
+
+// Runs a command that has to fail for this reason, and change nothing.
+pub fn expect_refusal(command: Str, reason: Str) {
+  before = saved()
+  expect run_command(command) == CommandResult { exit_code: 1, stderr: "panels: {reason}\n" }
+  expect saved() == before
 }
 
 // Exports these panels, and takes them in.
@@ -138,6 +147,9 @@ pub fn block_page() {
 
 // A call to the disk that's going to fail.
 pub data DiskFault { call: Int, is_past_the_end: Bool }
+
+// An edit has fewer calls to the disk than this.
+pub const edit_disk_call_limit = 80
 
 // Repeats the test for each call to the disk, in an action that makes fewer than `limit`.
 pub fn each_disk_fault(limit: Int) -> DiskFault {
