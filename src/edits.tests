@@ -1,7 +1,9 @@
+import server/scenarios { check_all_or_nothing, check_concurrent }
 import ./accepting
 import ./clearing
 import ./settling
 import ./sketches { Letter, after_exports, asked, export, notes, spelled }
+import ./studio { shown, with_board }
 
 test "a shelved panel whose last note is removed stays until the next export" {
   var board = after_exports("ABC ANbC")
@@ -47,4 +49,35 @@ test "whatever the artist does, each note is in exactly one place" (actions: Lis
     expect (board.panels + board.shelf).flat_map(panel => copy panel.notes).sorted()
       == written.sorted()
   }
+}
+
+test "a note is added once, and removed by its number" with scenarios {
+  with_board("A", () => {
+    for command in ["note @1 pan", "note @1 zoom", "note @1 zoom", "unnote @1 1"] {
+      studio.run(command)
+    }
+
+    expect shown().ends_with("frames 1-24\n    1. zoom")
+  })
+}
+
+test "unnote removes the note that show gives that number" with scenarios {
+  with_board("A", () => {
+    for note in ["pan", "zoom", "cut"] { studio.run("note @1 {note}") }
+    expect shown().ends_with("frames 1-24\n    1. pan\n    2. zoom\n    3. cut")
+    studio.run("unnote @1 2")
+    expect shown().ends_with("frames 1-24\n    1. pan\n    2. cut")
+  })
+}
+
+test "whatever fails, a note is saved whole or not at all" with scenarios {
+  with_board("A", () => check_all_or_nothing("note 1.png pan", reads: ["show"]))
+}
+
+test "an edit isn't lost to a scan or another edit at the same time" with scenarios {
+  other = each("scan out", "frames @2 6", "shot a @1 @2", "show")
+  with_board("AB", () => {
+    studio.export("NAB")
+    check_concurrent("note @2 pan", other, reads: ["show"])
+  })
 }
