@@ -1,5 +1,7 @@
+import shlex
+import server/scenarios { run_command }
 import ./sketches { after_exports, with_shots }
-import ./studio { between }
+import ./studio { between, commands_on_page, export, in_studio, saved, saved_page, with_board }
 
 test "the page has each shot's timing and notes" {
   page = render(after_exports("AB ANB"), Set()).into_text()
@@ -115,4 +117,56 @@ test "a page that's showing holds off reloading only to play, or for a selection
   is_in_use = is_playing or (has_selection and has_focus)
   expect reloads(Window { is_playing, has_selection, has_focus }) == not is_in_use
   expect not reloads(Window { is_hidden: true, is_playing, has_selection, has_focus })
+}
+
+test "an edit rewrites the page, even with no follower running" with scenarios {
+  with_board("AB", () => {
+    studio.run("frames 1.png 6")
+    expect saved_page().contains("24 frames (7–30)")
+  })
+}
+
+// Leaves the board asking if @2, which is on the shelf, is now @5.
+fn raise_question(board_option: Str) {
+  for (letters, command) in [("ABCD", "scan out"), ("ABCD", "note @2 pan"), ("AbcD", "scan out")] {
+    export(letters)
+    studio.run("{command} {board_option}")
+  }
+}
+
+test "the page's commands name the board if the command that wrote the page did" with scenarios {
+  in_studio(() => {
+    raise_question("--board two")
+    expect commands_on_page("two") == [
+      "panels --board two accept",
+      "panels --board two dismiss @2",
+      "panels --board two settle @2 @5",
+      "panels --board two settle @ID FILE",
+    ]
+
+    raise_question("--board storyboard")
+    expect commands_on_page("storyboard")[0] == "panels --board storyboard accept"
+    studio.run("rate 12")
+    expect commands_on_page("storyboard")[0] == "panels accept"
+  })
+}
+
+test "whatever its folder is called, each command on a page edits that board and no other"
+    with scenarios {
+  folder = each("two", "./two/", "my  film", "Ann's", "-x", "~", `"$HOME";<b>&amp;*`, "é", "a\nb")
+  at = each(0..4)
+  in_studio(() => {
+    option = shlex.quote("--board={folder}")
+    raise_question("")
+    raise_question(option)
+    other = saved()
+
+    commands = commands_on_page(folder.trim_prefix("./").trim_suffix("/"))
+    expect commands.size == 4
+    words = shlex.split(commands[at]) else panic("a quote is left open")
+    expect words[1] == "--board={folder}" or (words[1] == "--board" and words[2] == folder)
+
+    studio.run(commands[at].trim_prefix("panels ").replace("@ID FILE", "@2 2.png"))
+    expect not run_command("show {option}").stdout.contains("To settle") and saved() == other
+  })
 }

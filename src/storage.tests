@@ -44,6 +44,16 @@ fn damaged_board(damage: Damage) -> Text {
   json.encode(board)
 }
 
+test "a damaged board isn't overwritten" with scenarios {
+  damaged = each("my notes", `{"questions": [{"panel": 7, "candidates": [8]}]}`)
+  with_board("AB", () => {
+    write_file("storyboard/board.json", damaged)
+    outcome = run_command("scan out")
+    expect outcome.exit_code == 1 and outcome.stderr.contains("is damaged")
+    expect read_file("storyboard/board.json") == damaged
+  })
+}
+
 test "a damaged board stops every command from starting, and is left as it is" with scenarios {
   damage = each(Damage.all)
   with_board("AB", () => {
