@@ -239,6 +239,24 @@ test "each export that's held up is reported once, even if the last one was aban
   })
 }
 
+test "an export that's held up straight after another is reported too" with scenarios {
+  with_export("A", () => {
+    process = start_command("follow out")
+    wait(3s)
+    for number in [2, 3] {
+      with_open("{number}.png", file => {
+        file.write_at(0, "{number}")
+        wait(5s)
+      })
+
+      // The next export begins before the folder has been quiet again.
+      wait_for(5s, () => process.stdout().contains("{number} panels"))
+    }
+
+    expect process.stderr() == held_up("2.png") + held_up("3.png")
+  })
+}
+
 test "an open but unchanged file doesn't hold up a follower that starts over" with scenarios {
   with_export("AB", () => {
     process = start_command("follow out")
