@@ -1,3 +1,4 @@
+import file_details
 import sim
 import server/scenarios {
   main_host, read_file, remove_file, start_command, wait, wait_for, write_file,
