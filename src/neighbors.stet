@@ -110,12 +110,12 @@ fn last_copies(found: Pairs, before: [Fingerprint], after: [Fingerprint]) -> Lis
 pub fn pair_redraws(edit found: Pairs, known: [Panel], panel_count: Size, after: [Fingerprint]) {
   claim found.extends(old found)
 
-  unplaced = Set.of(unmatched(found.panel_of).map(file => copy after[file]))
+  unmatched_drawings = Set.of(unmatched(found.panel_of).map(file => copy after[file]))
   for gap in gaps(found, panel_count) {
     if not gap.is_enclosed or gap.panels.size != 1 or gap.files.size != 1 { continue }
     panel = known[gap.panels[0]]
     drawing = after[gap.files[0]]
-    may_have_moved = unplaced.has(panel.drawing)
+    may_have_moved = unmatched_drawings.has(panel.drawing)
     may_be_another = known.any(other => other.id != panel.id and other.has_shown(drawing))
     if not may_have_moved and not may_be_another { found.add(gap.panels[0], gap.files[0]) }
   }

@@ -1,32 +1,14 @@
 // Lists the matches that are too uncertain to make, with the likeliest answers.
 import ./board { Board }
-import ./fingerprint { Fingerprint }
-import ./neighbors { Gap }
+import ./guesses { is_in_doubt, possible_files }
+import ./neighbors
 import ./pairs { Pairs }
 import ./panel { Panel, PanelId }
 import ./places { Place }
+import ./shortlist { max_candidates, nearest }
 
-// Asks whether a panel's notes and frame count belong to one of the candidates.
+// Asks whether a panel's notes, frame count and shot belong to one of the candidates.
 pub data Question { panel: PanelId, candidates: List<PanelId> }
-
-// This only shortens the list, since the artist can answer with any panel.
-const max_candidates = 6
-
-// Whether the known panel at this position might be a file that has no match.
-pub spec fn is_in_doubt(
-  panel: Panel,
-  at: Int,
-  panel_count: Int,
-  found: Pairs,
-  panels: [Panel],
-) -> Bool {
-  is_lost = found.file_of.get(at) is some(none)
-  any file, added in panels {
-    found.panel_of.get(file) is some(none)
-      and (panel.earlier_drawings.has(added.drawing)
-        or (is_lost and (at < panel_count or panel.drawing == added.drawing)))
-  }
-}
 
 // Whether the known panel at this position has a candidate with a match, and either has no match
 // itself or was redrawn from that candidate.
@@ -94,7 +76,7 @@ pub fn after_export(earlier: Board, found: Pairs, panels: [Panel]) -> List<Quest
   }
 
   known = copy earlier.panels + copy earlier.shelf
-  guesses = possible_files(known, earlier.panels.size, found, panels)
+  guessed = possible_files(known, earlier.panels.size, found, panels)
 
   // A candidate may itself have been lost track of. The guesses about it then take its place.
   var successors = Map<PanelId, List<Size>>()
@@ -105,7 +87,7 @@ pub fn after_export(earlier: Board, found: Pairs, panels: [Panel]) -> List<Quest
       }
     }
 
-    successors[panel.id] = if found.file_of[at] is some(file) { [file] } else { guesses[at] }
+    successors[panel.id] = if found.file_of[at] is some(file) { [file] } else { guessed[at] }
   }
 
   open = Map.of(earlier.questions, question => (question.panel, copy question.candidates))
@@ -142,7 +124,7 @@ pub fn after_export(earlier: Board, found: Pairs, panels: [Panel]) -> List<Quest
     // A return from the shelf shows where a panel is, but not that its redraw was a right guess.
     was_restored = at >= earlier.panels.size and found.file_of[at] is not none
     var files = suggested.filter(file => panel.was_redrawn_from(panels[file]))
-    files.extend(guesses[at])
+    files.extend(guessed[at])
     if not was_restored { files.extend(suggested) }
 
     var newcomers = List<Size>()
@@ -154,7 +136,7 @@ pub fn after_export(earlier: Board, found: Pairs, panels: [Panel]) -> List<Quest
 
     prove if stays_open(earlier, panel, at, found, panels) { files.size > 0 }
     prove if has_newcomer(earlier, panel, at, found, panels) { files.size > 0 }
-    candidates = shortlist(files, newcomers, panel, panels).map(file => panels[file].id)
+    candidates = shortlist.pick(files, newcomers, panel, panels).map(file => panels[file].id)
     if not candidates.is_empty() { questions.push(Question { panel: panel.id, candidates }) }
   }
 
@@ -166,21 +148,6 @@ fn by_kept_place(kept: Place?, added: [Size]) -> List<Size> {
   place = kept else return []
   if place.is_dismissed { return [] }
   nearest(added.filter(file => place.has(file)), place.likeliest)
-}
-
-// Returns the first few files. If those leave out every newcomer to the panel's place, one of them
-// replaces the last file that has no drawing in common with the panel.
-fn shortlist(files: [Size], newcomers: [Size], panel: Panel, panels: [Panel]) -> List<Size> {
-  claim result.size <= max_candidates and (result.size > 0) == (files.size > 0)
-
-  var listed = copy Set.of(files).keys().first_items(max_candidates)
-  if newcomers.first() is some(newcomer)
-      and not listed.any(file => newcomers.has(file))
-      and listed.find_last_where(file => not panel.shares_a_drawing(panels[file])) is some(last) {
-    listed[last] = newcomer
-  }
-
-  listed
 }
 
 // Closes the source's question. Now that the target is identified, it's no longer a likely answer
@@ -203,96 +170,4 @@ pub fn answer(edit open: List<Question>, shelf: [Panel], source: PanelId, target
   }
 
   open.retain(question => question.panel != source and not question.candidates.is_empty())
-}
-
-// Returns the unmatched files that each known panel might be, with the likeliest first.
-fn possible_files(
-  known: [Panel],
-  panel_count: Size,
-  found: Pairs,
-  panels: [Panel],
-) -> List<List<Size>> {
-  claim result.size == known.size
-  claim every at, panel in known {
-    if is_in_doubt(panel, at, panel_count, found, panels) { result[at].size > 0 }
-  }
-
-  unplaced = neighbors.unmatched(found.panel_of)
-  copies = unplaced.group_by(file => copy panels[file].drawing)
-  var guesses = List.filled_by(known.size, at => {
-    by_drawing(known[at], at, found.file_of[at] is none, copies)
-  })
-
-  spec by_drawings = guesses
-  prove every file, added in panels {
-    if found.panel_of.get(file) is some(none) { has_copy(copies, added.drawing) }
-  }
-
-  gaps = neighbors.gaps(found, panel_count)
-  for done, gap in gaps {
-    invariant guesses.size == known.size
-    invariant every at, files in guesses {
-      if by_drawings[at].size > 0
-          or (unplaced.size > 0 and gaps[..done].any(seen => seen.panels.has(at))) {
-        files.size > 0
-      }
-    }
-
-    add_by_place(edit guesses, gap, unplaced)
-  }
-
-  guesses
-}
-
-spec fn has_copy(copies: Map<Fingerprint, List<Size>>, drawing: Fingerprint) -> Bool {
-  copies.get(drawing) is some(files) and files.size > 0
-}
-
-// Returns the unmatched files that have a drawing which the panel at this position has shown.
-fn by_drawing(
-  panel: Panel,
-  position: Size,
-  is_lost: Bool,
-  copies: Map<Fingerprint, List<Size>>,
-) -> List<Size> {
-  claim if is_lost and has_copy(copies, panel.drawing) { result.size > 0 }
-  claim if panel.earlier_drawings.any(drawing => has_copy(copies, drawing)) { result.size > 0 }
-
-  // Even a matched panel is in doubt if a drawing that it once showed has come back.
-  var drawings = panel.earlier_drawings.reversed()
-  if is_lost { drawings.insert(0, panel.drawing) }
-  drawings
-    .filter(drawing => copies.has(drawing))
-    .flat_map(drawing => nearest(copies[drawing], position))
-}
-
-fn add_by_place(edit guesses: List<List<Size>>, gap: Gap, unplaced: [Size]) {
-  claim guesses.size == old guesses.size
-  claim every at, files in guesses {
-    if (old guesses)[at].size > 0 or (unplaced.size > 0 and gap.panels.has(at)) { files.size > 0 }
-  }
-
-  for offset, panel in gap.panels {
-    guesses[panel].append(in_its_place(gap, offset))
-
-    // It may have been both moved and redrawn.
-    if guesses[panel].is_empty() { guesses[panel] = nearest(unplaced, panel) }
-  }
-}
-
-// Returns the files that a gap's panel could be, if the gap had only inserts or only cuts.
-fn in_its_place(gap: Gap, offset: Size) -> List<Size> {
-  growth = gap.files.size - gap.panels.size
-  start = max(offset + min(growth, 0), 0)
-  end = min(offset + max(growth, 0) + 1, gap.files.size)
-  copy gap.files[start..end].first_items(max_candidates)
-}
-
-// Returns a few of the files on either side of a position. `files` has to be in order.
-fn nearest(files: [Size], position: Size) -> List<Size> {
-  claim result.size == min(files.size, max_candidates)
-
-  middle = files.partition_point(file => file < position)
-  start = (middle - max_candidates / 2).clamp(0, max(files.size - max_candidates, 0))
-  copy files[start..].first_items(max_candidates)
 }
