@@ -4,12 +4,26 @@ import ./panel { Panel }
 // This only shortens the list, since the artist can answer with any panel.
 pub const max_candidates = 6
 
-// Returns the first few files. If those leave out every newcomer to the panel's place, one of them
-// replaces the last file that has no drawing in common with the panel.
-pub fn pick(files: [Size], newcomers: [Size], panel: Panel, panels: [Panel]) -> List<Size> {
-  claim result.size <= max_candidates and (result.size > 0) == (files.size > 0)
+// Returns a panel's candidates, with the likeliest first. They come from this export's guesses,
+// those carried over from its open question, and the newcomers to its place.
+pub fn pick(
+  panel: Panel,
+  panels: [Panel],
+  guessed: [Size],
+  carried: [Size],
+  newcomers: [Size],
+) -> List<Size> {
+  claim result.size <= max_candidates
+  claim (result.size > 0) == (guessed.size + carried.size + newcomers.size > 0)
 
-  var listed = copy Set.of(files).keys().first_items(max_candidates)
+  var ranked = carried.filter(file => panel.was_redrawn_from(panels[file]))
+  ranked.extend(guessed)
+  ranked.extend(carried)
+  ranked.extend(newcomers)
+  var listed = copy Set.of(ranked).keys().first_items(max_candidates)
+
+  // A full list makes room for one newcomer, but not by dropping a drawing that the panel has
+  // shown.
   if newcomers.first() is some(newcomer)
       and not listed.any(file => newcomers.has(file))
       and listed.find_last_where(file => not panel.shares_a_drawing(panels[file])) is some(last) {
