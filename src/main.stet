@@ -157,25 +157,8 @@ fn run_edit(folder: BoardFolder, command: Command) {
     :unshot(first, last) =>
       _ = folder.change((edit board) => change_shot(edit board, none, first, last))
     :fit(name, count) => fit_shot(folder, name, count)
-    :settle(source, target) => _ = folder.change_and_tell(
-      (edit board) => settling.settle(
-        edit board,
-        edits.find(board, source),
-        edits.find(board, target),
-      ),
-      dropped => print_lines(report.dropped_lines(dropped)),
-    )
-    :accept => {
-      var settled = 0
-      changed = folder.change_and_tell(
-        (edit board) => accepting.accept_suggestions(edit board),
-        accepted => {
-          print_lines(accepted.dropped.flat_map(report.dropped_lines))
-          settled = accepted.settled
-        },
-      )
-      Console.print("{settled} settled, {changed.questions.size} left")
-    }
+    :settle(source, target) => settle_panel(folder, source, target)
+    :accept => accept_suggestions(folder)
     :dismiss(name) =>
       _ = folder.change((edit board) => settling.dismiss(edit board, edits.find(board, name)))
     :clear => clear_shelf(folder)
@@ -213,6 +196,24 @@ fn fit_shot(folder: BoardFolder, shot: ShotName, count: Frames) {
   )
 }
 
+fn settle_panel(folder: BoardFolder, source: Str, target: Str) {
+  _ = folder.change_and_tell(
+    (edit board) => {
+      (source_id, target_id) = (edits.find(board, source), edits.find(board, target))
+      settling.settle(edit board, source_id, target_id)
+    },
+    dropped => print_lines(report.dropped_lines(dropped)),
+  )
+}
+
+fn accept_suggestions(folder: BoardFolder) {
+  (changed, accepted) = folder.change_and_tell(
+    (edit board) => accepting.accept_suggestions(edit board),
+    outcome => print_lines(outcome.dropped.flat_map(report.dropped_lines)),
+  )
+  Console.print("{accepted.settled} settled, {changed.questions.size} left")
+}
+
 fn clear_shelf(folder: BoardFolder) {
   claim before BoardFolder.save(_, saved) {
     any BoardFolder.load(_) returned loaded { clearing.is_cleared(loaded, saved) }
@@ -224,15 +225,11 @@ fn clear_shelf(folder: BoardFolder) {
     any clearing.clear_shelf(_) returned cleared { lines == cleared.map(report.shelved_line) }
   }
 
-  var count = 0
-  changed = folder.change_and_tell(
+  (changed, cleared) = folder.change_and_tell(
     (edit board) => clearing.clear_shelf(edit board),
-    cleared => {
-      print_lines(cleared.map(report.shelved_line))
-      count = cleared.size
-    },
+    panels => print_lines(panels.map(report.shelved_line)),
   )
-  Console.print("{count} cleared, {changed.shelf.size} left")
+  Console.print("{cleared.size} cleared, {changed.shelf.size} left")
 }
 
 pub fn main() -> u8 {

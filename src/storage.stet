@@ -107,15 +107,16 @@ pub fn BoardFolder.out_of_ids(self) -> error.Error { @damaged("next_id is too la
 
 // Applies a change to the latest saved board and rewrites the page, while other commands wait.
 pub fn BoardFolder.change<E>(self, apply: fn(edit Board) fails E) -> Board {
-  @change_and_tell(apply, _ => {})
+  @change_and_tell(apply, _ => {}).0
 }
 
 // Calls `tell` with what the change returned as soon as it's saved, whatever fails after that.
+// If nothing fails, it returns that too, after the board.
 pub fn BoardFolder.change_and_tell<R, E>(
   self,
   apply: fn(edit Board) -> R fails E,
   tell: fn(R),
-) -> Board {
+) -> (Board, R) {
   claim before BoardFolder.load(_) { io.lock returned _ }
   claim before BoardFolder.save(_, _) { BoardFolder.load returned _ }
 
@@ -132,7 +133,7 @@ pub fn BoardFolder.change_and_tell<R, E>(
     fail error.other("the board was saved, but not its page: {e}")
   }
 
-  current
+  (current, outcome)
 }
 
 // A save can fail, or be interrupted, after the new board has replaced the old one.
