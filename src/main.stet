@@ -105,23 +105,13 @@ spec fn Command.changes_only(self, id: PanelId, before: [Panel], after: [Panel])
   }
 }
 
+// The prover can't read every command at once, so an edit's function claims what it saves.
 fn run(folder: BoardFolder, command: Command) {
-  claim never uses BoardFolder.save except [follower.run, run_edit]
+  claim before BoardFolder.save(_, _) { command is not :show | :shots }
 
-  match command {
-    :follow(exports, options) =>
-      follower.run(folder, options.for_follower(exports), :until_canceled)
-    :scan(exports, options) => follower.run(folder, options.for_follower(exports), :once)
-    :show => Console.print(report.listing(folder.load()))
-    :shots => print_lines(report.shots_csv(folder.load()))
-    else => run_edit(folder, command)
-  }
-}
-
-fn run_edit(folder: BoardFolder, command: Command) {
   // No edit but unnote saves a board that has lost a note. Exports have their claims in follower.
   claim before BoardFolder.save(_, saved) {
-    command is :unnote(_, _)
+    command is :unnote(_, _) | :follow(_, _) | :scan(_, _)
       or any BoardFolder.load(_) returned loaded { saved.keeps_notes_of(loaded) }
   }
 
@@ -145,22 +135,23 @@ fn run_edit(folder: BoardFolder, command: Command) {
   }
 
   match command {
-    :follow(_, _) | :scan(_, _) | :show | :shots => panic("that command isn't an edit")
+    :follow(exports, options) =>
+      follower.run(folder, options.for_follower(exports), :until_canceled)
+    :scan(exports, options) => follower.run(folder, options.for_follower(exports), :once)
+    :show => Console.print(report.listing(folder.load()))
+    :shots => print_lines(report.shots_csv(folder.load()))
     :frames(name, count) => change_panel(folder, name, (edit panel) => panel.frames = count)
     :note(name, text) =>
       change_panel(folder, name, (edit panel) => edits.add_note(edit panel, text))
     :unnote(name, number) =>
       change_panel(folder, name, (edit panel) => edits.remove_note(edit panel, number))
     :rate(rate) => _ = folder.change((edit board) => board.rate = rate)
-    :shot(name, first, last) =>
-      _ = folder.change((edit board) => change_shot(edit board, name, first, last))
-    :unshot(first, last) =>
-      _ = folder.change((edit board) => change_shot(edit board, none, first, last))
+    :shot(name, first, last) => change_shot(folder, name, first, last)
+    :unshot(first, last) => change_shot(folder, none, first, last)
     :fit(name, count) => fit_shot(folder, name, count)
     :settle(source, target) => settle_panel(folder, source, target)
     :accept => accept_suggestions(folder)
-    :dismiss(name) =>
-      _ = folder.change((edit board) => settling.dismiss(edit board, edits.find(board, name)))
+    :dismiss(name) => dismiss_question(folder, name)
     :clear => clear_shelf(folder)
   }
 }
@@ -176,13 +167,16 @@ fn change_panel<E>(folder: BoardFolder, name: Str, apply: fn(edit Panel) fails E
   })
 }
 
-fn change_shot(edit board: Board, shot: ShotName?, first: Str, last: Text?) {
-  proved require board.has_distinct_ids()
-  claim board.keeps_notes_of(old board)
+fn change_shot(folder: BoardFolder, shot: ShotName?, first: Str, last: Text?) {
+  claim before BoardFolder.save(_, saved) {
+    any BoardFolder.load(_) returned loaded { saved.keeps_notes_of(loaded) }
+  }
 
-  first_id = edits.find(board, first)
-  last_id = last.map(name => edits.find(board, name))
-  shots.set_shot(edit board, shot, first_id, last_id)
+  _ = folder.change((edit board) => {
+    first_id = edits.find(board, first)
+    last_id = last.map(name => edits.find(board, name))
+    shots.set_shot(edit board, shot, first_id, last_id)
+  })
 }
 
 fn fit_shot(folder: BoardFolder, shot: ShotName, count: Frames) {
@@ -197,6 +191,10 @@ fn fit_shot(folder: BoardFolder, shot: ShotName, count: Frames) {
 }
 
 fn settle_panel(folder: BoardFolder, source: Str, target: Str) {
+  claim before BoardFolder.save(_, saved) {
+    any BoardFolder.load(_) returned loaded { saved.keeps_notes_of(loaded) }
+  }
+
   _ = folder.change_and_tell(
     (edit board) => {
       (source_id, target_id) = (edits.find(board, source), edits.find(board, target))
@@ -207,11 +205,23 @@ fn settle_panel(folder: BoardFolder, source: Str, target: Str) {
 }
 
 fn accept_suggestions(folder: BoardFolder) {
+  claim before BoardFolder.save(_, saved) {
+    any BoardFolder.load(_) returned loaded { saved.keeps_notes_of(loaded) }
+  }
+
   (changed, accepted) = folder.change_and_tell(
     (edit board) => accepting.accept_suggestions(edit board),
     outcome => print_lines(outcome.dropped.flat_map(report.dropped_lines)),
   )
   Console.print("{accepted.settled} settled, {changed.questions.size} left")
+}
+
+fn dismiss_question(folder: BoardFolder, name: Str) {
+  claim before BoardFolder.save(_, saved) {
+    any BoardFolder.load(_) returned loaded { saved.keeps_notes_of(loaded) }
+  }
+
+  _ = folder.change((edit board) => settling.dismiss(edit board, edits.find(board, name)))
 }
 
 fn clear_shelf(folder: BoardFolder) {
