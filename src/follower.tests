@@ -229,17 +229,17 @@ test "a scan whose folder is taken over while it waits leaves the new board alon
   })
 }
 
-type Place = Int where 1 <= it <= 5
-type Edit = note(Place) | frames(Place) | dismiss(Place) | accept
+type Number = Int where 1 <= it <= 5
+type Edit = note(Number) | frames(Number) | dismiss(Number) | accept
 type Pause = Int where 0 <= it <= 24  // in quarters of a second, on both sides of --quiet
 type Round { pause: Pause, change: Edit, restarts: Bool, story: Story }
 type Rounds = List<Round> where 1 <= it.size <= 3
 
 fn Edit.command(self) -> Text {
   match self {
-    :note(place) => "note {place}.png pan{place}"
-    :frames(place) => "frames {place}.png {place}"
-    :dismiss(place) => "dismiss @{place}"
+    :note(number) => "note {number}.png pan{number}"
+    :frames(number) => "frames {number}.png {number}"
+    :dismiss(number) => "dismiss @{number}"
     :accept => "accept"
   }
 }

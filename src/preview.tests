@@ -3,7 +3,7 @@ import server/scenarios { run_command }
 import ./sketches { after_exports, with_shots }
 import ./studio { between, commands_on_page, export, in_studio, saved, saved_page, with_board }
 
-test "the page has each shot's timing and notes" {
+test "the page has each panel's timing and notes" {
   page = render(after_exports("AB ANB"), Set()).into_text()
   expect page.contains("@2 3.png</p><p><b>00:00:01:01</b> 2 frames (26–27)</p><ol><li>2</li></ol>")
   expect not page.contains("To settle") and not page.contains("On the shelf")
@@ -22,7 +22,7 @@ test "names and notes can't add markup" {
   expect not render(board, Set()).text().contains("<marquee>")
 }
 
-test "the player is given the frame rate and each shot's frames" {
+test "the player is given the frame rate and each panel's frames" {
   page = render(Board { ..after_exports("AB"), rate: 30 }, Set()).into_text()
   expect page.contains(`data-rate="30"`) and page.contains("data-first='2' data-last='3'")
 }

@@ -5,7 +5,7 @@ test "certain matches and plain cuts raise no question" {
   expect asked(after_exports(each("ABC NAbC", "ABC AC", "AXBC AXBXC", "ABC AC NAC"))) == ""
 }
 
-test "a question suggests the files in a panel's place" {
+test "a question suggests the files in the gap that a panel left" {
   expect asked(after_exports("ABC ANbC")) == "@2: 2.png 3.png"
   expect asked(after_exports("ABCD AbcD")) == "@2: 2.png, @3: 3.png"
   expect asked(after_exports("ABCD AbD")) == "@2: 2.png, @3: 2.png"
@@ -51,7 +51,7 @@ test "a redraw with nothing to lose doesn't keep a panel on the shelf" {
 test "a question follows its candidates through later exports" {
   expect asked(after_exports("ABCD AbcD NAbcD")) == "@2: 3.png, @3: 4.png"
 
-  // Each candidate's successor comes first, and then the other panel that's new in its place.
+  // The guess about each lost candidate comes first, and then the other newcomer to the place.
   expect asked(after_exports("ABCD AbcD AxyD")) == "@2: 2.png 3.png, @3: 3.png 2.png"
 }
 
@@ -64,7 +64,7 @@ test "a redraw is still in question after it has been cut and brought back" {
   expect notes(returned) == "1-23/" and asked(returned) == "@1: 2.png"
   expect asked(after_exports("ABC NBC NABC ABC aBC NaBC")) == "@1: 2.png"
 
-  // The files that were only in its place are no longer suggested.
+  // The files that were only in its gap are no longer suggested.
   expect asked(after_exports("ABC NBC NABC xyABC NxyABC")) == "@1: 4.png"
   expect asked(after_exports("ABC NBC xyBC NxyBC")) == ""
 }

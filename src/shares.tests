@@ -16,7 +16,7 @@ test "the largest counts and lengths are shared exactly" {
   expect share_out(most, [most, most, 1]) == [2_147_483_647, 2_147_483_647, 1]
 }
 
-// Follows the ticket's words, a frame at a time.
+// Follows README.md's rule for `fit`, a frame at a time.
 fn by_hand(count: Frames, lengths: [Frames]) -> List<i128> {
   total = i128(lengths.sum(length => Int(length)))
   var shares = lengths.map(length => i128(count) * length / total)
