@@ -3,6 +3,33 @@ import server/scenarios { CommandResult, check_all_or_nothing, read_file, run_co
 import ./sketches { Format }
 import ./studio { export, in_studio, saved, scan, shown, with_board }
 
+test "README.md's first board is as it shows" with scenarios {
+  in_studio(() => {
+    draw(["street", "woman", "door"])
+    expect run_command("scan exports")
+      == CommandResult { stdout: "3 panels, 72 frames, 00:00:03:00 at 24 fps\n" }
+    for command in ["frames 2.svg 36", "note 2.svg 'She turns'"] {
+      expect run_command(command) == CommandResult {}
+    }
+
+    draw(["street", "car", "woman", "door"])
+    summary = "4 panels, 108 frames, 00:00:04:12 at 24 fps"
+    expect run_command("scan exports") == CommandResult { stdout: "{summary}\n" }
+    expect shown() == """
+      {summary}
+      00:00:00:00  @1 1.svg  frames 1-24
+      00:00:01:00  @4 2.svg  frames 25-48
+      00:00:02:00  @2 3.svg  frames 49-84
+          1. She turns
+      00:00:03:12  @3 4.svg  frames 85-108
+      """
+  })
+}
+
+fn draw(subjects: [Str]) {
+  for at, subject in subjects { write_file("exports/{at + 1}.svg", "<svg>{subject}</svg>") }
+}
+
 test "a scan takes in an insert, and ignores other files" with scenarios {
   with_board("AB", () => {
     export("ANB")
