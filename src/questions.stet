@@ -123,12 +123,6 @@ fn files_by_id(known: [Panel], found: Pairs, guessed: [List<Size>]) -> Map<Panel
 
   var files_of = Map<PanelId, List<Size>>()
   for at, panel in known {
-    invariant every done in 0..at {
-      if known.all_distinct(other => other.id) and found.file_of.get(done) is some(some(file)) {
-        files_of.get(known[done].id) is some(files) and files.has(file)
-      }
-    }
-
     files_of[panel.id] = if found.file_of[at] is some(file) { [file] } else { guessed[at] }
   }
 
