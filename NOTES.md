@@ -32,7 +32,7 @@ These are the ones that neither SPEC.md nor README.md gives.
 - With no board yet, `follow` starts an empty board and page at once, and `scan` starts one only when it has an export.
 
 ### Matching and the shelf
-- A new drawing that's where exactly one panel was is a redraw. If the old drawing simply replaces the redraw, I'm not asked.
+- A new drawing that's where exactly one panel was is a redraw. If the old drawing ever comes back, I'm asked, unless it simply replaces the redraw.
 - Neighbors that are redrawn at once count as uncertain, so their notes and frame counts wait for `accept`. If they're all redrawn again while they wait, each new drawing is in each one's place, so they need `settle`.
 - Duplicates are matched if their neighbors tell them apart, or if just one is left over on each side. Duplicating a panel right beside itself raises a question.
 - A shelved panel returns by itself when its drawing does, if there's one copy and no other panel claims it. A panel with notes, a frame count or a shot also claims the drawings that it showed before a redraw, so I'm then asked about both.
@@ -51,7 +51,7 @@ These are the ones that neither SPEC.md nor README.md gives.
 
 ### Notes, timings and shots
 - A panel doesn't get the same note twice.
-- The rate is a whole number.
+- Frames count from 1 and timecodes from zero. The rate is a whole number.
 - A shelved panel is alone in `unshot` only if there's no LAST, so `unshot @2 @2` is refused.
 - A panel that's added at either end of the story joins no shot. A shelved panel of another shot keeps an added one out even if that same export shelved it. A shelved panel with no shot keeps none out.
 - A shot that a panel joined in an export is its own, just like one that was set by `shot`.
